@@ -1,0 +1,25 @@
+# Notes
+
+## Open questions about the spec
+- **What if a side rounds down to no pixels?** The spec says that both sides are rounded down and
+  are at least one. Such a run is refused, since a picture padded to one pixel isn't true to scale.
+- **Which mark is the top left in a tilted photo?** The marks look alike, so it's the one nearest
+  the photo's own top left: the least x + y, and the higher of two that tie. A photo that's turned
+  by more than 45 degrees has to be turned upright first.
+- **How near is "nearly in a line"?** Three marks are, when their triangle's height is less than a
+  hundredth of its longest side.
+- **How large is "the allowed margin"?** The user chooses it, in photo pixels. It's 0 otherwise.
+- **Is the reprojection error meant to catch a misplaced mark?** It can't. A homography fits any
+  four marks exactly, so the error shows only rounding. That would take a fifth mark.
+
+## Rules that must always hold
+1. The picture is true to scale: each pixel shows the spot of the sheet that its position says.
+2. Its width and height are the sheet's size times the resolution, rounded down, and at least one.
+3. Marks are used in the order that I gave them, or refused. They're refused unless they go
+   clockwise from the top left, don't fold the sheet, and have no three nearly in a line.
+4. I get no picture if any of its pixels would come from infinity, or from further outside the
+   photo than the margin.
+5. A photo is read only if it's a binary PPM with a maxval from 1 to 65535 and exactly width times
+   height times three samples.
+6. Colours are blended in linear light, and every written sample is from 0 to the output's maxval.
+7. A run never harms my photo, and one that's refused writes nothing.
