@@ -1,0 +1,124 @@
+// Reads and writes binary PPM (P6) pictures.
+
+// Netpbm and the programs that follow it keep a picture's width and height in 32-bit integers.
+pub const max_side = 2_147_483_647
+
+pub type Side = Int where 1 <= it <= max_side
+pub type Maxval = Int where 1 <= it <= 65535
+pub data Header { width: Side, height: Side, maxval: Maxval }
+
+// The samples are red, green and blue for each pixel, row by row from the top left.
+pub type Image { pub readonly header: Header, pub readonly samples: List<u16> }
+  claim @samples.size == @header.width * @header.height * 3
+  claim every sample in @samples { sample <= @header.maxval }
+
+pub table Error   | message: Str {
+  not_binary_ppm  | "it isn't a binary PPM, which starts with P6"
+  bad_header      | "its header doesn't give a width, a height and a maxval"
+  bad_side        | "its width and height have to be from 1 to 2147483647"
+  bad_maxval      | "its maxval has to be from 1 to 65535"
+  too_few_samples | "it has fewer samples than its width times its height times three"
+  extra_bytes     | "it goes on after its last sample"
+  above_maxval    | "it has a sample above its maxval"
+}
+
+const whitespace = ascii_set(" \t\n\r\u{b}\u{c}")
+const digits = ascii_set("0123456789")
+
+// What the format says that a raster holds: a byte for each sample, or two, with the high one
+// first.
+pub spec fn stored_size(maxval: Int) -> Int {
+  if maxval < 256 { 1 } else { 2 }
+}
+
+pub spec fn stored_sample(raster: [u8], maxval: Int, index: Int) -> Int {
+  if maxval < 256 {
+    Int(raster.get(index) else 0)
+  } else {
+    Int(raster.get(2 * index) else 0) * 256 + Int(raster.get(2 * index + 1) else 0)
+  }
+}
+
+// Moves past a comment, if one starts here, and stops at the line break that ends it.
+fn skip_comment(file: [u8], edit at: Size) {
+  if file.get(at) != '#' { return }
+  while file.get(at) is some(byte) and byte != '\n' and byte != '\r' { at += 1 }
+}
+
+// Moves past one byte of whitespace, and any comment before it. Returns false if there's none.
+fn skip_separator(file: [u8], edit at: Size) -> Bool {
+  skip_comment(file, edit at)
+  byte = file.get(at) else return false
+  if not whitespace.has(byte) { return false }
+  at += 1
+  true
+}
+
+// Reads a number that follows whitespace. Returns none if it's too large for an Int.
+fn read_number(file: [u8], edit at: Size) -> Int? {
+  if not skip_separator(file, edit at) { fail Error.bad_header }
+  while skip_separator(file, edit at) {}
+  start = at
+  at = file.skip(start, digits)
+  if at == start { fail Error.bad_header }
+  file[start..at].to_int()
+}
+
+// Returns the header, and the position of the raster that follows it.
+fn read_header(file: [u8]) -> (Header, Size) {
+  if not file.starts_with("P6") { fail Error.not_binary_ppm }
+  var at: Size = 2
+  width = Side.of(read_number(file, edit at) else fail Error.bad_side) else fail Error.bad_side
+  height = Side.of(read_number(file, edit at) else fail Error.bad_side) else fail Error.bad_side
+  number = read_number(file, edit at) else fail Error.bad_maxval
+  maxval = Maxval.of(number) else fail Error.bad_maxval
+  if not skip_separator(file, edit at) { fail Error.bad_header }
+  (Header { width, height, maxval }, at)
+}
+
+fn read_raster(header: Header, raster: [u8]) -> Image {
+  spec count = header.width * header.height * 3
+
+  // A raster is accepted exactly when it has the right size and no sample is above the maxval.
+  claim succeeds
+    == (raster.size == count * stored_size(header.maxval)
+      and every i in 0..count { stored_sample(raster, header.maxval, i) <= header.maxval })
+  claim if succeeds {
+    result.header == header
+      and every i, sample in result.samples { sample == stored_sample(raster, header.maxval, i) }
+  }
+
+  is_wide = header.maxval > 255
+  pixel_size = if is_wide { 6 } else { 3 }
+  pixel_count = header.width * header.height
+  if raster.size / pixel_size < pixel_count { fail Error.too_few_samples }
+  if raster.size > pixel_count * pixel_size { fail Error.extra_bytes }
+
+  samples = List.filled_by(pixel_count * 3, i => {
+    if is_wide { u16(raster[2 * i]) * 256 + u16(raster[2 * i + 1]) } else { u16(raster[i]) }
+  })
+
+  if samples.any(sample => sample > header.maxval) { fail Error.above_maxval }
+  Image { header, samples }
+}
+
+pub fn read(file: [u8]) -> Image {
+  claim if succeeds { file.starts_with("P6") }
+
+  (header, start) = read_header(file)
+  read_raster(header, file[start..])
+}
+
+pub fn Header.encode(self) -> Text { "P6\n{@width} {@height}\n{@maxval}\n" }
+
+// Returns the bytes for a raster, or for any stretch of one.
+pub fn encode_samples(samples: [u16], maxval: Maxval) -> List<u8> {
+  proved require every sample in samples { sample <= maxval }
+  claim result.size == samples.size * stored_size(maxval)
+  claim every i, sample in samples { stored_sample(result, maxval, i) == sample }
+
+  if maxval <= 255 { return samples.map(sample => u8(sample)) }
+  List.filled_by(samples.size * 2, i => {
+    u8(if i % 2 == 0 { samples[i / 2] / 256 } else { samples[i / 2] % 256 })
+  })
+}
