@@ -1,0 +1,121 @@
+// Four marks, and the rules for their order. Coordinates are exact decimals, so that rounding never
+// decides whether marks are accepted. As in a picture, y grows downward.
+import vectors { Vec2, vec2 }
+
+pub type Millionths = Decimal(6)
+
+// The range keeps the products below inside an i128.
+pub type Coordinate = Millionths where -10_000_000_000 <= it <= 10_000_000_000
+
+// A place in a photo, in pixels, or on a sheet, in millimetres.
+pub data Point { x: Coordinate, y: Coordinate }
+
+// Rounds to the nearest millionth. Returns none for a place that's out of range.
+pub fn Point.near(at: Vec2<F64>) -> Point? {
+  x = try Millionths.from_float(at.x, :half_even)
+  y = try Millionths.from_float(at.y, :half_even)
+  Point { x: try Coordinate.of(x), y: try Coordinate.of(y) }
+}
+
+pub fn Point.vector(self) -> Vec2<F64> { vec2(F64(@x), F64(@y)) }
+
+// Three marks are nearly in a line if their triangle is over this many times as long as it's high.
+const max_slenderness = 100
+
+pub table Problem | message: Str {
+  nearly_in_line  | "three of them are nearly in a line"
+  folded          | "they would fold the sheet, since they don't go around it in turn"
+  anticlockwise   | "they go anticlockwise, and have to go clockwise from the top left"
+  wrong_start     | "the first of them isn't the top left one"
+}
+
+// Marks that passed every check, in the order that they were given.
+pub type Quad { pub readonly marks: [Point; 4] }
+  claim is_acceptable(@marks[0], @marks[1], @marks[2], @marks[3])
+
+// Twice a triangle's area by the shoelace formula, which is positive if it's drawn clockwise.
+spec fn shoelace(a: Point, b: Point, c: Point) -> Int {
+  (a.x.units * b.y.units - b.x.units * a.y.units)
+    + (b.x.units * c.y.units - c.x.units * b.y.units)
+    + (c.x.units * a.y.units - a.x.units * c.y.units)
+}
+
+spec fn pythagoras(a: Point, b: Point) -> Int {
+  (b.x.units - a.x.units) * (b.x.units - a.x.units)
+    + (b.y.units - a.y.units) * (b.y.units - a.y.units)
+}
+
+// The triangle is clockwise, and its height over each side is at least a hundredth of that side.
+spec fn is_clear_right_turn(a: Point, b: Point, c: Point) -> Bool {
+  shoelace(a, b, c) > 0
+    and 100 * shoelace(a, b, c) >= max(pythagoras(a, b), max(pythagoras(b, c), pythagoras(c, a)))
+}
+
+spec fn is_nearer_top_left(a: Point, b: Point) -> Bool {
+  a.x.units + a.y.units < b.x.units + b.y.units
+    or (a.x.units + a.y.units == b.x.units + b.y.units and a.y < b.y)
+}
+
+spec fn is_acceptable(a: Point, b: Point, c: Point, d: Point) -> Bool {
+  is_clear_right_turn(a, b, c)
+    and is_clear_right_turn(b, c, d)
+    and is_clear_right_turn(c, d, a)
+    and is_clear_right_turn(d, a, b)
+    and is_nearer_top_left(a, b)
+    and is_nearer_top_left(a, c)
+    and is_nearer_top_left(a, d)
+}
+
+fn Point.offset_to(self, other: Point) -> (i128, i128) {
+  (other.x.units - @x.units, other.y.units - @y.units)
+}
+
+fn distance_squared(a: Point, b: Point) -> i128 {
+  claim result == pythagoras(a, b)
+
+  (x, y) = a.offset_to(b)
+  x * x + y * y
+}
+
+fn doubled_area(a: Point, b: Point, c: Point) -> i128 {
+  claim result == shoelace(a, b, c)
+
+  (bx, by) = a.offset_to(b)
+  (cx, cy) = a.offset_to(c)
+  bx * cy - by * cx
+}
+
+type Turn = left | straight | right
+
+// Says which way a path from a to c turns at b.
+fn turn(a: Point, b: Point, c: Point) -> Turn {
+  claim (result == :right) == is_clear_right_turn(a, b, c)
+
+  area = doubled_area(a, b, c)
+  longest = max(distance_squared(a, b), max(distance_squared(b, c), distance_squared(c, a)))
+  if area == 0 or area.abs() * max_slenderness < longest { return :straight }
+  if area > 0 { :right } else { :left }
+}
+
+// The top left mark is the one for which this is least.
+fn Point.top_left_rank(self) -> (Int, Int) { (@x.units + @y.units, @y.units) }
+
+pub fn Quad.new(marks: [Point; 4]) -> Quad {
+  claim succeeds == is_acceptable(marks[0], marks[1], marks[2], marks[3])
+  claim if succeeds { result.marks == marks }
+
+  [a, b, c, d] = marks
+  turns = [turn(a, b, c), turn(b, c, d), turn(c, d, a), turn(d, a, b)]
+  if turns.has(:straight) { fail Problem.nearly_in_line }
+  if not turns.has(:right) { fail Problem.anticlockwise }
+  if turns.has(:left) { fail Problem.folded }
+  if [b, c, d].any(other => other.top_left_rank() <= a.top_left_rank()) { fail Problem.wrong_start }
+  Quad { marks }
+}
+
+// Marks that are mixed up never get through: four marks are accepted in one order at most.
+pub proof fn only_one_order(first: Quad, second: Quad) {
+  require every mark in first.marks { second.marks.has(mark) }
+  require every mark in second.marks { first.marks.has(mark) }
+  claim first.marks == second.marks
+}
