@@ -19,6 +19,11 @@ pub fn Point.near(at: Vec2<F64>) -> Point? {
 
 pub fn Point.vector(self) -> Vec2<F64> { vec2(F64(@x), F64(@y)) }
 
+// Subtracts before it rounds, so that nearby points stay apart wherever they are.
+pub fn Point.vector_to(self, other: Point) -> Vec2<F64> {
+  vec2(F64(other.x - @x), F64(other.y - @y))
+}
+
 // Three marks are nearly in a line if their triangle is over this many times as long as it's high.
 const max_slenderness = 100
 

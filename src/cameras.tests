@@ -1,0 +1,36 @@
+// A pinhole camera for the tests. It turns the sheet in space, and shares nothing with the fit.
+import arrays
+import vectors { Vec2, vec2 }
+import ./quads { Point, Quad }
+import ./sheets { Dimensions, Sheet }
+
+// The sheet that it looks at.
+pub const sheet: Sheet = Sheet.with_inset(Dimensions { width: 60, height: 80 }, 6) catch _ {
+  panic("the inset fits")
+}
+
+pub type Degrees = Int where -25 <= it <= 25
+pub data Camera { pitch: Degrees, yaw: Degrees, roll: Degrees }
+
+// The whole sheet is inside a square photo of this size, however the camera is turned.
+pub const photo_side = 240
+
+fn turned(a: F64, b: F64, degrees: Degrees) -> (F64, F64) {
+  angle = F64(degrees).to_radians()
+  (a * angle.cos() - b * angle.sin(), a * angle.sin() + b * angle.cos())
+}
+
+pub fn Camera.see(self, on_sheet: Vec2<F64>) -> Vec2<F64> {
+  (y, pitched_z) = turned(on_sheet.y - 40, 0, @pitch)
+  (x, z) = turned(on_sheet.x - 30, pitched_z, @yaw)
+  (right, down) = turned(x, y, @roll)
+  vec2(right, down) * (300 / (150 + z)) + vec2(0.5, 0.5) * F64(photo_side)
+}
+
+pub fn quad_of(places: [Vec2<F64>; 4]) -> Quad {
+  Quad.new(arrays.map(places, at => Point.near(at) else panic("it's in range")))
+}
+
+pub fn Camera.marks(self) -> Quad {
+  quad_of(arrays.map(sheet.printed.marks, mark => @see(mark.vector())))
+}

@@ -1,0 +1,56 @@
+// The perspective map from millimetres on a sheet to pixels in its photo.
+import arrays
+import vectors { Vec2, Vec3, vec3 }
+import extra/space { Mat3 }
+import ./quads { Quad }
+
+// The matrix works on offsets from the first mark, which keeps it well conditioned. Its third
+// coordinate is a point's depth in front of the camera, as a multiple of that mark's.
+pub type Homography { matrix: Mat3<F64>, sheet_origin: Vec2<F64>, photo_origin: Vec2<F64> }
+
+// Returns the matrix that takes the unit square's corners to the marks' offsets from the first.
+fn from_unit_square(quad: Quad) -> Mat3<F64> {
+  [_, across, opposite, down] = arrays.map(quad.marks, mark => quad.marks[0].vector_to(mark))
+
+  // These depths put the square's last corner on the opposite mark. They come from Cramer's rule,
+  // whose divisor isn't 0 because no three marks are in a line.
+  divisor = (across - opposite).cross(down - opposite)
+  across_depth = down.cross(opposite) / divisor
+  down_depth = opposite.cross(across) / divisor
+  origin = vec3(0.0, 0.0, 1.0)
+  Mat3 {
+    x: Vec3.of(across, 1) * across_depth - origin,
+    y: Vec3.of(down, 1) * down_depth - origin,
+    z: origin,
+  }
+}
+
+// Returns the one homography that takes each printed mark to where it's seen in the photo.
+pub fn fit(printed: Quad, seen: Quad) -> Homography {
+  to_unit_square = from_unit_square(printed).inverse() else panic("no three marks are in a line")
+  Homography {
+    matrix: from_unit_square(seen).times(to_unit_square),
+    sheet_origin: printed.marks[0].vector(),
+    photo_origin: seen.marks[0].vector(),
+  }
+}
+
+fn Homography.depth(self, on_sheet: Vec2<F64>) -> F64 {
+  @matrix.apply(Vec3.of(on_sheet - @sheet_origin, 1)).z
+}
+
+// Returns where a spot on the sheet is in the photo, or none if it's sent to infinity or beyond.
+pub fn Homography.to_photo(self, on_sheet: Vec2<F64>) -> Vec2<F64>? {
+  // A spot behind the camera has passed through infinity. `project` would bring it back from the
+  // other side, where it could land inside the photo.
+  if @depth(on_sheet) <= 0 { return none }
+  (try @matrix.project(on_sheet - @sheet_origin)) + @photo_origin
+}
+
+// Returns how many pixels each printed mark lands from where it was seen.
+pub fn Homography.reprojection_errors(self, printed: Quad, seen: Quad) -> [F64; 4] {
+  arrays.map([0, 1, 2, 3], i => {
+    landed = @to_photo(printed.marks[i].vector()) else panic("marks are in front of the camera")
+    (landed - seen.marks[i].vector()).length()
+  })
+}

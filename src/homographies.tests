@@ -1,0 +1,51 @@
+import random
+import vectors { vec2 }
+import ./cameras { Camera, quad_of, sheet }
+
+test "four marks give the camera's view of the whole sheet" (camera: Camera, x: u8, y: u8) {
+  spot = vec2(F64(x) / 255 * 60, F64(y) / 255 * 80)
+  seen = fit(sheet.printed, camera.marks()).to_photo(spot) else panic("it's in view")
+  expect (seen - camera.see(spot)).length() < 1e-5
+}
+
+test "the printed marks needn't make a rectangle" (camera: Camera) {
+  places = [vec2(3.0, 9.0), vec2(50.0, 4.0), vec2(58.0, 61.0), vec2(11.0, 77.0)]
+  homography = fit(quad_of(places), quad_of(arrays.map(places, at => camera.see(at))))
+  seen = homography.to_photo(vec2(60, 80)) else panic("it's in view")
+  expect (seen - camera.see(vec2(60, 80))).length() < 1e-5
+}
+
+test "a spot at infinity, or beyond it, has no place in the photo" {
+  // The far side looks half as long, so the depth is 1 + y / 64.
+  square = quad_of([vec2(0, 0), vec2(64, 0), vec2(64, 64), vec2(0, 64)])
+  homography = fit(square, quad_of([vec2(0, 0), vec2(64, 0), vec2(48, 32), vec2(16, 32)]))
+  expect homography.to_photo(vec2(32, -32)) == vec2(32, -64)
+  expect homography.to_photo(vec2(32, each(-64.0, -65.0, -1e6))) is none
+}
+
+test "an error is the distance from where a mark lands to where it was seen" {
+  square = quad_of([vec2(0, 0), vec2(64, 0), vec2(64, 64), vec2(0, 64)])
+  moved = quad_of([vec2(0, 0), vec2(64, 0), vec2(67, 68), vec2(0, 64)])
+  expect fit(square, square).reprojection_errors(square, moved) == [0, 0, 5, 0]
+}
+
+// Makes a quad of any accepted shape, by trying random ones.
+fn random_quad(edit rng: random.Rng, size: F64, origin: F64) -> Quad {
+  loop {
+    places =
+      arrays.map([0, 1, 2, 3], _ => vec2(rng.float(), rng.float()) * size + vec2(origin, origin))
+    return quad_of(places) catch _ { continue }
+  }
+}
+
+test "any accepted marks can be fitted, at any scale" (seed: u32) {
+  var rng = random.new(seed)
+  for sheet_size in [1e-5, 300.0, 1e10] {
+    for (size, origin) in [(1e-4, 9e9), (4000.0, 0.0), (2e10, -1e10)] {
+      printed = random_quad(edit rng, sheet_size, 0)
+      seen = random_quad(edit rng, size, origin)
+      errors = fit(printed, seen).reprojection_errors(printed, seen)
+      expect errors.all(error => error <= size * 1e-8 + origin.abs() * 1e-15)
+    }
+  }
+}
