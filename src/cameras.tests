@@ -1,6 +1,8 @@
 // A pinhole camera for the tests. It turns the sheet in space, and shares nothing with the fit.
 import arrays
 import vectors { Vec2, vec2 }
+import ./photos { Photo }
+import ./ppm
 import ./quads { Point, Quad }
 import ./sheets { Dimensions, Sheet }
 
@@ -33,4 +35,14 @@ pub fn quad_of(places: [Vec2<F64>; 4]) -> Quad {
 
 pub fn Camera.marks(self) -> Quad {
   quad_of(arrays.map(sheet.printed.marks, mark => @see(mark.vector())))
+}
+
+// Makes an 8-bit photo from each pixel's samples.
+pub fn painted(width: ppm.Side, height: ppm.Side, paint: fn(Int, Int) -> [u8; 3]) -> Photo {
+  var file = ppm.Header { width, height, maxval: 255 }.encode().into_bytes()
+  for y in 0..height {
+    for x in 0..width { file.extend(paint(x, y)) }
+  }
+
+  Photo.new(ppm.read(file))
 }

@@ -1,0 +1,115 @@
+import arrays
+import random
+import ./cameras { Camera, painted, photo_side, quad_of, sheet }
+import ./quads { Quad }
+
+fn at_resolution(pixels: sheets.Amount) -> Settings {
+  Settings { resolution: Resolution { pixels, per: :millimetre }, maxval: 255 }
+}
+
+fn picture(plan: Plan, batch_size: BatchSize = 1000) -> ppm.Image {
+  var file = List<u8>()
+  plan.write(bytes => file.extend(bytes), batch_size)
+  ppm.read(file)
+}
+
+fn rectangle(left: F64, top: F64, right: F64, bottom: F64) -> Quad {
+  quad_of([vec2(left, top), vec2(right, top), vec2(right, bottom), vec2(left, bottom)])
+}
+
+test "a photo that's already flat comes out unchanged, in batches of any size" {
+  photo = painted(7, 5, (x, y) => [u8(x * 40), u8(y * 60), u8(x * y)])
+  homography = homographies.fit(rectangle(0, 0, 7, 5), rectangle(-0.5, -0.5, 6.5, 4.5))
+  plan = Plan.new(photo, Dimensions { width: 7, height: 5 }, homography, at_resolution(1))
+  expect picture(plan, each(1, 4, 7, 35, 36)) == photo.image
+}
+
+// Each pixel's red and green are its own position, so the picture shows where it was sampled.
+const ramps = painted(photo_side, photo_side, (x, y) => [u8(x), u8(y), 0]) catch _ {
+  panic("it's a valid PPM")
+}
+
+test "each pixel shows what the camera saw at that spot of the sheet" (camera: Camera) {
+  homography = homographies.fit(sheet.printed, camera.marks())
+  settings = Settings { resolution: Resolution { pixels: 7, per: :inch }, maxval: 25_500 }
+  image = picture(Plan.new(ramps, sheet.size, homography, settings))
+  expect image.header == Header { width: 16, height: 22, maxval: 25_500 }
+  for y in 0..22 {
+    for x in 0..16 {
+      at = (y * 16 + x) * 3
+      sampled = vec2(F64(image.samples[at]), F64(image.samples[at + 1])) / 100
+      expected = camera.see(vec2(F64(x) + 0.5, F64(y) + 0.5) * (25.4 / 7))
+      expect (sampled - expected).length() < 0.02
+    }
+  }
+}
+
+test "a source may be as far outside the photo as the margin, and no further" {
+  photo = painted(8, 8, (_, _) => [9, 9, 9])
+  size = Dimensions { width: 8, height: 8 }
+  (x, y) = each((3.0, 0.0), (-3.0, 0.0), (0.0, 3.0), (0.0, -3.0))
+  homography =
+    homographies.fit(rectangle(0, 0, 8, 8), rectangle(x - 0.5, y - 0.5, x + 7.5, y + 7.5))
+  plan = Plan.new(photo, size, homography, Settings { ..at_resolution(1), margin: 2.5 })
+  expect picture(plan) == photo.image
+  expect plan.overhang() == 2.5
+  expect Plan.new(photo, size, homography, Settings {
+    ..at_resolution(1),
+    margin: 2.49,
+  }) fails Refusal.outside_photo(_)
+}
+
+test "no margin lets through a sheet that reaches the horizon" {
+  // The depth is 0 where y is 0.5 or 16.5, so the first row is at infinity or beyond it.
+  top = each(64.5, 80.5)
+  seen = quad_of([vec2(0, 0), vec2(64, 0), vec2(48, 32), vec2(16, 32)])
+  homography = homographies.fit(rectangle(0, top, 64, top + 64), seen)
+  settings = Settings { ..at_resolution(1), margin: F64.infinity() }
+  expect Plan.new(
+    ramps,
+    Dimensions { width: 64, height: 150 },
+    homography,
+    settings,
+  ) fails Refusal.at_infinity
+}
+
+// The spec's rule, tried on every pixel of the sheet at one pixel to 4 mm.
+fn refusal_by_every_pixel(homography: Homography, margin: F64) -> Refusal? {
+  var furthest = 0.0
+  for y in 0..20 {
+    for x in 0..15 {
+      source = homography.to_photo(vec2(F64(x * 4 + 2), F64(y * 4 + 2))) else return :at_infinity
+      outside = source.map(position => max(0, max(-0.5 - position, position - 239.5)))
+      furthest = max(furthest, outside.x.hypot(outside.y))
+    }
+  }
+
+  if furthest > margin { :outside_photo(furthest) } else { none }
+}
+
+test "the corners refuse just what a look at every pixel would" {
+  var rng = random.new(1), accepted = 0, infinite = 0, outside = 0
+  for _ in 0..20_000 {
+    places = arrays.map([0, 1, 2, 3], _ => vec2(rng.float(), rng.float()) * 240)
+    homography = homographies.fit(sheet.printed, quad_of(places) catch _ { continue })
+    settings = Settings { ..at_resolution(0.25), margin: rng.float() * 50 }
+    expected = refusal_by_every_pixel(homography, settings.margin)
+    plan = Plan.new(ramps, sheet.size, homography, settings) catch Refusal(refusal) {
+      if refusal is :outside_photo(distance) {
+        expect expected is some(:outside_photo(furthest)) and distance.is_near(furthest, 1e-6)
+        outside += 1
+      } else {
+        expect expected == :at_infinity
+        infinite += 1
+      }
+
+      continue
+    }
+
+    expect expected is none
+    expect picture(plan).header.width == 15
+    accepted += 1
+  }
+
+  expect min(accepted, min(infinite, outside)) >= 50
+}
