@@ -17,6 +17,21 @@ pub fn Point.near(at: Vec2<F64>) -> Point? {
   Point { x: try Coordinate.of(x), y: try Coordinate.of(y) }
 }
 
+pub Point is Shown {
+  fn text(self) -> Text {
+    "{@x.text().without_trailing_zeros()},{@y.text().without_trailing_zeros()}"
+  }
+}
+
+pub Point is FromText {
+  misfit = "has to be X,Y for each mark, such as 120.5,88"
+
+  fn read(text: Str) -> Point? {
+    (x, some(y)) = text.cut(',') else return none
+    Point.near(vec2(try x.to_float(), try y.to_float()))
+  }
+}
+
 pub fn Point.vector(self) -> Vec2<F64> { vec2(F64(@x), F64(@y)) }
 
 // Subtracts before it rounds, so that nearby points stay apart wherever they are.

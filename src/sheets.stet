@@ -8,6 +8,21 @@ pub type Amount = Millionths where 0 < it <= 10_000_000_000
 
 pub data Dimensions { width: Amount, height: Amount }
 
+pub Dimensions is Shown {
+  fn text(self) -> Text { "{@width}x{@height}" }
+}
+
+pub Dimensions is FromText {
+  misfit = "has to be a width and a height in millimetres, such as 292.1x419.1"
+
+  fn read(text: Str) -> Dimensions? {
+    (width, some(height)) = text.cut('x') else return none
+    Dimensions { width: try read_amount(width), height: try read_amount(height) }
+  }
+}
+
+fn read_amount(text: Str) -> Amount? { Amount.of(try Millionths.read(text)) }
+
 pub table Unit | micrometres: Int {
   millimetre   | 1000
   inch         | 25_400
