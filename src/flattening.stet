@@ -2,6 +2,7 @@
 // part of the picture has been written.
 import parallel
 import vectors { Vec2, vec2 }
+import ./grids
 import ./homographies { Homography }
 import ./photos { Photo }
 import ./ppm { Header, Maxval }
@@ -10,7 +11,12 @@ import ./sheets { Dimensions, Resolution }
 // How many pixels outside the photo a source may be.
 pub type Margin = F64 where it >= 0, "can't be negative"
 
-pub data Settings { resolution: Resolution, maxval: Maxval, margin: Margin = 0 }
+pub data Settings {
+  resolution: Resolution,
+  maxval: Maxval,
+  margin: Margin = 0,
+  grid: grids.Spacing? = none,
+}
 
 // `outside_photo` holds the furthest source's distance, in pixels.
 pub type Refusal = at_infinity | outside_photo(F64)
@@ -18,7 +24,7 @@ pub type Refusal = at_infinity | outside_photo(F64)
 pub type Plan {
   photo: read Photo,
   homography: Homography,
-  millimetres_per_pixel: F64,
+  settings: Settings,
   pub readonly header: Header,
 }
 
@@ -40,8 +46,7 @@ pub fn Plan.new(
     maxval: settings.maxval,
   }
 
-  millimetres_per_pixel = settings.resolution.millimetres_per_pixel()
-  plan = Plan { photo, homography, millimetres_per_pixel, header }
+  plan = Plan { photo, homography, settings, header }
   overhang = plan.overhang() else fail Refusal.at_infinity
   if overhang > settings.margin { fail Refusal.outside_photo(overhang) }
   plan
@@ -49,7 +54,7 @@ pub fn Plan.new(
 
 // Returns where in the photo the centre of one of the picture's pixels comes from.
 fn Plan.source(self, x: Int, y: Int) -> Vec2<F64>? {
-  @homography.to_photo((vec2(F64(x), F64(y)) + 0.5) * @millimetres_per_pixel)
+  @homography.to_photo((vec2(F64(x), F64(y)) + 0.5) * @settings.resolution.millimetres_per_pixel())
 }
 
 // Returns how far outside the photo the furthest source is, or none if one is at infinity.
@@ -68,15 +73,20 @@ fn Plan.overhang(self) -> F64? {
   furthest
 }
 
-fn Plan.pixel(self, x: Int, y: Int) -> [u16; 3] {
+fn Plan.pixel(self, x: Size, y: Size) -> [u16; 3] {
   claim every sample in result { sample <= @header.maxval }
 
   source = @source(x, y) else panic("the plan has no pixel at infinity")
-  photos.to_samples(@photo.light_at(source), @header.maxval)
+  var light = @photo.light_at(source)
+  if @settings.grid is some(spacing) {
+    light = grids.overlay(light, x, y, spacing, @settings.resolution)
+  }
+
+  photos.to_samples(light, @header.maxval)
 }
 
 // Returns the samples of `count` pixels in reading order, starting with the one numbered `first`.
-fn Plan.samples(self, first: Int, count: Size) -> List<u16> {
+fn Plan.samples(self, first: Size, count: Size) -> List<u16> {
   claim result.size == count * 3
   claim every sample in result { sample <= @header.maxval }
 

@@ -3,6 +3,7 @@ import cli
 import io
 import system
 import ./flattening { Margin, Plan, Refusal, Settings }
+import ./grids
 import ./homographies { Homography }
 import ./photos { Photo }
 import ./ppm
@@ -24,6 +25,7 @@ data Options {
   marks: FourPoints,     // where the marks are in the photo, in pixels
   dpi: Amount?,          // the picture's pixels per inch
   px_per_mm: Amount?,    // or else its pixels per millimetre
+  grid: grids.Spacing?,  // draw a grid with lines this far apart
   margin: Margin = 0,    // how far outside the photo the sheet may reach
   maxval: ppm.Maxval?,   // the picture's largest sample, if not the photo's
 }
@@ -37,6 +39,7 @@ Options is cli.Cli {
   inset as "--inset MM",
   printed as "--printed X,Y X,Y X,Y X,Y",
   marks as "--marks X,Y X,Y X,Y X,Y",
+  grid as "--grid MM",
   margin as "--margin PIXELS"
 }
 
@@ -80,6 +83,7 @@ fn make_plan(options: Options, photo: Photo, homography: Homography) -> Plan {
     resolution: options.resolution(),
     maxval: options.maxval else photo.image.header.maxval,
     margin: options.margin,
+    grid: options.grid,
   }
 
   Plan.new(photo, options.sheet, homography, settings) catch e {

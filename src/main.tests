@@ -1,6 +1,6 @@
 // These tests run the real main on a simulated machine.
 import server/scenarios {
-  CommandResult, check_all_or_nothing, check_concurrent, read_file, run_command,
+  CommandResult, check_all_or_nothing, check_concurrent, read_file, read_file_bytes, run_command,
 }
 
 // A photo of 3 by 2 pixels, whose samples are letters so that they're easy to compare.
@@ -49,6 +49,16 @@ test "takes a resolution in dpi, marks printed anywhere, and another maxval" wit
     expect run_command("in --sheet 2.9x1.9 {printed} --px-per-mm 1 -o -").stdout
       == "P6\n2 1\n255\nmnopqr"
     expect run_command("{flat} --maxval 85 -o -").stdout == "P6\n3 2\n85\n !!!\"\"\"###$$$%%%&&"
+  })
+}
+
+test "draws a grid if it's asked to" with scenarios {
+  with_tool(() => {
+    expect run_command("{flat} --grid 2 -o out").exit_code == 0
+    samples = ppm.read(read_file_bytes("out") else panic("it was saved")).samples
+    original = ppm.read(photo).samples
+    changed = List.filled_by(6, pixel => samples[pixel * 3] != original[pixel * 3])
+    expect changed == [true, true, true, true, false, true]
   })
 }
 
