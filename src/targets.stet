@@ -1,0 +1,145 @@
+// Finds the spots in a photo that could be corner marks: dark, solid, compact and on clear paper.
+import math { pi, tau }
+import vectors { Vec2, vec2 }
+import extra/space
+import ./ppm { Image }
+
+// Both are in pixels.
+pub data Target { centre: Vec2<F64>, area: F64 }
+
+// Smaller spots are dust: in pixels across, and as a share of the photo's shorter side.
+const min_diameter = 5.0
+const min_diameter_share = 1.0 / 200
+
+// How much of the ellipse with the same moments a spot has to fill. From any angle, a disc fills
+// all of it, a square 0.95 and a triangle 0.83.
+const min_fill = 0.9
+
+// A mark that's seen at 70 degrees looks this many times as long as it's wide.
+const max_elongation = 3.0
+
+// How far out the paper is looked at, in the spot's radii. A square's corners are at 1.41.
+const surround_radii = 1.6
+
+// A photo's brightness, on the scale of its samples.
+data Grey { width: ppm.Side, height: ppm.Side, levels: List<u16> }
+
+fn Grey.new(image: Image) -> Grey {
+  levels = List.filled_by(image.samples.size / 3, i => {
+    pixel = image.samples[i * 3..i * 3 + 3]
+    u16((2 * Int(pixel[0]) + 5 * Int(pixel[1]) + Int(pixel[2])) / 8)
+  })
+
+  Grey { width: image.header.width, height: image.header.height, levels }
+}
+
+// Returns a pixel's place in `levels`, or none if it's off the photo.
+fn Grey.index(self, x: Int, y: Int) -> Int? {
+  if 0 <= x < @width and 0 <= y < @height { y * @width + x } else { none }
+}
+
+// The paper is taken to be the brightest twentieth of the photo, which allows for some glare.
+fn Grey.paper_level(self) -> Int {
+  var counts = List.filled(65536, 0)
+  for level in @levels { counts[level] += 1 }
+  var brighter = 0
+  for level in reverse 1..counts.size {
+    brighter += counts[level]
+    if brighter * 20 >= @levels.size { return level }
+  }
+
+  0
+}
+
+// Sums over a patch of dark pixels. Positions are from `origin`, which keeps the squares small.
+data Spot {
+  origin: Vec2<F64>,
+  area: F64 = 0,
+  level_sum: F64 = 0,
+  sum: Vec2<F64> = Vec2.zero(),
+  square_sum: Vec2<F64> = Vec2.zero(),
+  product_sum: F64 = 0,
+}
+
+fn Spot.add(edit self, at: Vec2<F64>, level: u16) {
+  offset = at - @origin
+  @area += 1
+  @level_sum += F64(level)
+  @sum += offset
+  @square_sum += offset.times(offset)
+  @product_sum += offset.x * offset.y
+}
+
+fn Spot.mean_offset(self) -> Vec2<F64> { @sum / @area }
+fn Spot.centre(self) -> Vec2<F64> { @origin + @mean_offset() }
+
+// Along each axis. A pixel is a square, whose own variance is a twelfth.
+fn Spot.variance(self) -> Vec2<F64> {
+  (@square_sum / @area - @mean_offset().times(@mean_offset())).map(it => it + 1.0 / 12)
+}
+
+fn Spot.is_solid_and_compact(self) -> Bool {
+  variance = @variance()
+  covariance = @product_sum / @area - @mean_offset().x * @mean_offset().y
+
+  // The ellipse's radii are twice the standard deviations along its axes.
+  radii_product = 4 * (variance.x * variance.y - covariance * covariance).sqrt()
+  radii_squares = 4 * (variance.x + variance.y)
+  @area >= min_fill * pi * radii_product
+    and radii_squares / radii_product <= max_elongation + 1 / max_elongation
+}
+
+// Whether a ring around the spot is all in the photo, and at least twice as bright as the spot.
+// That rules out letters in a word, a berry on its stalk and the grain of a dark table.
+fn Spot.is_on_clear_paper(self, grey: Grey) -> Bool {
+  radii = @variance().map(variance => 2 * variance.sqrt() * surround_radii)
+  steps = (tau * radii.max_abs_component()).ceil().to_int() else panic("a spot fits in its photo")
+  for step in 0..steps {
+    at = @centre() + space.direction(tau * F64(step) / F64(steps)).times(radii)
+    x = at.x.round().to_int() else panic("a spot fits in its photo")
+    y = at.y.round().to_int() else panic("a spot fits in its photo")
+    index = grey.index(x, y) else return false
+    if F64(grey.levels[index]) < 2 * @level_sum / @area { return false }
+  }
+
+  true
+}
+
+// Removes from `dark` the pixel at `start` and all that are joined to it, and returns their sums.
+fn take_spot(grey: Grey, edit dark: [Bool], start: Int) -> Spot {
+  var spot = Spot { origin: vec2(F64(start % grey.width), F64(start / grey.width)) }
+  var frontier = Deque<(Int, Int)>()
+  frontier.push_back((start % grey.width, start / grey.width))
+  dark[start] = false
+  while frontier.pop_front() is some((x, y)) {
+    spot.add(vec2(F64(x), F64(y)), grey.levels[y * grey.width + x])
+    for (next_x, next_y) in [(x - 1, y), (x + 1, y), (x, y - 1), (x, y + 1)] {
+      if grey.index(next_x, next_y) is some(next) and dark[next] {
+        dark[next] = false
+        frontier.push_back((next_x, next_y))
+      }
+    }
+  }
+
+  spot
+}
+
+pub fn find(image: Image) -> List<Target> {
+  grey = Grey.new(image)
+  paper = grey.paper_level()
+  diameter = max(min_diameter, F64(min(grey.width, grey.height)) * min_diameter_share)
+  min_area = pi / 4 * diameter * diameter
+
+  // Half of the paper's level is about a fifth of its light, which is darker than most shadows.
+  var dark = grey.levels.map(level => 2 * Int(level) < paper)
+  var targets = List<Target>()
+  for start in 0..dark.size {
+    if not dark[start] { continue }
+    spot = take_spot(grey, edit dark, start)
+    if spot.area >= min_area and spot.is_solid_and_compact() and spot.is_on_clear_paper(grey) {
+      targets.push(Target { centre: spot.centre(), area: spot.area })
+    }
+  }
+
+  targets
+}

@@ -1,0 +1,48 @@
+import random
+import ./cameras { painted }
+
+// Searches a photo of paper that's inked where `is_inked` says, given an offset from 30,25.
+fn find_in(is_inked: fn(Int, Int) -> Bool, paper: u8 = 230, ink: u8 = 30) -> List<Target> {
+  find(painted(60, 50, (x, y) => [if is_inked(x - 30, y - 25) { ink } else { paper }; 3]).image)
+}
+
+fn in_disc(x: Int, y: Int) -> Bool { x * x + y * y <= 36 }
+
+test "finds the centre and area of a disc, in bright light or dim" {
+  (paper, ink) = each((u8(230), u8(30)), (u8(255), u8(120)), (u8(40), u8(5)))
+  expect find_in(in_disc, paper, ink) == [Target { centre: vec2(30, 25), area: 113 }]
+}
+
+test "finds a square, however it's turned, and a disc that's seen at a slant" {
+  expect find_in((x, y) => 0 <= x < 10 and 0 <= y < 10)
+    == [Target { centre: vec2(34.5, 29.5), area: 100 }]
+  expect find_in((x, y) => x.abs() + y.abs() <= 7).size == 1
+  expect find_in((x, y) => 4 * (x + y) * (x + y) + (x - y) * (x - y) <= 250).size == 1
+}
+
+test "passes over dust, strokes, rings and triangles" {
+  expect find_in((x, y) => x.abs() <= 1 and y.abs() <= 1) == []
+  expect find_in((x, y) => x.abs() <= 12 and y.abs() <= 2) == []
+  expect find_in((x, y) => 36 < x * x + y * y <= 100) == []
+  expect find_in((x, y) => x >= -5 and y >= -5 and x + y <= 6) == []
+}
+
+test "passes over a disc that's faint, crowded, or cut by the photo's edge" {
+  expect find_in(in_disc, ink: 120) == []
+  expect find_in((x, y) => in_disc(x, y) or x == 9) == []
+  expect find_in((x, y) => in_disc(x + 26, y)) == []
+}
+
+test "a blank photo has no targets" {
+  is_black = each(true, false)
+  expect find_in((_, _) => is_black, ink: 0) == []
+  expect find(painted(1, 1, (_, _) => [0; 3]).image) == []
+}
+
+test "whatever the photo, a target is inside it" (seed: u32, darkness: u8) {
+  var rng = random.new(seed)
+  blocks = List.filled_by(120, _ => rng.below(512) < darkness)
+  for target in find_in((x, y) => blocks[(y + 25) / 5 * 12 + (x + 30) / 5]) {
+    expect 0 < target.centre.x < 59 and 0 < target.centre.y < 49
+  }
+}
