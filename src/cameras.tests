@@ -46,3 +46,19 @@ pub fn painted(width: ppm.Side, height: ppm.Side, paint: fn(Int, Int) -> [u8; 3]
 
   Photo.new(ppm.read(file))
 }
+
+// A photo of the sheet on a dark table, with a disc of ink at each of these centres and radii.
+pub fn Camera.shoot(self, discs: [(Vec2<F64>, F64)]) -> Photo {
+  var levels = List.filled(photo_side * photo_side, u8(50))
+  for row in 0..80 * 4 {
+    for column in 0..60 * 4 {
+      spot = vec2(F64(column) + 0.5, F64(row) + 0.5) / 4
+      is_inked = discs.any(((centre, radius)) => (spot - centre).length() < radius)
+      at = @see(spot).map(it => it.round())
+      index = (at.y * F64(photo_side) + at.x).to_int() else panic("it's in view")
+      levels[index] = if is_inked { 25 } else { u8(240 - row / 5) }
+    }
+  }
+
+  painted(photo_side, photo_side, (x, y) => [levels[y * photo_side + x]; 3])
+}

@@ -54,3 +54,8 @@ pub fn Homography.reprojection_errors(self, printed: Quad, seen: Quad) -> [F64; 
     (landed - seen.marks[i].vector()).length()
   })
 }
+
+// Returns how many of the photo's pixels a square millimetre covers, at a spot that's in view.
+pub fn Homography.area_scale(self, on_sheet: Vec2<F64>) -> F64 {
+  @matrix.determinant() / @depth(on_sheet).powi(3)
+}

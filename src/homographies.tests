@@ -49,3 +49,11 @@ test "any accepted marks can be fitted, at any scale" (seed: u32) {
     }
   }
 }
+
+test "the area scale is that of a tiny square in the camera's view" (camera: Camera) {
+  spot = vec2(50.0, 10.0)
+  across = camera.see(spot + vec2(1e-4, 0)) - camera.see(spot)
+  down = camera.see(spot + vec2(0, 1e-4)) - camera.see(spot)
+  scale = fit(sheet.printed, camera.marks()).area_scale(spot)
+  expect scale.is_near(across.cross(down) * 1e8, 1e-4)
+}

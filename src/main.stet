@@ -8,7 +8,9 @@ import ./homographies { Homography }
 import ./photos { Photo }
 import ./ppm
 import ./quads { Coordinate, Point, Quad }
+import ./search
 import ./sheets { Amount, Dimensions, Resolution, Sheet }
+import ./targets
 
 // The one way in which the program changes a file is by saving the picture.
 claim never uses files except [files.read, save]
@@ -22,7 +24,7 @@ data Options {
   sheet: Dimensions,     // the sheet's size in millimetres
   inset: Coordinate?,    // how far each printed mark is from the sheet's edges
   printed: FourPoints?,  // or else where the marks are printed, in millimetres
-  marks: FourPoints,     // where the marks are in the photo, in pixels
+  marks: FourPoints?,    // where the marks are in the photo, in pixels (searched for by default)
   dpi: Amount?,          // the picture's pixels per inch
   px_per_mm: Amount?,    // or else its pixels per millimetre
   grid: grids.Spacing?,  // draw a grid with lines this far apart
@@ -75,6 +77,13 @@ fn read_photo(path: Path) -> Photo {
 fn check_marks(points: FourPoints) -> Quad {
   Quad.new(as_array(points)) catch problem {
     fail Failure { cause: :refused, message: "the marks are refused: {problem.message}" }
+  }
+}
+
+fn find_marks(photo: Photo, sheet: Sheet) -> Quad {
+  search.choose_marks(targets.find(photo.image), sheet.printed) else fail Failure {
+    cause: :refused,
+    message: "four matching corner marks weren't found, so give their positions with --marks",
   }
 }
 
@@ -131,7 +140,7 @@ fn report(header: ppm.Header, marks: Quad, errors: [F64; 4]) -> Text {
 fn run(options: Options) {
   sheet = options.layout() catch e { fail Failure { cause: :bad_input, message: e.message() } }
   photo = read_photo(options.photo.path())
-  marks = check_marks(options.marks)
+  marks = if options.marks is some(given) { check_marks(given) } else { find_marks(photo, sheet) }
   homography = homographies.fit(sheet.printed, marks)
   plan = make_plan(options, photo, homography)
   save(plan, options.photo.path(), options.out.path()) catch io.Error(e) {

@@ -1,7 +1,9 @@
 // These tests run the real main on a simulated machine.
 import server/scenarios {
   CommandResult, check_all_or_nothing, check_concurrent, read_file, read_file_bytes, run_command,
+  write_file,
 }
+import ./cameras
 
 // A photo of 3 by 2 pixels, whose samples are letters so that they're easy to compare.
 const photo = "P6\n3 2\n255\nabcdefghijklmnopqr"
@@ -59,6 +61,27 @@ test "draws a grid if it's asked to" with scenarios {
     original = ppm.read(photo).samples
     changed = List.filled_by(6, pixel => samples[pixel * 3] != original[pixel * 3])
     expect changed == [true, true, true, true, false, true]
+  })
+}
+
+test "searches for the marks if they aren't given" with scenarios {
+  with_tool(() => {
+    dots = cameras.painted(40, 50, (x, y) => {
+      is_inked = (5 <= x < 11 or 29 <= x < 35) and (5 <= y < 11 or 39 <= y < 45)
+      [if is_inked { 'A' } else { 240 }; 3]
+    })
+
+    file = concat([dots.image.header.encode(), ppm.encode_samples(dots.image.samples, 255)])
+    write_file("dots", file)
+    outcome = run_command("dots --sheet 20x25 --inset 4 --px-per-mm 2 -o out")
+    expect outcome.stderr.contains("bottom right mark at 31.5,41.5: reprojection error 0.000000 px")
+    expect read_file_bytes("out") == file
+
+    expect_failure(
+      "in --sheet 3x2 --inset 0 --px-per-mm 1",
+      1,
+      "four matching corner marks weren't found, so give their positions with --marks",
+    )
   })
 }
 
