@@ -148,6 +148,9 @@ fn run(options: Options) {
   }
 
   io.print_error(report(plan.header, marks, homography.reprojection_errors(sheet.printed, marks)))
+  if marks.looks_sideways(sheet.printed) {
+    io.print_error("warning: the sheet seems to lie on its side. If so, this picture is stretched.")
+  }
 }
 
 fn main() -> u8 {

@@ -85,6 +85,14 @@ test "searches for the marks if they aren't given" with scenarios {
   })
 }
 
+test "warns of a sheet that seems to lie on its side" with scenarios {
+  with_tool(() => {
+    outcome = run_command("{flat} --sheet 2x3 -o out")
+    expect outcome.exit_code == 0
+    expect outcome.stderr.ends_with("seems to lie on its side. If so, this picture is stretched.\n")
+  })
+}
+
 table BadMarks | places: Str       | reason: Str {
   in_line      | "0,0 1,0 2,0 0,1" | "three of them are nearly in a line"
   crossed      | "0,0 2,0 0,1 2,1" | "they would fold the sheet, since they don't go around it in turn"

@@ -133,6 +133,23 @@ pub fn Quad.new(marks: [Point; 4]) -> Quad {
   Quad { marks }
 }
 
+// The marks' width over their height.
+fn Quad.aspect(self) -> F64 {
+  [a, b, c, d] = @marks
+  (a.vector_to(b).length() + d.vector_to(c).length())
+    / (a.vector_to(d).length() + b.vector_to(c).length())
+}
+
+// Marks whose aspect is off by less than this factor are put down to a hand-held camera's tilt.
+const max_tilt_stretch = 1.3
+
+// Whether these marks look more like the printed ones on their side than upright. A steep tilt can
+// look the same, so it's no ground for refusing them.
+pub fn Quad.looks_sideways(self, printed: Quad) -> Bool {
+  stretch = @aspect() / printed.aspect()
+  (@aspect() > 1) != (printed.aspect() > 1) and max(stretch, 1 / stretch) > max_tilt_stretch
+}
+
 // Marks that are mixed up never get through: four marks are accepted in one order at most.
 pub proof fn only_one_order(first: Quad, second: Quad) {
   require every mark in first.marks { second.marks.has(mark) }

@@ -53,3 +53,14 @@ test "one order of a tilted sheet's marks is accepted" (shifts: [(u8, u8); 4]) {
     expect (problem(arrays.map(order, i => places[i])) is none) == (order == [0, 1, 2, 3])
   }
 }
+
+fn box(width: F64, height: F64) -> Quad {
+  Quad.new(marks([(0, 0), (width, 0), (width, height), (0, height)]))
+}
+
+test "a sheet on its side is told from one that's tilted or nearly square" {
+  expect box(400, 270).looks_sideways(box(27, 40))
+  expect box(270, 400).looks_sideways(box(40, 27))
+  expect not box(270, each(280.0, 400.0, 700.0)).looks_sideways(box(27, 40))
+  expect not box(105, 100).looks_sideways(box(100, 105))
+}
