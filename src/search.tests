@@ -36,6 +36,14 @@ test "a speck or a weight outside the marks isn't taken for one" {
   expect choose_marks([stray] + corners, sheet.printed) == sheet.printed
 }
 
+test "a colour chart's patches don't stand in for the marks when one is hidden" {
+  var corners = sheet.printed.marks.map(mark => target(F64(mark.x), F64(mark.y), 100))
+  chart = [target(20, 20, 20), target(40, 20, 20), target(40, 50, 20), target(20, 50, 20)]
+  expect choose_marks(corners + chart, sheet.printed) == sheet.printed
+  _ = corners.remove(each(0..4))
+  expect choose_marks(corners + chart, sheet.printed) is none
+}
+
 test "too few targets, or targets in a line, give no marks" {
   count = each(0..6)
   in_line = List.filled_by(count, i => target(F64(i) * 20, F64(i) * 10, 100))
