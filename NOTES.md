@@ -23,3 +23,18 @@
    height times three samples.
 6. Colours are blended in linear light, and every written sample is from 0 to the output's maxval.
 7. A run never harms my photo, and one that's refused writes nothing.
+
+## Other rules that a user would notice
+- A pixel's source is that of its centre. The photo ends half a pixel past its outer pixels'
+  centres, and the margin is a straight-line distance from there.
+- A source within the margin takes the colour of the photo's nearest edge.
+- A spot beyond the horizon is refused like one at infinity, whatever the margin.
+- Printed marks have to be on the sheet, and follow the same rules of order as those in the photo.
+- Sizes and resolutions have at most six decimal places, and marks are rounded to six. None may be
+  over ten billion, and neither side of a PPM may be over 2,147,483,647 pixels.
+- A photo is refused if a sample is above its maxval, or if anything follows its last sample.
+- A grid line is one pixel wide, in the pixel that its millimetre falls in.
+- The search passes over spots that are under 5 pixels across, or under 1/200 of the photo's shorter
+  side, and those that aren't darker than half the paper's level.
+- If the marks look wide where the sheet is tall, or the reverse, there's a warning. The picture is
+  still written, since a steep tilt looks the same.
