@@ -1,9 +1,8 @@
 // A pinhole camera for the tests. It turns the sheet in space, and shares nothing with the fit.
-import arrays
 import vectors { Vec2, vec2 }
 import ./photos { Photo }
 import ./ppm
-import ./quads { Point, Quad }
+import ./quads { Point, Quad, per_corner }
 import ./sheets { Dimensions, Sheet }
 
 // The sheet that it looks at.
@@ -30,11 +29,11 @@ pub fn Camera.see(self, on_sheet: Vec2<F64>) -> Vec2<F64> {
 }
 
 pub fn quad_of(places: [Vec2<F64>; 4]) -> Quad {
-  Quad.new(arrays.map(places, at => Point.near(at) else panic("it's in range")))
+  Quad.new(per_corner(i => Point.near(places[i]) else panic("it's in range")))
 }
 
 pub fn Camera.marks(self) -> Quad {
-  quad_of(arrays.map(sheet.printed.marks, mark => @see(mark.vector())))
+  quad_of(per_corner(i => @see(sheet.printed.marks[i].vector())))
 }
 
 // Makes an 8-bit photo from each pixel's samples.

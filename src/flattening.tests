@@ -1,7 +1,6 @@
-import arrays
 import random
 import ./cameras { Camera, painted, photo_side, quad_of, sheet }
-import ./quads { Quad }
+import ./quads { Quad, per_corner }
 
 fn at_resolution(pixels: sheets.Amount) -> Settings {
   Settings { resolution: Resolution { pixels, per: :millimetre }, maxval: 255 }
@@ -90,7 +89,7 @@ fn refusal_by_every_pixel(homography: Homography, margin: F64) -> Refusal? {
 test "the corners refuse just what a look at every pixel would" {
   var rng = random.new(1), accepted = 0, infinite = 0, outside = 0
   for _ in 0..20_000 {
-    places = arrays.map([0, 1, 2, 3], _ => vec2(rng.float(), rng.float()) * 240)
+    places = per_corner(_ => vec2(rng.float(), rng.float()) * 240)
     homography = homographies.fit(sheet.printed, quad_of(places) catch _ { continue })
     settings = Settings { ..at_resolution(0.25), margin: rng.float() * 50 }
     expected = refusal_by_every_pixel(homography, settings.margin)

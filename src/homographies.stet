@@ -1,8 +1,7 @@
 // The perspective map from millimetres on a sheet to pixels in its photo.
-import arrays
 import vectors { Vec2, Vec3, vec3 }
 import extra/space { Mat3 }
-import ./quads { Quad }
+import ./quads { Quad, per_corner }
 
 // The matrix works on offsets from the first mark, which keeps it well conditioned. Its third
 // coordinate is a point's depth in front of the camera, as a multiple of that mark's.
@@ -10,7 +9,7 @@ pub type Homography { matrix: Mat3<F64>, sheet_origin: Vec2<F64>, photo_origin: 
 
 // Returns the matrix that takes the unit square's corners to the marks' offsets from the first.
 fn from_unit_square(quad: Quad) -> Mat3<F64> {
-  [_, across, opposite, down] = arrays.map(quad.marks, mark => quad.marks[0].vector_to(mark))
+  [_, across, opposite, down] = per_corner(i => quad.marks[0].vector_to(quad.marks[i]))
 
   // These depths put the square's last corner on the opposite mark. They come from Cramer's rule,
   // whose divisor isn't 0 because no three marks are in a line.
@@ -49,7 +48,7 @@ pub fn Homography.to_photo(self, on_sheet: Vec2<F64>) -> Vec2<F64>? {
 
 // Returns how many pixels each printed mark lands from where it was seen.
 pub fn Homography.reprojection_errors(self, printed: Quad, seen: Quad) -> [F64; 4] {
-  arrays.map([0, 1, 2, 3], i => {
+  per_corner(i => {
     landed = @to_photo(printed.marks[i].vector()) else panic("marks are in front of the camera")
     (landed - seen.marks[i].vector()).length()
   })

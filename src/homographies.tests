@@ -10,7 +10,7 @@ test "four marks give the camera's view of the whole sheet" (camera: Camera, x: 
 
 test "the printed marks needn't make a rectangle" (camera: Camera) {
   places = [vec2(3.0, 9.0), vec2(50.0, 4.0), vec2(58.0, 61.0), vec2(11.0, 77.0)]
-  homography = fit(quad_of(places), quad_of(arrays.map(places, at => camera.see(at))))
+  homography = fit(quad_of(places), quad_of(per_corner(i => camera.see(places[i]))))
   seen = homography.to_photo(vec2(60, 80)) else panic("it's in view")
   expect (seen - camera.see(vec2(60, 80))).length() < 1e-5
 }
@@ -32,8 +32,7 @@ test "an error is the distance from where a mark lands to where it was seen" {
 // Makes a quad of any accepted shape, by trying random ones.
 fn random_quad(edit rng: random.Rng, size: F64, origin: F64) -> Quad {
   loop {
-    places =
-      arrays.map([0, 1, 2, 3], _ => vec2(rng.float(), rng.float()) * size + vec2(origin, origin))
+    places = per_corner(_ => vec2(rng.float(), rng.float()) * size + vec2(origin, origin))
     return quad_of(places) catch _ { continue }
   }
 }

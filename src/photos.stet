@@ -1,6 +1,5 @@
 // A photo as light. The centre of its top left pixel is at 0,0, and that pixel reaches half a pixel
 // to each side.
-import arrays
 import colors
 import shading { Rgb, rgb }
 import vectors { Vec2, vec2 }
@@ -51,12 +50,14 @@ pub fn Photo.distance_outside(self, at: Vec2<F64>) -> F64 {
   (at - at.max(vec2(-0.5, -0.5)).min(far_corner)).length()
 }
 
+fn nearest_sample(level: F32, maxval: Maxval) -> u16 {
+  u16((F64(level) * F64(maxval)).round().to_int_clamped(0, maxval))
+}
+
 // Converts light to the nearest sRGB samples.
 pub fn to_samples(light: Rgb, maxval: Maxval) -> [u16; 3] {
   claim every sample in result { sample <= maxval }
 
-  encoded = light.to_srgb()
-  arrays.map([encoded.r, encoded.g, encoded.b], level => {
-    u16((F64(level) * F64(maxval)).round().to_int_clamped(0, maxval))
-  })
+  Rgb { r, g, b } = light.to_srgb()
+  [nearest_sample(r, maxval), nearest_sample(g, maxval), nearest_sample(b, maxval)]
 }

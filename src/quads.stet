@@ -39,6 +39,9 @@ pub fn Point.vector_to(self, other: Point) -> Vec2<F64> {
   vec2(F64(other.x - @x), F64(other.y - @y))
 }
 
+// Makes a value for each corner from its number, which counts clockwise from 0 at the top left.
+pub fn per_corner<T>(make: fn(Int) -> T) -> [T; 4] { [make(0), make(1), make(2), make(3)] }
+
 // Three marks are nearly in a line if their triangle is over this many times as long as it's high.
 const max_slenderness = 100
 

@@ -1,7 +1,5 @@
-import arrays
-
 fn marks(places: [(F64, F64); 4]) -> [Point; 4] {
-  arrays.map(places, ((x, y)) => Point.near(vec2(x, y)) else panic("it's in range"))
+  per_corner(i => Point.near(vec2(places[i].0, places[i].1)) else panic("it's in range"))
 }
 
 fn problem(places: [(F64, F64); 4]) -> Problem? {
@@ -44,13 +42,13 @@ test "the furthest marks don't overflow, and further ones are out of range" {
 
 test "one order of a tilted sheet's marks is accepted" (shifts: [(u8, u8); 4]) {
   corners = [(0, 0), (1000, 0), (1000, 1400), (0, 1400)]
-  places = arrays.map([0, 1, 2, 3], i => {
+  places = per_corner(i => {
     (F64(corners[i].0 + shifts[i].0), F64(corners[i].1 + shifts[i].1))
   })
 
   for code in 0..256 {
     order = [code / 64, code / 16 % 4, code / 4 % 4, code % 4]
-    expect (problem(arrays.map(order, i => places[i])) is none) == (order == [0, 1, 2, 3])
+    expect (problem(per_corner(i => places[order[i]])) is none) == (order == [0, 1, 2, 3])
   }
 }
 

@@ -1,9 +1,8 @@
 // Chooses the corner marks from a photo's dark targets. They're the outermost four that are all the
 // same size on the sheet.
-import arrays
 import vectors { vec2 }
 import ./homographies
-import ./quads { Point, Quad }
+import ./quads { Point, Quad, per_corner }
 import ./targets { Target }
 
 // In the photo, a near mark may have this many times the area of a far one.
@@ -28,8 +27,8 @@ data Outline { corners: [Target; 4] }
 fn Outline.around(group: [Target]) -> Outline {
   require not group.is_empty()
 
-  corners = arrays.map(diagonals, diagonal => {
-    group.max_by(target => target.centre.dot(diagonal)) else panic("the group isn't empty")
+  corners = per_corner(i => {
+    group.max_by(target => target.centre.dot(diagonals[i])) else panic("the group isn't empty")
   })
 
   Outline { corners }
@@ -42,13 +41,13 @@ fn Outline.enclosed_area(self) -> F64 {
 
 // Returns the corners, if they could be the sheet's marks.
 fn Outline.as_marks(self, printed: Quad) -> Quad? {
-  points = arrays.map(@corners, corner => Point.near(corner.centre) else panic("it's in the photo"))
+  points = per_corner(i => Point.near(@corners[i].centre) else panic("it's in the photo"))
   seen = Quad.new(points) catch _ { return none }
 
   // If a mark is hidden, some other spot takes its place. That suggests a tilt which the sizes of
   // the four don't bear out.
   homography = homographies.fit(printed, seen)
-  true_areas = arrays.map([0, 1, 2, 3], i => {
+  true_areas = per_corner(i => {
     @corners[i].area / homography.area_scale(printed.marks[i].vector())
   })
 
