@@ -138,8 +138,12 @@ table BadOptions  | arguments: Str              | message: Str {
   two_layouts     | "--printed 0,0 3,0 3,2 0,2" | "give either --inset or --printed"
   no_pixels       | "--px-per-mm 0.4"           | "at that resolution, a side of the sheet is less than one pixel"
   wide_inset      | "--inset 1"                 | "the inset has to be less than half of the sheet's width and height"
+  negative_inset  | "--inset -1"                | "a printed mark is off the sheet"
+  thin_sheet      | "--sheet 300x2"             | "the printed marks are refused: three of them are nearly in a line"
   zero_resolution | "--px-per-mm 0"             | "--px-per-mm"
   flat_sheet      | "--sheet 3x0"               | "--sheet has to be a width and a height in millimetres"
+  one_length      | "--sheet 3"                 | "--sheet has to be a width and a height in millimetres"
+  one_coordinate  | "--marks 0 2,0 2,1 0,1"     | "--marks has to be X,Y for each mark"
   not_a_number    | "--marks nan,0 2,0 2,1 0,1" | "--marks has to be X,Y for each mark"
   negative_margin | "--margin -1"               | "--margin: can't be negative"
   large_maxval    | "--maxval 65536"            | "--maxval"

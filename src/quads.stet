@@ -79,7 +79,7 @@ spec fn is_nearer_top_left(a: Point, b: Point) -> Bool {
     or (a.x.units + a.y.units == b.x.units + b.y.units and a.y < b.y)
 }
 
-spec fn is_acceptable(a: Point, b: Point, c: Point, d: Point) -> Bool {
+pub spec fn is_acceptable(a: Point, b: Point, c: Point, d: Point) -> Bool {
   is_clear_right_turn(a, b, c)
     and is_clear_right_turn(b, c, d)
     and is_clear_right_turn(c, d, a)

@@ -71,6 +71,11 @@ pub fn Resolution.pixels_in(self, length: Amount) -> Side {
 
 // The marks are in millimetres from the sheet's top left corner.
 pub type Sheet { pub readonly size: Dimensions, pub readonly printed: Quad }
+  claim every mark in @printed.marks { is_on_sheet(mark, @size) }
+
+spec fn is_on_sheet(mark: Point, size: Dimensions) -> Bool {
+  0 <= mark.x.units <= size.width.units and 0 <= mark.y.units <= size.height.units
+}
 
 pub type LayoutError = mark_off_sheet | inset_too_large | bad_marks(quads.Problem)
 
@@ -83,6 +88,11 @@ pub fn LayoutError.message(self) -> Text {
 }
 
 pub fn Sheet.new(size: Dimensions, marks: [Point; 4]) -> Sheet {
+  claim succeeds
+    == ((every mark in marks { is_on_sheet(mark, size) })
+      and quads.is_acceptable(marks[0], marks[1], marks[2], marks[3]))
+  claim if succeeds { result.size == size and result.printed.marks == marks }
+
   if not marks.all(mark => 0 <= mark.x <= size.width and 0 <= mark.y <= size.height) {
     fail LayoutError.mark_off_sheet
   }
@@ -93,6 +103,24 @@ pub fn Sheet.new(size: Dimensions, marks: [Point; 4]) -> Sheet {
 
 // A sheet whose marks are each this many millimetres in from the two nearest edges.
 pub fn Sheet.with_inset(size: Dimensions, inset: Coordinate) -> Sheet {
+  spec across = size.width.units - 2 * inset.units
+  spec down = size.height.units - 2 * inset.units
+
+  // An inset is refused only if it's negative, or leaves the marks no room or nearly in a line.
+  claim succeeds
+    == (inset >= 0
+      and across > 0
+      and down > 0
+      and 100 * across * down >= across * across + down * down)
+  claim if succeeds {
+    [top_left, top_right, bottom_right, bottom_left] = result.printed.marks
+    result.size == size
+      and every mark in [top_left, top_right] { mark.y == inset }
+      and every mark in [top_left, bottom_left] { mark.x == inset }
+      and every mark in [top_right, bottom_right] { size.width - mark.x == inset }
+      and every mark in [bottom_left, bottom_right] { size.height - mark.y == inset }
+  }
+
   if inset < 0 { fail LayoutError.mark_off_sheet }
   if inset * 2 >= min(size.width, size.height) { fail LayoutError.inset_too_large }
   right = size.width - inset

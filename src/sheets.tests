@@ -40,3 +40,23 @@ test "printed marks have to be on the sheet, and in order" {
     :anticlockwise
   )
 }
+
+test "a printed mark may be on any edge, and not a millionth past it" {
+  corners = [at(0, 0), at(290, 0), at(290, 420), at(0, 420)]
+  expect Sheet.new(size, corners).printed.marks == corners
+
+  (corner, moved) = each(
+    (0, at(-0.000001, 0)),
+    (1, at(290, -0.000001)),
+    (2, at(290.000001, 420)),
+    (3, at(0, 420.000001)),
+  )
+  var marks = copy corners
+  marks[corner] = moved
+  expect Sheet.new(size, marks) fails :mark_off_sheet
+}
+
+test "an inset that leaves the marks nearly in a line is refused" {
+  expect Sheet.with_inset(size, 144.3) succeeds
+  expect Sheet.with_inset(size, 144.4) fails :bad_marks(:nearly_in_line)
+}
