@@ -1,4 +1,5 @@
 // Reads and writes binary PPM (P6) pictures.
+import ./ppm_format as format { stored_sample, stored_size }
 
 // Netpbm and the programs that follow it keep a picture's width and height in 32-bit integers.
 pub const max_side = 2_147_483_647
@@ -6,6 +7,10 @@ pub const max_side = 2_147_483_647
 pub type Side = Int where 1 <= it <= max_side
 pub type Maxval = Int where 1 <= it <= 65535
 pub data Header { width: Side, height: Side, maxval: Maxval }
+
+pub spec fn Header.matches(self, layout: format.Layout) -> Bool {
+  @width == layout.width and @height == layout.height and @maxval == layout.maxval
+}
 
 // The samples are red, green and blue for each pixel, row by row from the top left.
 pub type Image { pub readonly header: Header, pub readonly samples: List<u16> }
@@ -25,28 +30,23 @@ pub table Error   | message: Str {
 const whitespace = ascii_set(" \t\n\r\u{b}\u{c}")
 const digits = ascii_set("0123456789")
 
-// What the format says that a raster holds: a byte for each sample, or two, with the high one
-// first.
-pub spec fn stored_size(maxval: Int) -> Int {
-  if maxval < 256 { 1 } else { 2 }
-}
-
-pub spec fn stored_sample(raster: [u8], maxval: Int, index: Int) -> Int {
-  if maxval < 256 {
-    Int(raster.get(index) else 0)
-  } else {
-    Int(raster.get(2 * index) else 0) * 256 + Int(raster.get(2 * index + 1) else 0)
-  }
-}
-
 // Moves past a comment, if one starts here, and stops at the line break that ends it.
 fn skip_comment(file: [u8], edit at: Size) {
+  claim at == if file.get(old at) == '#' { format.line_end(file, old at) } else { old at }
+
   if file.get(at) != '#' { return }
-  while file.get(at) is some(byte) and byte != '\n' and byte != '\r' { at += 1 }
+  while file.get(at) is some(byte) and byte != '\n' and byte != '\r' {
+    invariant format.line_end(file, at) == format.line_end(file, old at)
+
+    at += 1
+  }
 }
 
 // Moves past one byte of whitespace, and any comment before it. Returns false if there's none.
 fn skip_separator(file: [u8], edit at: Size) -> Bool {
+  claim format.separator_end(file, old at) == if result { some(at) } else { none }
+  claim result or at == old at or (at == file.size and file.get(old at) == '#')
+
   skip_comment(file, edit at)
   byte = file.get(at) else return false
   if not whitespace.has(byte) { return false }
@@ -56,8 +56,20 @@ fn skip_separator(file: [u8], edit at: Size) -> Bool {
 
 // Reads a number that follows whitespace. Returns none if it's too large for an Int.
 fn read_number(file: [u8], edit at: Size) -> Int? {
+  spec field = format.field_at(file, old at)
+  claim succeeds == (field is not none)
+  claim if succeeds {
+    field is some(found)
+      and at == found.end
+      and if result is some(number) { number == found.value } else { found.value >= 1 << 63 }
+  }
+
   if not skip_separator(file, edit at) { fail Error.bad_header }
-  while skip_separator(file, edit at) {}
+  while skip_separator(file, edit at) {
+    invariant format.gap_end(file, at) == format.gap_end(file, old at)
+    invariant old at < at <= file.size
+  }
+
   start = at
   at = file.skip(start, digits)
   if at == start { fail Error.bad_header }
@@ -66,6 +78,11 @@ fn read_number(file: [u8], edit at: Size) -> Int? {
 
 // Returns the header, and the position of the raster that follows it.
 fn read_header(file: [u8]) -> (Header, Size) {
+  claim succeeds == (format.layout(file) is some(layout) and layout.is_in_range())
+  claim if succeeds {
+    format.layout(file) is some(layout) and result.0.matches(layout) and result.1 == layout.start
+  }
+
   if not file.starts_with("P6") { fail Error.not_binary_ppm }
   var at: Size = 2
   width = Side.of(read_number(file, edit at) else fail Error.bad_side) else fail Error.bad_side
@@ -77,12 +94,7 @@ fn read_header(file: [u8]) -> (Header, Size) {
 }
 
 fn read_raster(header: Header, raster: [u8]) -> Image {
-  spec count = header.width * header.height * 3
-
-  // A raster is accepted exactly when it has the right size and no sample is above the maxval.
-  claim succeeds
-    == (raster.size == count * stored_size(header.maxval)
-      and every i in 0..count { stored_sample(raster, header.maxval, i) <= header.maxval })
+  claim succeeds == format.is_raster(raster, header.width * header.height * 3, header.maxval)
   claim if succeeds {
     result.header == header
       and every i, sample in result.samples { sample == stored_sample(raster, header.maxval, i) }
@@ -103,7 +115,19 @@ fn read_raster(header: Header, raster: [u8]) -> Image {
 }
 
 pub fn read(file: [u8]) -> Image {
-  claim if succeeds { file.starts_with("P6") }
+  claim never panics
+  claim terminates
+  claim succeeds == format.is_ppm(file)
+
+  // The header's numbers are the file's, and the samples are all the rest of it.
+  claim if succeeds {
+    format.layout(file) is some(layout)
+      and result.header.matches(layout)
+      and file.size == layout.start + result.samples.size * stored_size(layout.maxval)
+      and every i, sample in result.samples {
+        sample == stored_sample(file[layout.start..], layout.maxval, i)
+      }
+  }
 
   (header, start) = read_header(file)
   read_raster(header, file[start..])

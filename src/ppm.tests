@@ -29,6 +29,7 @@ test "a damaged header is refused" {
 
 test "sizes and maxvals out of range are refused" {
   expect read("P6 {each("0 1", "1 0", "99999999999999999999 1")} 255 ") fails :bad_side
+  expect read("P6 1 {each("2147483648", "18446744073709551617")} 255 abc") fails :bad_side
   expect read("P6 1 1 {each("0", "65536", "99999999999999999999")} abcdef") fails :bad_maxval
 }
 
@@ -38,6 +39,8 @@ test "the samples have to be exactly those that the header promises" {
   expect read("P6 2147483647 2147483647 65535 abc") fails :too_few_samples
   expect read("P6 1 1 255 abc\n") fails :extra_bytes
   expect read("P6 1 1 98 abc") fails :above_maxval
+  expect read("P6 1 1 256 abcdefg") fails :extra_bytes
+  expect read(concat(["P6 1 1 256 ", [0, 0, 0, 0, 1, 1]])) fails :above_maxval
 }
 
 type SmallSide = Int where 1 <= it <= 5
