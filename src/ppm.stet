@@ -135,6 +135,36 @@ pub fn read(file: [u8]) -> Image {
 
 pub fn Header.encode(self) -> Text { "P6\n{@width} {@height}\n{@maxval}\n" }
 
+// Whatever follows a header that was written here, the file has its numbers, and the rest is
+// raster.
+pub proof fn header_reads_back(header: Header, file: [u8]) {
+  require file.starts_with(header.encode())
+  claim format.layout(file) is some(layout)
+    and header.matches(layout)
+    and layout.start == header.encode().size
+
+  height_at = 3 + decimal(header.width).size
+  maxval_at = height_at + 1 + decimal(header.height).size
+  field_reads_back(file, 2, header.width)
+  field_reads_back(file, height_at, header.height)
+  field_reads_back(file, maxval_at, header.maxval)
+}
+
+proof fn field_reads_back(file: [u8], at: Int, number: Int) {
+  spec end = at + 1 + decimal(number).size
+
+  require 0 <= at, end < file.size, 0 <= number <= max_side
+  require format.is_whitespace(file[at]), format.is_whitespace(file[end])
+  require appears_at(file, decimal(number), at + 1)
+
+  claim format.field_at(file, at) is some(field) and field.value == number and field.end == end
+
+  number_reads_back(number, 0)
+  number_reads_back_at(file, at + 1, number)
+  prove file[at + 1] == decimal(number)[0]
+  prove format.gap_end(file, at + 1) == at + 1
+}
+
 // Returns the bytes for a raster, or for any stretch of one.
 pub fn encode_samples(samples: [u16], maxval: Maxval) -> List<u8> {
   proved require every sample in samples { sample <= maxval }
