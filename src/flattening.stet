@@ -6,6 +6,7 @@ import ./grids
 import ./homographies { Homography }
 import ./photos { Photo }
 import ./ppm { Header, Maxval }
+import ./ppm_format
 import ./sheets { Dimensions, Resolution }
 
 // How many pixels outside the photo a source may be.
@@ -85,10 +86,19 @@ fn Plan.pixel(self, x: Size, y: Size) -> [u16; 3] {
   photos.to_samples(light, @header.maxval)
 }
 
+// The sample that belongs at this place in the raster.
+spec fn Plan.sample(self, index: Int) -> Int {
+  x = index / 3 % @header.width
+  y = index / 3 / @header.width
+  if index >= 0 and y < @header.height { @pixel(x, y)[index % 3] } else { 0 }
+}
+
 // Returns the samples of `count` pixels in reading order, starting with the one numbered `first`.
 fn Plan.samples(self, first: Size, count: Size) -> List<u16> {
+  proved require first + count <= @header.width * @header.height
   claim result.size == count * 3
   claim every sample in result { sample <= @header.maxval }
+  claim every i, sample in result { sample == @sample(first * 3 + i) }
 
   pixels = parallel.filled_by(count, i => {
     @pixel((first + i) % @header.width, (first + i) / @header.width)
@@ -107,4 +117,27 @@ pub fn Plan.write<E>(self, add: fn([u8]) fails E, batch_size: BatchSize = 1 << 1
   for first in 0..pixel_count by batch_size {
     add(ppm.encode_samples(@samples(first, min(batch_size, pixel_count - first)), @header.maxval))
   }
+}
+
+// Returns all that `write` passes on. It's here for its claims, since `write` can't make any about
+// the calls of `add`.
+pub fn Plan.written(self, batch_size: BatchSize) -> List<u8> {
+  spec start = @header.encode().size
+  spec count = @header.width * @header.height * 3
+
+  // It's the header, then each pixel's three samples in reading order, and nothing else.
+  claim result.starts_with(@header.encode())
+  claim ppm_format.is_raster(result[start..], count, @header.maxval)
+  claim every i in 0..count {
+    ppm_format.stored_sample(result[start..], @header.maxval, i) == @sample(i)
+  }
+
+  // Whoever reads it finds a valid PPM of the planned size.
+  claim ppm_format.is_ppm(result)
+  claim ppm_format.layout(result) is some(layout) and @header.matches(layout)
+
+  var file = List<u8>()
+  @write(bytes => file.extend(bytes), batch_size)
+  proof ppm.header_reads_back(@header, file)
+  file
 }

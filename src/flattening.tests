@@ -7,9 +7,7 @@ fn at_resolution(pixels: sheets.Amount) -> Settings {
 }
 
 fn picture(plan: Plan, batch_size: BatchSize = 1000) -> ppm.Image {
-  var file = List<u8>()
-  plan.write(bytes => file.extend(bytes), batch_size)
-  ppm.read(file)
+  ppm.read(plan.written(batch_size))
 }
 
 fn rectangle(left: F64, top: F64, right: F64, bottom: F64) -> Quad {
