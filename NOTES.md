@@ -28,7 +28,8 @@
 - A pixel's source is that of its centre. The photo ends half a pixel past its outer pixels'
   centres, and the margin is a straight-line distance from there.
 - A source within the margin takes the colour of the photo's nearest edge.
-- A spot beyond the horizon is refused like one at infinity, whatever the margin.
+- A spot beyond the horizon is refused like one at infinity, whatever the margin. So is one that's
+  too near the horizon for rounding to tell: under a billionth of the top left mark's depth.
 - Printed marks have to be on the sheet, and follow the same rules of order as those in the photo.
 - Sizes and resolutions have at most six decimal places, and marks are rounded to six. None may be
   over ten billion, and neither side of a PPM may be over 2,147,483,647 pixels.

@@ -70,6 +70,22 @@ test "no margin lets through a sheet that reaches the horizon" {
   ) fails Refusal.at_infinity
 }
 
+test "a row that's exactly on the horizon is refused, however its depth rounds" {
+  // The far side looks half as long, so the horizon is one side above the marks, where y is 0.5.
+  // With a side of 65, the depth there rounds to just over 0.
+  seen = quad_of([vec2(0, 0), vec2(10, 0), vec2(7.5, 5), vec2(2.5, 5)])
+  settings = Settings { ..at_resolution(1), margin: 1e300 }
+  size = Dimensions { width: 200, height: 401 }
+  for millimetres in 1..=200 {
+    side = F64(millimetres)
+    on_horizon = homographies.fit(rectangle(0, side + 0.5, side, 2 * side + 0.5), seen)
+    expect Plan.new(ramps, size, on_horizon, settings) fails Refusal.at_infinity
+
+    in_front = homographies.fit(rectangle(0, side + 0.499999, side, 2 * side + 0.499999), seen)
+    expect Plan.new(ramps, size, in_front, settings) succeeds
+  }
+}
+
 // The spec's rule, tried on every pixel of the sheet at one pixel to 4 mm.
 fn refusal_by_every_pixel(homography: Homography, margin: F64) -> Refusal? {
   var furthest = 0.0

@@ -38,11 +38,15 @@ fn Homography.depth(self, on_sheet: Vec2<F64>) -> F64 {
   @matrix.apply(Vec3.of(on_sheet - @sheet_origin, 1)).z
 }
 
+// Rounding can leave a spot that's exactly at infinity with a depth just over 0, so any depth under
+// this counts as 0. The marks themselves are never under 1e-8, since no three are nearly in a line.
+const min_depth = 1e-9
+
 // Returns where a spot on the sheet is in the photo, or none if it's sent to infinity or beyond.
 pub fn Homography.to_photo(self, on_sheet: Vec2<F64>) -> Vec2<F64>? {
   // A spot behind the camera has passed through infinity. `project` would bring it back from the
   // other side, where it could land inside the photo.
-  if @depth(on_sheet) <= 0 { return none }
+  if @depth(on_sheet) < min_depth { return none }
   (try @matrix.project(on_sheet - @sheet_origin)) + @photo_origin
 }
 

@@ -56,3 +56,14 @@ test "the area scale is that of a tiny square in the camera's view" (camera: Cam
   scale = fit(sheet.printed, camera.marks()).area_scale(spot)
   expect scale.is_near(across.cross(down) * 1e8, 1e-4)
 }
+
+test "no mark is taken for one at infinity, though the tilt is as steep as marks can make it" {
+  // In each, three marks are bunched at one end, and are only just out of line.
+  bunched_last =
+    quad_of([vec2(0, 0), vec2(592831, 567585), vec2(581374, 577664), vec2(574741, 583006)])
+  bunched_first =
+    quad_of([vec2(460394, 440632), vec2(486747, 415190), vec2(999994, 1e6), vec2(448323, 453400)])
+  homography = fit(bunched_last, bunched_first)
+  expect homography.depth(bunched_last.marks[2].vector()) < 1e-6
+  expect homography.reprojection_errors(bunched_last, bunched_first).all(error => error < 1)
+}
