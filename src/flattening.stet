@@ -5,7 +5,7 @@ import vectors { Vec2, vec2 }
 import ./grids
 import ./homographies { Homography }
 import ./photos { Photo }
-import ./ppm { Header, Maxval }
+import ./ppm { Header, Maxval, Side }
 import ./ppm_format
 import ./sheets { Dimensions, Resolution }
 
@@ -22,12 +22,70 @@ pub data Settings {
 // `outside_photo` holds the furthest source's distance, in pixels.
 pub type Refusal = at_infinity | outside_photo(F64)
 
+// The picture's pixels, laid over the photo.
+data Mapping { homography: Homography, resolution: Resolution, width: Side, height: Side }
+
+// Returns where on the sheet the centre of one of the picture's pixels is.
+fn Mapping.centre(self, x: Int, y: Int) -> Vec2<F64> {
+  claim if 0 <= x < @width and 0 <= y < @height { homographies.is_in_reach(result) }
+
+  (vec2(F64(x), F64(y)) + 0.5) * @resolution.millimetres_per_pixel()
+}
+
+// Returns where in the photo that pixel comes from.
+fn Mapping.source(self, x: Int, y: Int) -> Vec2<F64>? { @homography.to_photo(@centre(x, y)) }
+
+spec fn Mapping.has_every_source(self) -> Bool {
+  every y in 0..@height {
+    every x in 0..@width { @source(x, y) is not none }
+  }
+}
+
+spec fn Mapping.has_corners_within(self, photo: Photo, margin: F64) -> Bool {
+  every y in [0, @height - 1] {
+    every x in [0, @width - 1] {
+      @source(x, y) is some(source) and photo.distance_outside(source) <= margin
+    }
+  }
+}
+
+// Returns how far outside the photo the furthest source is, or none if one is at infinity.
+//
+// The corner pixels settle both. Depth is linear across the sheet, so if they're in front of the
+// camera then all the pixels are. Their sources are then the corners of a convex shape that holds
+// the others, and no point of that shape is further from the photo than all of its corners.
+fn Mapping.overhang(self, photo: Photo) -> F64? {
+  claim (result is not none) == @has_every_source()
+  claim if result is some(distance) {
+    distance >= 0
+      and every margin: Margin { @has_corners_within(photo, margin) == (distance <= margin) }
+  }
+
+  var furthest = 0.0
+  for y in [0, @height - 1] {
+    for x in [0, @width - 1] {
+      furthest = max(furthest, photo.distance_outside(try @source(x, y)))
+    }
+  }
+
+  prove every y in 0..@height {
+    every x in 0..@width { @source(x, y) is not none }
+  } by {
+    corners_suffice(self, x, y)
+  }
+
+  furthest
+}
+
 pub type Plan {
   photo: read Photo,
-  homography: Homography,
+  mapping: Mapping,
   settings: Settings,
   pub readonly header: Header,
 }
+  claim @mapping.width == @header.width and @mapping.height == @header.height
+  claim @mapping.has_every_source()
+  claim @mapping.has_corners_within(@photo, @settings.margin)
 
 pub fn Plan.new(
   photo: Photo,
@@ -41,43 +99,36 @@ pub fn Plan.new(
       and result.header.maxval == settings.maxval
   }
 
-  header = Header {
-    width: settings.resolution.pixels_in(size.width),
-    height: settings.resolution.pixels_in(size.height),
-    maxval: settings.maxval,
-  }
-
-  plan = Plan { photo, homography, settings, header }
-  overhang = plan.overhang() else fail Refusal.at_infinity
-  if overhang > settings.margin { fail Refusal.outside_photo(overhang) }
-  plan
-}
-
-// Returns where in the photo the centre of one of the picture's pixels comes from.
-fn Plan.source(self, x: Int, y: Int) -> Vec2<F64>? {
-  @homography.to_photo((vec2(F64(x), F64(y)) + 0.5) * @settings.resolution.millimetres_per_pixel())
-}
-
-// Returns how far outside the photo the furthest source is, or none if one is at infinity.
-//
-// The corner pixels settle both. Depth is linear across the sheet, so if they're in front of the
-// camera then all the pixels are. Their sources are then the corners of a convex shape that holds
-// the others, and no point of that shape is further from the photo than all of its corners.
-fn Plan.overhang(self) -> F64? {
-  var furthest = 0.0
-  for y in [0, @header.height - 1] {
-    for x in [0, @header.width - 1] {
-      furthest = max(furthest, @photo.distance_outside(try @source(x, y)))
+  // A picture whose size is allowed is refused exactly when the sources call for it.
+  claim if settings.resolution.pixels_in(size.width) returns width
+      and settings.resolution.pixels_in(size.height) returns height {
+    mapping = Mapping { homography, resolution: settings.resolution, width, height }
+    if not mapping.has_every_source() {
+      fails Refusal.at_infinity
+    } else if not mapping.has_corners_within(photo, settings.margin) {
+      fails Refusal.outside_photo(_)
+    } else {
+      succeeds
+        and identical(result.mapping, mapping)
+        and identical(result.settings, settings)
+        and identical(result.photo, photo)
     }
   }
 
-  furthest
+  width = settings.resolution.pixels_in(size.width)
+  height = settings.resolution.pixels_in(size.height)
+  mapping = Mapping { homography, resolution: settings.resolution, width, height }
+  overhang = mapping.overhang(photo) else fail Refusal.at_infinity
+  if overhang > settings.margin { fail Refusal.outside_photo(overhang) }
+  Plan { photo, mapping, settings, header: Header { width, height, maxval: settings.maxval } }
 }
 
 fn Plan.pixel(self, x: Size, y: Size) -> [u16; 3] {
+  proved require x < @header.width and y < @header.height
+  claim never panics
   claim every sample in result { sample <= @header.maxval }
 
-  source = @source(x, y) else panic("the plan has no pixel at infinity")
+  source = @mapping.source(x, y) else panic("the plan has no pixel at infinity")
   var light = @photo.light_at(source)
   if @settings.grid is some(spacing) {
     light = grids.overlay(light, x, y, spacing, @settings.resolution)
@@ -94,8 +145,9 @@ spec fn Plan.sample(self, index: Int) -> Int {
 }
 
 // Returns the samples of `count` pixels in reading order, starting with the one numbered `first`.
-fn Plan.samples(self, first: Size, count: Size) -> List<u16> {
-  proved require first + count <= @header.width * @header.height
+fn Plan.samples(self, first: Int, count: Size) -> List<u16> {
+  proved require 0 <= first and first + count <= @header.width * @header.height
+  claim never panics
   claim result.size == count * 3
   claim every sample in result { sample <= @header.maxval }
   claim every i, sample in result { sample == @sample(first * 3 + i) }
@@ -112,6 +164,9 @@ pub type BatchSize = Size where it > 0
 // Passes the PPM file to `add` a batch of pixels at a time, so a picture of any size fits in
 // memory.
 pub fn Plan.write<E>(self, add: fn([u8]) fails E, batch_size: BatchSize = 1 << 18) {
+  // No pixel stops it partway through the picture.
+  claim never panics
+
   add(@header.encode())
   pixel_count = @header.width * @header.height
   for first in 0..pixel_count by batch_size {
@@ -140,4 +195,22 @@ pub fn Plan.written(self, batch_size: BatchSize) -> List<u8> {
   @write(bytes => file.extend(bytes), batch_size)
   proof ppm.header_reads_back(@header, file)
   file
+}
+
+proof fn corners_suffice(mapping: Mapping, x: Int, y: Int) {
+  spec right = mapping.width - 1
+  spec bottom = mapping.height - 1
+
+  require 0 <= x <= right, 0 <= y <= bottom
+  require mapping.source(0, 0) is not none, mapping.source(right, 0) is not none
+  require mapping.source(0, bottom) is not none, mapping.source(right, bottom) is not none
+
+  claim mapping.source(x, y) is not none
+
+  homographies.in_view_between(
+    mapping.homography,
+    mapping.centre(0, 0),
+    mapping.centre(right, bottom),
+    mapping.centre(x, y),
+  )
 }

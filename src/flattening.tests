@@ -49,7 +49,7 @@ test "a source may be as far outside the photo as the margin, and no further" {
     homographies.fit(rectangle(0, 0, 8, 8), rectangle(x - 0.5, y - 0.5, x + 7.5, y + 7.5))
   plan = Plan.new(photo, size, homography, Settings { ..at_resolution(1), margin: 2.5 })
   expect picture(plan) == photo.image
-  expect plan.overhang() == 2.5
+  expect plan.mapping.overhang(photo) == 2.5
   expect Plan.new(photo, size, homography, Settings {
     ..at_resolution(1),
     margin: 2.49,

@@ -1,11 +1,19 @@
 // The perspective map from millimetres on a sheet to pixels in its photo.
-import vectors { Vec2, Vec3, vec3 }
+import vectors { Vec2, Vec3, vec2, vec3 }
 import extra/space { Mat3 }
 import ./quads { Quad, per_corner }
 
 // The matrix works on offsets from the first mark, which keeps it well conditioned. Its third
 // coordinate is a point's depth in front of the camera, as a multiple of that mark's.
-pub type Homography { matrix: Mat3<F64>, sheet_origin: Vec2<F64>, photo_origin: Vec2<F64> }
+pub type Homography { matrix: Matrix, sheet_origin: Origin, photo_origin: Origin }
+
+// No accepted marks come near these limits. They let a proof rule out overflow and NaN.
+type Matrix = Mat3<F64> where is_moderate(it.x) and is_moderate(it.y) and is_moderate(it.z)
+type Origin = Vec2<F64> where it.x.abs() <= 1e11 and it.y.abs() <= 1e11
+
+fn is_moderate(column: Vec3<F64>) -> Bool {
+  column.x.abs() <= 1e30 and column.y.abs() <= 1e30 and column.z.abs() <= 1e30
+}
 
 // Returns the matrix that takes the unit square's corners to the marks' offsets from the first.
 fn from_unit_square(quad: Quad) -> Mat3<F64> {
@@ -44,10 +52,44 @@ const min_depth = 1e-9
 
 // Returns where a spot on the sheet is in the photo, or none if it's sent to infinity or beyond.
 pub fn Homography.to_photo(self, on_sheet: Vec2<F64>) -> Vec2<F64>? {
+  claim if is_in_reach(on_sheet) { (result is not none) == @is_in_view(on_sheet) }
+  claim if is_in_reach(on_sheet) and result is some(seen) {
+    seen.x.abs() <= 1e59 and seen.y.abs() <= 1e59
+  }
+
   // A spot behind the camera has passed through infinity. `project` would bring it back from the
   // other side, where it could land inside the photo.
   if @depth(on_sheet) < min_depth { return none }
   (try @matrix.project(on_sheet - @sheet_origin)) + @photo_origin
+}
+
+// Every pixel of the largest picture, at the lowest resolution, is in reach.
+pub spec fn is_in_reach(on_sheet: Vec2<F64>) -> Bool {
+  on_sheet.x.abs() <= 1e17 and on_sheet.y.abs() <= 1e17
+}
+
+pub spec fn Homography.is_in_view(self, on_sheet: Vec2<F64>) -> Bool {
+  @depth(on_sheet) >= min_depth
+}
+
+// If an upright rectangle's corners are in view, so is all of it. That holds in floats too, since
+// rounding never puts two numbers in the opposite order.
+pub proof fn in_view_between(
+  homography: Homography,
+  low: Vec2<F64>,
+  high: Vec2<F64>,
+  spot: Vec2<F64>,
+) {
+  require is_in_reach(low), is_in_reach(high)
+  require low.x <= spot.x <= high.x, low.y <= spot.y <= high.y
+  require homography.is_in_view(low), homography.is_in_view(vec2(high.x, low.y))
+  require homography.is_in_view(vec2(low.x, high.y)), homography.is_in_view(high)
+  claim homography.is_in_view(spot)
+
+  x = if homography.matrix.x.z >= 0 { low.x } else { high.x }
+  y = if homography.matrix.y.z >= 0 { low.y } else { high.y }
+  prove homography.depth(vec2(x, y)) <= homography.depth(vec2(spot.x, y))
+  prove homography.depth(vec2(spot.x, y)) <= homography.depth(spot)
 }
 
 // Returns how many pixels each printed mark lands from where it was seen.

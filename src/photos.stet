@@ -28,15 +28,24 @@ fn Photo.pixel(self, x: Int, y: Int) -> Rgb {
 // Returns the pixels on either side of a position, and how far it is from the first to the second.
 // Past the centre of an edge's pixel, there's only that pixel.
 fn neighbours(position: F64, size: ppm.Side) -> (Int, Int, F32) {
+  proved require not position.is_nan()
+  claim never panics
   claim 0 <= result.0 <= result.1 < size
 
   inside = position.clamp(0, F64(size - 1))
+  prove 0 <= inside <= F64(size - 1) <= 3e9
+  prove 0 <= inside.floor() <= inside
+  prove inside.floor() < F64(size)
+  prove inside.floor().to_int() is some(n) and F64(n) <= inside and 0 <= n < size
   before = inside.floor().to_int(0, size - 1) else panic("a position is a number")
   (before, min(before + 1, size - 1), F32(inside - F64(before)))
 }
 
 // Blends the four nearest pixels bilinearly, in linear light.
 pub fn Photo.light_at(self, at: Vec2<F64>) -> Rgb {
+  proved require not at.x.is_nan() and not at.y.is_nan()
+  claim never panics
+
   (left, right, across) = neighbours(at.x, @image.header.width)
   (top, bottom, down) = neighbours(at.y, @image.header.height)
   upper = @pixel(left, top).mix(@pixel(right, top), across)
@@ -46,8 +55,23 @@ pub fn Photo.light_at(self, at: Vec2<F64>) -> Rgb {
 
 // Returns how many pixels a place is from the photo's edge, or 0 if it's inside.
 pub fn Photo.distance_outside(self, at: Vec2<F64>) -> F64 {
+  spec right = F64(@image.header.width) - 0.5
+  spec bottom = F64(@image.header.height) - 0.5
+  spec past_edges = [-0.5 - at.x, at.x - right, -0.5 - at.y, at.y - bottom]
+  claim if at.x.abs() <= 1e59 and at.y.abs() <= 1e59 { result >= 0 }
+  claim if -0.5 <= at.x <= right and -0.5 <= at.y <= bottom { result == 0 }
+
+  // A place that's past an edge is at least that far outside, to within rounding.
+  claim if at.x.abs() <= 1e20 and at.y.abs() <= 1e20 {
+    every past in past_edges { past <= result * 1.000000001 + 1e-9 }
+  }
+
   far_corner = vec2(F64(@image.header.width), F64(@image.header.height)) - 0.5
-  (at - at.max(vec2(-0.5, -0.5)).min(far_corner)).length()
+  offset = at - at.max(vec2(-0.5, -0.5)).min(far_corner)
+  proof covers_overshoot(at.x, right, offset.x)
+  proof covers_overshoot(at.y, bottom, offset.y)
+  proof length_covers_each_axis(offset)
+  offset.length()
 }
 
 fn nearest_sample(level: F32, maxval: Maxval) -> u16 {
@@ -60,4 +84,21 @@ pub fn to_samples(light: Rgb, maxval: Maxval) -> [u16; 3] {
 
   Rgb { r, g, b } = light.to_srgb()
   [nearest_sample(r, maxval), nearest_sample(g, maxval), nearest_sample(b, maxval)]
+}
+
+proof fn covers_overshoot(position: F64, edge: F64, offset: F64) {
+  claim if position.abs() <= 1e20
+      and 0 <= edge <= 3e9
+      and offset == position - min(max(position, -0.5), edge) {
+    offset.abs() <= 2e20
+      and position - edge <= offset.abs() * 1.000000000001 + 1e-12
+      and -0.5 - position <= offset.abs() * 1.000000000001 + 1e-12
+  }
+}
+
+proof fn length_covers_each_axis(offset: Vec2<F64>) {
+  claim if offset.x.abs() <= 2e20 and offset.y.abs() <= 2e20 {
+    offset.x.abs() <= offset.length() * 1.0000000001 + 1e-10
+      and offset.y.abs() <= offset.length() * 1.0000000001 + 1e-10
+  }
 }

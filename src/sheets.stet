@@ -34,7 +34,9 @@ pub data Resolution { pixels: Amount, per: Unit }
 pub fn Resolution.ratio(self) -> (i128, i128) { (@pixels.units, @per.micrometres * 1000) }
 
 pub fn Resolution.millimetres_per_pixel(self) -> F64 {
-  F64(@per.micrometres) / 1000.0 / F64(@pixels)
+  claim 0 < result <= 3e7
+
+  F64(@per.micrometres * 1000) / F64(@pixels.units)
 }
 
 pub table SizeError | message: Str {
