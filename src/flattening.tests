@@ -1,6 +1,7 @@
 import random
 import ./cameras { Camera, painted, photo_side, quad_of, sheet }
 import ./quads { Quad, per_corner }
+import ./scenes { Scene, quad_at }
 
 fn at_resolution(pixels: sheets.Amount) -> Settings {
   Settings { resolution: Resolution { pixels, per: :millimetre }, maxval: 255 }
@@ -125,4 +126,47 @@ test "the corners refuse just what a look at every pixel would" {
   }
 
   expect min(accepted, min(infinite, outside)) >= 50
+}
+
+fn plan_for(scene: Scene, photo: Photo, margin: Margin) -> Plan {
+  homography = homographies.fit(quad_at(scene.printed), quad_at(scene.seen))
+  settings = Settings { resolution: scene.resolution(), maxval: 255, margin }
+  Plan.new(photo, scene.size(), homography, settings)
+}
+
+type Reach = inside | outside | infinite
+
+// Expects the scene to need just the margin that its furthest pixel does, to within rounding.
+fn check_refusals(scene: Scene) -> Reach {
+  photo = painted(scene.photo_width, scene.photo_height, (_, _) => [0; 3])
+  furthest = scene.furthest_outside() else {
+    expect plan_for(scene, photo, 1e300) fails Refusal.at_infinity
+    return :infinite
+  }
+
+  rounding = 1e-11 * (1 + furthest * furthest)
+  plan = plan_for(scene, photo, max(0, furthest + rounding))
+  expect plan.header == Header { width: scene.width(), height: scene.height(), maxval: 255 }
+  if furthest < rounding { return :inside }
+  expect plan_for(scene, photo, furthest - rounding) fails Refusal.outside_photo(_)
+  :outside
+}
+
+test "any sheet, resolution and photo is refused just when an exact look at every pixel says" (
+  seed: u32,
+) {
+  var rng = random.new(seed)
+  _ = check_refusals(Scene.random(edit rng))
+}
+
+test "that holds of many scenes of each kind, including pictures that are one pixel across" {
+  var rng = random.new(2), reaches = List<Reach>(), thin = 0
+  for _ in 0..2000 {
+    scene = Scene.random(edit rng)
+    reaches.push(check_refusals(scene))
+    if min(scene.width(), scene.height()) == 1 { thin += 1 }
+  }
+
+  for reach in Reach.all { expect reaches.count(it => it == reach) >= 50 }
+  expect thin >= 50
 }

@@ -1,0 +1,132 @@
+// Random sheets and photos, and where the spec says that each pixel comes from. That's worked out
+// in whole numbers, so it knows just what's at infinity, and it shares nothing with the fit.
+import random
+import vectors { Vec2, vec2 }
+import ./quads { Millionths, Point, Quad, per_corner }
+import ./sheets { Dimensions, Resolution, Unit }
+
+// In whole millimetres on the sheet, or whole pixels in the photo.
+pub data Place { x: i128, y: i128 }
+
+pub data Scene {
+  sheet_width: Int,
+  sheet_height: Int,
+  printed: [Place; 4],
+  photo_width: Int,
+  photo_height: Int,
+  seen: [Place; 4],
+  tenths_of_pixels: Int,
+  per: Unit,
+}
+
+fn between(edit rng: random.Rng, low: Int, high: Int) -> Int { low + rng.below(high - low + 1) }
+
+pub fn quad_at(places: [Place; 4]) -> Quad {
+  Quad.new(per_corner(i => {
+    Point.near(vec2(F64(places[i].x), F64(places[i].y))) else panic("it's in range")
+  }))
+}
+
+// Makes marks of any accepted shape, up to `reach` outside a rectangle of this size.
+fn random_marks(edit rng: random.Rng, width: Int, height: Int, reach: Int) -> [Place; 4] {
+  loop {
+    places = per_corner(_ => Place {
+      x: between(edit rng, -reach, width + reach),
+      y: between(edit rng, -reach, height + reach),
+    })
+
+    _ = quad_at(places) catch _ { continue }
+    return places
+  }
+}
+
+// The picture may be wide, tall or a single pixel, and the marks may be outside the photo.
+pub fn Scene.random(edit rng: random.Rng) -> Scene {
+  sheet_width = between(edit rng, 2, 14)
+  sheet_height = between(edit rng, 2, 14)
+  photo_width = between(edit rng, 1, 40)
+  photo_height = between(edit rng, 1, 40)
+  per: Unit = if rng.below(2) == 0 { :millimetre } else { :inch }
+  least = (if per == :inch { 254 } else { 10 }).ceil_div(min(sheet_width, sheet_height))
+  Scene {
+    sheet_width,
+    sheet_height,
+    printed: random_marks(edit rng, sheet_width, sheet_height, 0),
+    photo_width,
+    photo_height,
+    seen: random_marks(edit rng, photo_width, photo_height, 10 * rng.below(2)),
+    tenths_of_pixels: between(edit rng, least, least * 6),
+    per,
+  }
+}
+
+pub fn Scene.size(self) -> Dimensions {
+  Dimensions {
+    width: Millionths.units(@sheet_width * 1_000_000),
+    height: Millionths.units(@sheet_height * 1_000_000),
+  }
+}
+
+pub fn Scene.resolution(self) -> Resolution {
+  Resolution { pixels: Millionths.units(@tenths_of_pixels * 100_000), per: @per }
+}
+
+fn Scene.tenths_of_millimetres(self) -> Int {
+  if @per == :inch { 254 } else { 10 }
+}
+
+// The picture's width and height.
+pub fn Scene.width(self) -> Int { @sheet_width * @tenths_of_pixels / @tenths_of_millimetres() }
+pub fn Scene.height(self) -> Int { @sheet_height * @tenths_of_pixels / @tenths_of_millimetres() }
+
+// Says how much of each of the first three marks makes up a place, by the areas that face them.
+fn shares(marks: [Place; 4], at: Place) -> List<i128> {
+  List.filled_by(3, i => {
+    (b, c) = (marks[(i + 1) % 3], marks[(i + 2) % 3])
+    (b.x - at.x) * (c.y - at.y) - (b.y - at.y) * (c.x - at.x)
+  })
+}
+
+// Returns the pixel's source, or none if it's at infinity or beyond. A homography multiplies each
+// share by a constant, and the fourth mark says what those are.
+pub fn Scene.source(self, x: Int, y: Int) -> Vec2<F64>? {
+  // In these units, a pixel's centre is at whole numbers.
+  scale = 2 * @tenths_of_pixels
+  marks = per_corner(i => Place { x: @printed[i].x * scale, y: @printed[i].y * scale })
+  centre = Place {
+    x: (2 * x + 1) * @tenths_of_millimetres(),
+    y: (2 * y + 1) * @tenths_of_millimetres(),
+  }
+
+  on_sheet = shares(marks, centre)
+  from = shares(@printed, @printed[3])
+  to = shares(@seen, @seen[3])
+  divisor = (from[0] * from[1] * from[2]).abs()
+  var depth: i128 = 0, across: i128 = 0, down: i128 = 0
+  for i in 0..3 {
+    weight = on_sheet[i] * to[i] * (divisor / from[i])
+    depth += weight
+    across += weight * @seen[i].x
+    down += weight * @seen[i].y
+  }
+
+  if depth <= 0 { return none }
+  vec2(F64(across), F64(down)) / F64(depth)
+}
+
+// Looks at every pixel. Returns how far outside the photo the furthest source is, which is negative
+// if they're all well inside, or none if one is at infinity.
+pub fn Scene.furthest_outside(self) -> F64? {
+  var furthest = -F64.infinity()
+  for y in 0..@height() {
+    for x in 0..@width() {
+      source = try @source(x, y)
+      across = max(-0.5 - source.x, source.x - (F64(@photo_width) - 0.5))
+      down = max(-0.5 - source.y, source.y - (F64(@photo_height) - 0.5))
+      furthest =
+        max(furthest, if min(across, down) > 0 { across.hypot(down) } else { max(across, down) })
+    }
+  }
+
+  furthest
+}
