@@ -1,9 +1,11 @@
 // These tests run the real main on a simulated machine.
+import random
 import server/scenarios {
   CommandResult, check_all_or_nothing, check_concurrent, read_file, read_file_bytes, run_command,
   write_file,
 }
 import ./cameras
+import ./scenes { Scene }
 
 // A photo of 3 by 2 pixels, whose samples are letters so that they're easy to compare.
 const photo = "P6\n3 2\n255\nabcdefghijklmnopqr"
@@ -51,6 +53,72 @@ test "takes a resolution in dpi, marks printed anywhere, and another maxval" wit
     expect run_command("in --sheet 2.9x1.9 {printed} --px-per-mm 1 -o -").stdout
       == "P6\n2 1\n255\nmnopqr"
     expect run_command("{flat} --maxval 85 -o -").stdout == "P6\n3 2\n85\n !!!\"\"\"###$$$%%%&&"
+  })
+}
+
+// Spells out a PPM without the program's own writer.
+fn ppm_file(width: Int, height: Int, maxval: Int, samples: [Int]) -> List<u8> {
+  var file = "P6\n{width} {height}\n{maxval}\n".into_bytes()
+  for sample in samples {
+    if maxval > 255 { file.put_be16(u16(sample)) } else { file.push(u8(sample)) }
+  }
+
+  file
+}
+
+test "a flat photo with two bytes to a sample comes out unchanged, or with one" with scenarios {
+  with_tool(() => {
+    deep = ppm_file(3, 2, 65535, List.filled_by(18, i => ('a' + i) * 257 + 100))
+    write_file("in", deep)
+    expect run_command("{flat} -o out") == CommandResult { stderr: flat_report }
+    expect read_file_bytes("out") == deep
+    expect run_command("{flat} --maxval 255 -o -").stdout == photo
+  })
+}
+
+// Flattens a photo of noise, with whatever margin the command says that it needs.
+fn check_picture(edit rng: random.Rng, photo_maxval: Int, maxval: Int) {
+  var scene = Scene.random(edit rng)
+  while scene.furthest_outside() is none { scene = Scene.random(edit rng) }
+  noise =
+    List.filled_by(scene.photo_width * scene.photo_height * 3, _ => rng.below(photo_maxval + 1))
+  write_file("in", ppm_file(scene.photo_width, scene.photo_height, photo_maxval, noise))
+
+  var command = "in {scene.options()} -o out"
+  if maxval != photo_maxval { command.add(" --maxval {maxval}") }
+  outcome = run_command(command)
+  if outcome.stderr.cut_text("(--margin ") is (_, some(advice)) {
+    expect scene.furthest_outside() is some(distance) and distance > -1e-9
+    expect run_command("{command} --margin {advice.cut(' ').0}").exit_code == 0
+  } else {
+    expect scene.furthest_outside() is some(distance) and distance < 1e-9
+    expect outcome.exit_code == 0
+  }
+
+  picture = ppm.read(read_file_bytes("out") else panic("it was saved"))
+  expect picture.header == ppm.Header { width: scene.width(), height: scene.height(), maxval }
+
+  // A sample is the nearest one, but for the rounding of 32-bit floats.
+  for i, level in scene.picture(noise.map(sample => F64(sample) / F64(photo_maxval))) {
+    expect (F64(picture.samples[i]) - level * F64(maxval)).abs() <= 0.5 + 2e-6 * F64(maxval)
+  }
+}
+
+test "any photo is flattened as a plain model does it" (
+  seed: u32,
+  photo_maxval: ppm.Maxval,
+  maxval: ppm.Maxval,
+) with scenarios {
+  var rng = random.new(seed)
+  with_tool(() => check_picture(edit rng, photo_maxval, maxval))
+}
+
+test "so is one with one byte to a sample or two, into a picture with either" with scenarios {
+  var rng = random.new(3)
+  with_tool(() => {
+    for photo_maxval in [1, 255, 256, 65535] {
+      for maxval in [1, 255, 256, 65535] { check_picture(edit rng, photo_maxval, maxval) }
+    }
   })
 }
 

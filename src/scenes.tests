@@ -130,3 +130,42 @@ pub fn Scene.furthest_outside(self) -> F64? {
 
   furthest
 }
+
+fn listed(places: [Place; 4]) -> Text { places.map(place => "{place.x},{place.y}").join(" ") }
+
+// The command's options for this scene.
+pub fn Scene.options(self) -> Text {
+  sheet = "--sheet {@sheet_width}x{@sheet_height} --printed {listed(@printed)}"
+  unit = if @per == :inch { "--dpi" } else { "--px-per-mm" }
+  "{sheet} --marks {listed(@seen)} {unit} {@tenths_of_pixels / 10}.{@tenths_of_pixels % 10}"
+}
+
+// The sRGB curve, from IEC 61966-2-1.
+fn to_light(level: F64) -> F64 {
+  if level <= 0.04045 { level / 12.92 } else { ((level + 0.055) / 1.055).pow(2.4) }
+}
+
+fn to_level(light: F64) -> F64 {
+  if light <= 0.0031308 { light * 12.92 } else { 1.055 * light.pow(1 / 2.4) - 0.055 }
+}
+
+// Returns the picture's levels, from 0 to 1, given the photo's. Each of the photo's pixels counts
+// by how near it is, down to nothing at a pixel away.
+pub fn Scene.picture(self, photo: [F64]) -> List<F64> {
+  List.filled_by(@width() * @height() * 3, i => {
+    source = @source(i / 3 % @width(), i / 3 / @width()) else panic("it isn't refused")
+    var light = 0.0
+    for y in 0..@photo_height {
+      down = 1 - (source.y.clamp(0, F64(@photo_height - 1)) - F64(y)).abs()
+      if down <= 0 { continue }
+      for x in 0..@photo_width {
+        across = 1 - (source.x.clamp(0, F64(@photo_width - 1)) - F64(x)).abs()
+        if across > 0 {
+          light += across * down * to_light(photo[(y * @photo_width + x) * 3 + i % 3])
+        }
+      }
+    }
+
+    to_level(light)
+  })
+}
