@@ -46,6 +46,15 @@ pub fn painted(width: ppm.Side, height: ppm.Side, paint: fn(Int, Int) -> [u8; 3]
   Photo.new(ppm.read(file))
 }
 
+// Makes a photo with another maxval, on whose scale 255 comes to `brightest`.
+pub fn rescaled(image: ppm.Image, brightest: Int, maxval: ppm.Maxval) -> ppm.Image {
+  samples = image.samples.map(sample => u16((Int(sample) * brightest + 127) / 255))
+  ppm.read(concat([
+    ppm.Header { ..image.header, maxval }.encode(),
+    ppm.encode_samples(samples, maxval),
+  ]))
+}
+
 // A photo of the sheet on a dark table, with a disc of ink at each of these centres and radii.
 pub fn Camera.shoot(self, discs: [(Vec2<F64>, F64)]) -> Photo {
   var levels = List.filled(photo_side * photo_side, u8(50))

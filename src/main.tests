@@ -139,7 +139,8 @@ test "searches for the marks if they aren't given" with scenarios {
       [if is_inked { 'A' } else { 240 }; 3]
     })
 
-    file = concat([dots.image.header.encode(), ppm.encode_samples(dots.image.samples, 255)])
+    (scale, maxval) = each((1, 255), (4, 1023), (250, 65535))
+    file = ppm_file(40, 50, maxval, dots.image.samples.map(sample => Int(sample) * scale))
     write_file("dots", file)
     outcome = run_command("dots --sheet 20x25 --inset 4 --px-per-mm 2 -o out")
     expect outcome.stderr.contains("bottom right mark at 31.5,41.5: reprojection error 0.000000 px")

@@ -22,6 +22,15 @@ test "finds the marks among other spots, to within a pixel, from any angle" (cam
   for i, mark in camera.marks().marks { expect mark.vector_to(found.marks[i]).length() < 1 }
 }
 
+test "finds the same marks in a photo with two bytes to a sample" {
+  image = Camera { pitch: 20, yaw: -12, roll: 8 }.shoot(marks + clutter).image
+  expected = choose_marks(targets.find(image), sheet.printed) else panic("the marks weren't found")
+  for (brightest, maxval) in [(1023, 1023), (4095, 65535), (60_000, 65535)] {
+    deep = cameras.rescaled(image, brightest, maxval)
+    expect choose_marks(targets.find(deep), sheet.printed) == expected
+  }
+}
+
 test "finds nothing if a mark is hidden, though another spot has its size" {
   var discs = marks + [(vec2(24, 34), 2.5)]
   _ = discs.remove(each(0..4))

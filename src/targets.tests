@@ -1,5 +1,5 @@
 import random
-import ./cameras { painted }
+import ./cameras { painted, rescaled }
 
 // Searches a photo of paper that's inked where `is_inked` says, given an offset from 30,25.
 fn find_in(is_inked: fn(Int, Int) -> Bool, paper: u8 = 230, ink: u8 = 30) -> List<Target> {
@@ -11,6 +11,15 @@ fn in_disc(x: Int, y: Int) -> Bool { x * x + y * y <= 36 }
 test "finds the centre and area of a disc, in bright light or dim" {
   (paper, ink) = each((u8(230), u8(30)), (u8(255), u8(120)), (u8(40), u8(5)))
   expect find_in(in_disc, paper, ink) == [Target { centre: vec2(30, 25), area: 113 }]
+}
+
+test "finds the same disc at any maxval, however little of the scale is used" (maxval: ppm.Maxval) {
+  photo =
+    painted(60, 50, (x, y) => if in_disc(x - 30, y - 25) { [20, 30, 60] } else { [255, 250, 220] })
+  for (brightest, scale) in [(maxval, maxval), (maxval, 65535), (256, 256), (65535, 65535)] {
+    expect find(rescaled(photo.image, brightest, scale))
+      == [Target { centre: vec2(30, 25), area: 113 }]
+  }
 }
 
 test "finds a square, however it's turned, and a disc that's seen at a slant" {

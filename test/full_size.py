@@ -1,6 +1,7 @@
 #!/usr/bin/env python3
 # Photographs a herbarium sheet with a simulated 24-megapixel camera, has the built program find its
-# marks and flatten it, and then measures the ruler in the result.
+# marks and flatten it, and then measures the ruler in the result. That's done with one byte to a
+# sample, and with two.
 import math
 import os
 import re
@@ -62,8 +63,16 @@ def take_photo():
         paint(photo, box(left, 380, 10, 5), INK)
     for top in range(40, 370, 20):
         paint(photo, box(20, top, 5, 10), INK)
+    return photo
+
+
+# With two bytes to a sample, the low ones are all alike, so reading the wrong ones shows nothing.
+def save_photo(photo, sample_size):
+    raster = bytearray(b"\x80") * (len(photo) * sample_size)
+    raster[::sample_size] = photo
     with open("photo.ppm", "wb") as file:
-        file.write(b"P6\n%d %d\n255\n" % (WIDTH, HEIGHT) + photo)
+        file.write(b"P6\n%d %d\n%d\n" % (WIDTH, HEIGHT, 256**sample_size - 1))
+        file.write(raster)
 
 
 # Expects ink to start or stop at each of these millimetres, to within a tenth, and nowhere else.
@@ -74,20 +83,27 @@ def expect_edges(reds, millimetres):
     assert all(abs(edge - mm) < 0.1 for edge, mm in zip(edges, millimetres)), edges
 
 
-take_photo()
-options = f"photo.ppm --sheet 290x420 --inset 10 --dpi {DPI} -o flat.ppm"
-run = subprocess.run([os.environ["PROGRAM"], *options.split()], capture_output=True, text=True)
-assert run.returncode == 0, run.stderr
+def check_flattening(sample_size):
+    options = f"photo.ppm --sheet 290x420 --inset 10 --dpi {DPI} -o flat.ppm"
+    run = subprocess.run([os.environ["PROGRAM"], *options.split()], capture_output=True, text=True)
+    assert run.returncode == 0, run.stderr
 
-found = re.findall(r"mark at (\S+),(\S+): reprojection error 0.000000 px", run.stderr)
-assert len(found) == 4, run.stderr
-for (x, y), mark in zip(found, MARKS):
-    assert math.dist((float(x), float(y)), see(*mark)) < 0.2, run.stderr
+    found = re.findall(r"mark at (\S+),(\S+): reprojection error 0.000000 px", run.stderr)
+    assert len(found) == 4, run.stderr
+    for (x, y), mark in zip(found, MARKS):
+        assert math.dist((float(x), float(y)), see(*mark)) < 0.2, run.stderr
 
-with open("flat.ppm", "rb") as file:
-    magic, size, maxval, raster = file.read().split(b"\n", 3)
-assert (magic, size, maxval, len(raster)) == (b"P6", b"3425 4960", b"255", 3425 * 4960 * 3)
-reds = raster[::3]
-row, column = int(382.5 * DPI / 25.4), int(22.5 * DPI / 25.4)
-expect_edges(reds[row * 3425 : (row + 1) * 3425], range(40, 251, 10))
-expect_edges(reds[column::3425], range(40, 371, 10))
+    with open("flat.ppm", "rb") as file:
+        magic, size, maxval, raster = file.read().split(b"\n", 3)
+    assert (magic, size, maxval) == (b"P6", b"3425 4960", b"%d" % (256**sample_size - 1))
+    assert len(raster) == 3425 * 4960 * 3 * sample_size
+    reds = raster[:: 3 * sample_size]
+    row, column = int(382.5 * DPI / 25.4), int(22.5 * DPI / 25.4)
+    expect_edges(reds[row * 3425 : (row + 1) * 3425], range(40, 251, 10))
+    expect_edges(reds[column::3425], range(40, 371, 10))
+
+
+photo = take_photo()
+for sample_size in (1, 2):
+    save_photo(photo, sample_size)
+    check_flattening(sample_size)
