@@ -15,6 +15,9 @@ import ./targets
 // The one way in which the program changes a file is by saving the picture.
 claim never uses files except [files.read, save]
 
+// Nothing but the picture, or the help, goes to standard output.
+claim never uses Stdout except [save, cli.read, cli.report]
+
 type FourPoints = (Point, Point, Point, Point)
 
 // Flattens a photographed specimen sheet to true scale. Marks go clockwise from the top left.
@@ -114,6 +117,8 @@ fn explain(refusal: Refusal) -> Text {
 }
 
 fn save(plan: Plan, photo: Path, out: Path?) {
+  claim never uses files except [files.read, io.save_or_print]
+
   // The picture is never saved over the photo.
   claim before io.save_or_print(target, _) {
     if target is some(path) { io.is_same_file(photo, path) returned false }
@@ -137,7 +142,51 @@ fn report(header: ppm.Header, marks: Quad, errors: [F64; 4]) -> Text {
   lines.join("\n")
 }
 
+spec fn is_given(points: FourPoints, quad: Quad) -> Bool {
+  points.0 == quad.marks[0]
+    and points.1 == quad.marks[1]
+    and points.2 == quad.marks[2]
+    and points.3 == quad.marks[3]
+}
+
+// Whether this is the sheet's size at whichever resolution was given.
+spec fn Options.is_size(self, header: ppm.Header) -> Bool {
+  every pixels: Amount {
+    every per: sheets.Unit {
+      if (if per == :inch { @dpi } else { @px_per_mm }) == pixels {
+        sheets.is_rounded_down(header.width, @sheet.width, Resolution { pixels, per })
+          and sheets.is_rounded_down(header.height, @sheet.height, Resolution { pixels, per })
+      }
+    }
+  }
+}
+
 fn run(options: Options) {
+  // Marks that are given are fitted as they are, each to the printed mark in the same position.
+  claim before homographies.fit(printed, seen) {
+    (if options.marks is some(given) { is_given(given, seen) })
+      and if options.printed is some(given) { is_given(given, printed) }
+  }
+
+  // The plan uses that fit, and the margin and size that were asked for.
+  claim before Plan.new(_, _, homography, settings) {
+    settings.margin == options.margin
+      and last homographies.fit returned fitted
+      and identical(fitted, homography)
+  }
+
+  claim before save(plan, _, _) { options.is_size(plan.header) }
+
+  // The file that's kept safe is the photo that was read.
+  claim before save(_, photo, _) { read_photo(photo) returned _ }
+
+  // A run that's refused writes nothing, and one that succeeds has written the picture.
+  claim if fails failure {
+    failure.cause == :not_written or io.save_or_print never called
+  }
+
+  claim if succeeds { io.save_or_print returned _ }
+
   sheet = options.layout() catch e { fail Failure { cause: :bad_input, message: e.message() } }
   photo = read_photo(options.photo.path())
   marks = if options.marks is some(given) { check_marks(given) } else { find_marks(photo, sheet) }
@@ -154,6 +203,8 @@ fn run(options: Options) {
 }
 
 fn main() -> u8 {
+  claim if result is 1 | 2 { io.save_or_print never called }
+
   options = cli.read<Options>("rectify") catch e { return cli.report(e) }
   run(options) catch failure {
     return io.report(failure.cause.exit_code, "rectify: {system.unquoted_line(failure.message)}")
