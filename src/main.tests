@@ -46,6 +46,16 @@ test "saves or prints the picture, and reports on each mark" with scenarios {
   })
 }
 
+test "each mark is reported with its own error" {
+  header = ppm.Header { width: 3, height: 2, maxval: 255 }
+  expect report(header, cameras.sheet.printed, [0.1, 0.02, 3, 0.000004]).lines()[1..] == [
+    "top left mark at 6,6: reprojection error 0.100000 px",
+    "top right mark at 54,6: reprojection error 0.020000 px",
+    "bottom right mark at 54,74: reprojection error 3.000000 px",
+    "bottom left mark at 6,74: reprojection error 0.000004 px",
+  ]
+}
+
 test "takes a resolution in dpi, marks printed anywhere, and another maxval" with scenarios {
   with_tool(() => {
     expect run_command("in --sheet 3x2 --inset 0 --dpi 25.4 {marks} -o -").stdout == photo

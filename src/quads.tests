@@ -62,3 +62,13 @@ test "a sheet on its side is told from one that's tilted or nearly square" {
   expect not box(270, each(280.0, 400.0, 700.0)).looks_sideways(box(27, 40))
   expect not box(105, 100).looks_sideways(box(100, 105))
 }
+
+test "a sheet looks sideways once it's stretched by more than 1.3" {
+  expect box(118, 100).looks_sideways(box(90, 100))
+  expect not box(116, 100).looks_sideways(box(90, 100))
+}
+
+test "a mark is rounded to the nearest millionth" {
+  expect Point.read("1.0000006,-2.0000006") == Point { x: 1.000001, y: -2.000001 }
+  expect Point.read("1.0000004,-2.0000004") == Point { x: 1, y: -2 }
+}

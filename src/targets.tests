@@ -55,3 +55,40 @@ test "whatever the photo, a target is inside it" (seed: u32, darkness: u8) {
     expect 0 < target.centre.x < 59 and 0 < target.centre.y < 49
   }
 }
+
+fn in_box(x: Int, y: Int, width: Int, height: Int) -> Bool { 0 <= x < width and 0 <= y < height }
+
+test "a spot needs the area of a disc 5 pixels across" {
+  expect find_in((x, y) => in_box(x, y, 5, 4)).size == 1
+  expect find_in((x, y) => in_box(x, y, 5, 4) and x + y > 0) == []
+}
+
+test "in a large photo, that disc is 1/200 of the shorter side" {
+  set_time_limit(120s)
+
+  // A disc that's 6 pixels across has an area of 28.3.
+  photo = painted(1200, 1300, (x, y) => {
+    [if in_box(x - 20, y - 20, 5, 5) or in_box(x - 60, y - 20, 6, 5) { 30 } else { 230 }; 3]
+  })
+
+  expect find(photo.image) == [Target { centre: vec2(62.5, 22), area: 30 }]
+}
+
+test "a spot has to be darker than half the paper's level" {
+  expect find_in(in_disc, paper: 230, ink: 114).size == 1
+  expect find_in(in_disc, paper: 230, ink: 115) == []
+}
+
+test "a patch of glare isn't taken for the paper's level" {
+  photo = painted(60, 50, (x, y) => {
+    [if in_box(x, y, 12, 12) { 255 } else if in_disc(x - 30, y - 25) { 20 } else { 100 }; 3]
+  })
+
+  expect find(photo.image) == [Target { centre: vec2(30, 25), area: 113 }]
+}
+
+test "a spot counts by how dark it looks, and not by one of its colours" {
+  (ink, count) = each(([u8(0), 0, 255], 1), ([u8(255), 0, 0], 1), ([u8(0), 255, 0], 0))
+  photo = painted(60, 50, (x, y) => if in_disc(x - 30, y - 25) { ink } else { [230; 3] })
+  expect find(photo.image).size == count
+}
