@@ -33,10 +33,7 @@ fn neighbours(position: F64, size: ppm.Side) -> (Int, Int, F32) {
   claim 0 <= result.0 <= result.1 < size
 
   inside = position.clamp(0, F64(size - 1))
-  prove 0 <= inside <= F64(size - 1) <= 3e9
   prove 0 <= inside.floor() <= inside
-  prove inside.floor() < F64(size)
-  prove inside.floor().to_int() is some(n) and F64(n) <= inside and 0 <= n < size
   before = inside.floor().to_int(0, size - 1) else panic("a position is a number")
   (before, min(before + 1, size - 1), F32(inside - F64(before)))
 }

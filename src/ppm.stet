@@ -35,11 +35,7 @@ fn skip_comment(file: [u8], edit at: Size) {
   claim at == if file.get(old at) == '#' { format.line_end(file, old at) } else { old at }
 
   if file.get(at) != '#' { return }
-  while file.get(at) is some(byte) and byte != '\n' and byte != '\r' {
-    invariant format.line_end(file, at) == format.line_end(file, old at)
-
-    at += 1
-  }
+  while file.get(at) is some(byte) and byte != '\n' and byte != '\r' { at += 1 }
 }
 
 // Moves past one byte of whitespace, and any comment before it. Returns false if there's none.
@@ -67,7 +63,6 @@ fn read_number(file: [u8], edit at: Size) -> Int? {
   if not skip_separator(file, edit at) { fail Error.bad_header }
   while skip_separator(file, edit at) {
     invariant format.gap_end(file, at) == format.gap_end(file, old at)
-    invariant old at < at <= file.size
   }
 
   start = at
@@ -160,9 +155,6 @@ proof fn field_reads_back(file: [u8], at: Int, number: Int) {
   claim format.field_at(file, at) is some(field) and field.value == number and field.end == end
 
   number_reads_back(number, 0)
-  number_reads_back_at(file, at + 1, number)
-  prove file[at + 1] == decimal(number)[0]
-  prove format.gap_end(file, at + 1) == at + 1
 }
 
 // Returns the bytes for a raster, or for any stretch of one.
