@@ -9,6 +9,9 @@
 - **How near is "nearly in a line"?** Three marks are, when their triangle's height is less than a
   hundredth of its longest side.
 - **How large is "the allowed margin"?** The user chooses it, in photo pixels. It's 0 otherwise.
+- **What if a source is exactly at the margin?** Sources are floats, so rounding decides. With
+  `--inset 0.5 --px-per-mm 1` and marks on the photo's very corners, some sheets are refused until
+  they get `--margin 0.01`. There's no allowance for that, since it would loosen rule 4.
 - **Is the reprojection error meant to catch a misplaced mark?** It can't. A homography fits any
   four marks exactly, so the error shows only rounding. That would take a fifth mark.
 
@@ -34,6 +37,7 @@
 - Sizes and resolutions have at most six decimal places, and marks are rounded to six. None may be
   over ten billion, and neither side of a PPM may be over 2,147,483,647 pixels.
 - A photo is refused if a sample is above its maxval, or if anything follows its last sample.
+- A comment in a photo's header counts as the line break that ends it, even just after the maxval.
 - A grid line is one pixel wide, in the pixel that its millimetre falls in.
 - The search passes over spots that are under 5 pixels across, or under 1/200 of the photo's shorter
   side, and those that aren't darker than half the paper's level.
