@@ -207,10 +207,21 @@ proof fn corners_suffice(mapping: Mapping, x: Int, y: Int) {
 
   claim mapping.source(x, y) is not none
 
+  pixel_size = mapping.resolution.millimetres_per_pixel()
+  centres_keep_order(x, right, pixel_size)
+  centres_keep_order(y, bottom, pixel_size)
   homographies.in_view_between(
     mapping.homography,
     mapping.centre(0, 0),
     mapping.centre(right, bottom),
     mapping.centre(x, y),
   )
+}
+
+// The prover can find this by itself, but takes far longer.
+proof fn centres_keep_order(index: Int, last: Int, pixel_size: F64) {
+  require 0 <= index <= last < ppm.max_side, 0 < pixel_size <= 3e7
+  claim (F64(0) + 0.5) * pixel_size
+    <= (F64(index) + 0.5) * pixel_size
+    <= (F64(last) + 0.5) * pixel_size
 }
