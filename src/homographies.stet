@@ -68,9 +68,7 @@ pub spec fn is_in_reach(on_sheet: Vec2<F64>) -> Bool {
   on_sheet.x.abs() <= 1e17 and on_sheet.y.abs() <= 1e17
 }
 
-pub spec fn Homography.is_in_view(self, on_sheet: Vec2<F64>) -> Bool {
-  @depth(on_sheet) >= min_depth
-}
+pub spec fn Homography.is_in_view(self, on_sheet: Vec2<F64>) -> Bool { @depth(on_sheet) >= 1e-9 }
 
 // If an upright rectangle's corners are in view, so is all of it. That holds in floats too, since
 // rounding never puts two numbers in the opposite order.
