@@ -35,6 +35,11 @@ expect_exit 2 flatten photo.ppm --maxval 1 -o link.ppm
 expect_text err 'is the photo itself'
 cmp photo.ppm flat.ppm
 
+print_onto_photo() { flatten photo.ppm -o - >> photo.ppm; }
+expect_exit 2 print_onto_photo
+expect_text err 'is the photo itself'
+cmp photo.ppm flat.ppm
+
 expect_exit 2 flatten missing.ppm -o flat.ppm
 expect_text err 'no such file or folder'
 
