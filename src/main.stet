@@ -116,12 +116,14 @@ fn explain(refusal: Refusal) -> Text {
   }
 }
 
+const standard_output: Path = "/dev/stdout"
+
 fn save(plan: Plan, photo: Path, out: Path?) {
   claim never uses files except [files.read, io.save_or_print]
 
-  // The picture is never saved over the photo.
+  // The picture is never written to the photo, whether it's saved or printed.
   claim before io.save_or_print(target, _) {
-    if target is some(path) { io.is_same_file(photo, path) returned false }
+    io.is_same_file(photo, target else standard_output) returned false
   }
 
   if out is some(path) and io.is_same_file(photo, path) {
