@@ -38,6 +38,8 @@
   over ten billion, and neither side of a PPM may be over 2,147,483,647 pixels.
 - A photo is refused if a sample is above its maxval, or if anything follows its last sample.
 - A comment in a photo's header counts as the line break that ends it, even just after the maxval.
+- `-o -` is refused if standard output is the photo. Standard error isn't checked, so don't send it
+  there.
 - A grid line is one pixel wide, in the pixel that its millimetre falls in.
 - The search passes over spots that are under 5 pixels across, or under 1/200 of the photo's shorter
   side, and those that aren't darker than half the paper's level.

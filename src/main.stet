@@ -126,7 +126,7 @@ fn save(plan: Plan, photo: Path, out: Path?) {
     io.is_same_file(photo, target else standard_output) returned false
   }
 
-  if out is some(path) and io.is_same_file(photo, path) {
+  if io.is_same_file(photo, out else standard_output) {
     fail Failure { cause: :bad_input, message: "--out is the photo itself" }
   }
 
