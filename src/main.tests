@@ -164,6 +164,31 @@ test "searches for the marks if they aren't given" with scenarios {
   })
 }
 
+// A photo of white paper, with a square of ink at each of these centres and half-widths.
+fn squares_photo(squares: [(Int, Int, Int)]) -> List<u8> {
+  image = cameras.painted(200, 260, (x, y) => {
+    is_inked = squares.any(((cx, cy, half)) => max((x - cx).abs(), (y - cy).abs()) <= half)
+    [if is_inked { 30 } else { 240 }; 3]
+  }).image
+
+  ppm_file(200, 260, 255, image.samples.map(sample => Int(sample)))
+}
+
+test "a look-alike isn't taken for a mark that's in plain view" with scenarios {
+  corners: List<(Int, Int, Int)> = [(30, 30, 3), (170, 30, 3), (170, 230, 3), (30, 230, 3)]
+  dot: List<(Int, Int, Int)> = [(178, 240, 3)]
+  weights: List<(Int, Int, Int)> = [(15, 15, 6), (185, 15, 6), (185, 245, 6), (15, 245, 6)]
+  with_tool(() => {
+    options = "squares --sheet 160x220 --inset 10 --px-per-mm 0.1"
+    write_file("squares", squares_photo(corners))
+    expect run_command("{options} -o out").exit_code == 0
+
+    write_file("squares", squares_photo(corners + each(dot, weights)))
+    expect run_command("{options} -o old").exit_code == 1
+    expect read_file("old") == "an older picture"
+  })
+}
+
 test "warns of a sheet that seems to lie on its side" with scenarios {
   with_tool(() => {
     outcome = run_command("{flat} --sheet 2x3 -o out")
