@@ -1,3 +1,4 @@
+import random
 import vectors { Vec2 }
 import ./cameras { Camera, sheet }
 
@@ -57,4 +58,56 @@ test "too few targets, or targets in a line, give no marks" {
   count = each(0..6)
   in_line = List.filled_by(count, i => target(F64(i) * 20, F64(i) * 10, 100))
   expect choose_marks(in_line, sheet.printed) is none
+}
+
+// A spot with this area on the sheet, as the camera sees it.
+fn seen_by(camera: Camera, spot: Vec2<F64>, area: F64) -> Target {
+  centre = camera.see(spot)
+  across = camera.see(spot + vec2(1e-4, 0)) - centre
+  down = camera.see(spot + vec2(0, 1e-4)) - centre
+  Target { centre, area: area * across.cross(down) * 1e8 }
+}
+
+// The four marks, each measured to within 4%.
+fn marks_seen_by(camera: Camera, edit rng: random.Rng) -> List<Target> {
+  marks.map(mark => seen_by(camera, mark.0, 20 * (0.96 + 0.08 * rng.float())))
+}
+
+// Up to 16 spots, on the sheet or up to 4 mm off it. Some come in fours, as weights do.
+fn strays_seen_by(camera: Camera, edit rng: random.Rng) -> List<Target> {
+  var strays = List<Target>()
+  for _ in 0..rng.below(5) {
+    area = 20 * [1.0, 0.7 + 0.8 * rng.float(), 0.2 + 8 * rng.float()][rng.below(3)]
+    reach = vec2(34 * rng.float().sqrt(), 44 * rng.float().sqrt())
+    is_four = rng.below(3) == 0
+    for diagonal in diagonals {
+      if is_four or rng.below(3) == 0 {
+        strays.push(seen_by(camera, vec2(30.0, 40.0) + reach.times(diagonal), area))
+      }
+    }
+  }
+
+  strays
+}
+
+test "if the marks are all in view, nothing else is taken for them" (camera: Camera, seed: u32) {
+  var rng = random.new(seed)
+  var found = marks_seen_by(camera, edit rng) + strays_seen_by(camera, edit rng)
+  rng.shuffle(edit found)
+  chosen = choose_marks(found, sheet.printed) else return
+  expect chosen == camera.marks()
+}
+
+test "the marks are chosen if all the other spots are well inside them" (
+  camera: Camera,
+  seed: u32,
+) {
+  var rng = random.new(seed)
+  var found = marks_seen_by(camera, edit rng)
+  for _ in 0..rng.below(40) {
+    spot = vec2(18 + 24 * rng.float(), 23 + 34 * rng.float())
+    found.push(seen_by(camera, spot, 10 + 30 * rng.float()))
+  }
+
+  expect choose_marks(found, sheet.printed) == camera.marks()
 }
