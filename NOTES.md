@@ -43,5 +43,8 @@
 - A grid line is one pixel wide, in the pixel that its millimetre falls in.
 - The search passes over spots that are under 5 pixels across, or under 1/200 of the photo's shorter
   side, and those that aren't darker than half the paper's level.
+- The search refuses to choose if another four spots enclose at least half as much as the outermost
+  four, and match in size to within a tenth or as well as those do. It looks for them among the 20
+  spots nearest each corner.
 - If the marks look wide where the sheet is tall, or the reverse, there's a warning. The picture is
   still written, since a steep tilt looks the same.

@@ -84,11 +84,19 @@ fn check_marks(points: FourPoints) -> Quad {
 }
 
 fn find_marks(photo: Photo, sheet: Sheet) -> Quad {
-  search.choose_marks(targets.find(photo.image), sheet.printed) else fail Failure {
-    cause: :refused,
-    message: "four matching corner marks weren't found, so give their positions with --marks",
+  search.choose_marks(targets.find(photo.image), sheet.printed) catch doubt {
+    message = match doubt {
+      :not_found => "four matching corner marks weren't found, so give their positions with --marks"
+      :either(one, other) => {
+        "the marks could be at {listed(one)} or at {listed(other)}, so give them with --marks"
+      }
+    }
+
+    fail Failure { cause: :refused, message }
   }
 }
+
+fn listed(quad: Quad) -> Text { quad.marks.map(mark => mark.text()).join(" ") }
 
 fn make_plan(options: Options, photo: Photo, homography: Homography) -> Plan {
   settings = Settings {

@@ -183,9 +183,13 @@ test "a look-alike isn't taken for a mark that's in plain view" with scenarios {
     write_file("squares", squares_photo(corners))
     expect run_command("{options} -o out").exit_code == 0
 
-    write_file("squares", squares_photo(corners + each(dot, weights)))
-    expect run_command("{options} -o old").exit_code == 1
-    expect read_file("old") == "an older picture"
+    (others, outermost) =
+      each((dot, "30,30 170,30 178,240 30,230"), (weights, "15,15 185,15 185,245 15,245"))
+    write_file("squares", squares_photo(corners + others))
+    real = "30,30 170,30 170,230 30,230"
+    message = "the marks could be at {outermost} or at {real}, so give them with --marks"
+    expect_failure(options, 1, message)
+    expect run_command("{options} --marks {real} -o out").exit_code == 0
   })
 }
 

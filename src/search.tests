@@ -14,18 +14,18 @@ const clutter: List<(Vec2<F64>, F64)> = [
   (vec2(30, 75), 1.5),
 ]
 
-fn search(camera: Camera, discs: [(Vec2<F64>, F64)]) -> Quad? {
+fn search(camera: Camera, discs: [(Vec2<F64>, F64)]) -> Quad {
   choose_marks(targets.find(camera.shoot(discs).image), sheet.printed)
 }
 
 test "finds the marks among other spots, to within a pixel, from any angle" (camera: Camera) {
-  found = search(camera, marks + clutter) else panic("the marks weren't found")
+  found = search(camera, marks + clutter)
   for i, mark in camera.marks().marks { expect mark.vector_to(found.marks[i]).length() < 1 }
 }
 
 test "finds the same marks in a photo with two bytes to a sample" {
   image = Camera { pitch: 20, yaw: -12, roll: 8 }.shoot(marks + clutter).image
-  expected = choose_marks(targets.find(image), sheet.printed) else panic("the marks weren't found")
+  expected = choose_marks(targets.find(image), sheet.printed)
   for (brightest, maxval) in [(1023, 1023), (4095, 65535), (60_000, 65535)] {
     deep = cameras.rescaled(image, brightest, maxval)
     expect choose_marks(targets.find(deep), sheet.printed) == expected
@@ -35,7 +35,7 @@ test "finds the same marks in a photo with two bytes to a sample" {
 test "finds nothing if a mark is hidden, though another spot has its size" {
   var discs = marks + [(vec2(24, 34), 2.5)]
   _ = discs.remove(each(0..4))
-  expect search(Camera { pitch: 10, yaw: each(-15, 0, 15), roll: 5 }, discs) is none
+  expect search(Camera { pitch: 10, yaw: each(-15, 0, 15), roll: 5 }, discs) fails :not_found
 }
 
 fn target(x: F64, y: F64, area: F64) -> Target { Target { centre: vec2(x, y), area } }
@@ -51,13 +51,41 @@ test "a colour chart's patches don't stand in for the marks when one is hidden" 
   chart = [target(20, 20, 20), target(40, 20, 20), target(40, 50, 20), target(20, 50, 20)]
   expect choose_marks(corners + chart, sheet.printed) == sheet.printed
   _ = corners.remove(each(0..4))
-  expect choose_marks(corners + chart, sheet.printed) is none
+  expect choose_marks(corners + chart, sheet.printed) fails :not_found
+}
+
+fn corners_of(left: F64, top: F64, right: F64, bottom: F64, area: F64) -> List<Target> {
+  [(left, top), (right, top), (right, bottom), (left, bottom)].map(((x, y)) => target(x, y, area))
+}
+
+test "another four of one size are a rival if they enclose half as much" {
+  corners = corners_of(6, 6, 54, 74, 100)
+  expect choose_marks(corners + corners_of(6, 23.1, 54, 57, 900), sheet.printed) == sheet.printed
+  expect choose_marks(corners + corners_of(6, 22.9, 54, 57, 900), sheet.printed) fails :either(_, _)
+}
+
+test "a rival's sizes have to match to within a tenth, or as well as the outermost four's" {
+  (mark_area, rival_area, is_rival) =
+    each((100.0, 981.0, true), (100.0, 999.0, false), (130.0, 1160.0, true), (130.0, 1180.0, false))
+  var corners = corners_of(6, 6, 54, 74, 100), inner = corners_of(10, 10, 50, 70, 900)
+  corners[0].area = mark_area
+  inner[0].area = rival_area
+  if is_rival {
+    expect choose_marks(corners + inner, sheet.printed) fails :either(_, _)
+  } else {
+    expect choose_marks(corners + inner, sheet.printed) == sheet.printed
+  }
+}
+
+test "a photo that's full of dots is refused, without trying every four of them" {
+  dots = List.filled_by(15_000, i => target(F64(i % 100) * 40, F64(i / 100) * 40, 400))
+  expect choose_marks(dots, sheet.printed) fails :either(_, _)
 }
 
 test "too few targets, or targets in a line, give no marks" {
   count = each(0..6)
   in_line = List.filled_by(count, i => target(F64(i) * 20, F64(i) * 10, 100))
-  expect choose_marks(in_line, sheet.printed) is none
+  expect choose_marks(in_line, sheet.printed) fails :not_found
 }
 
 // A spot with this area on the sheet, as the camera sees it.
@@ -94,7 +122,7 @@ test "if the marks are all in view, nothing else is taken for them" (camera: Cam
   var rng = random.new(seed)
   var found = marks_seen_by(camera, edit rng) + strays_seen_by(camera, edit rng)
   rng.shuffle(edit found)
-  chosen = choose_marks(found, sheet.printed) else return
+  chosen = choose_marks(found, sheet.printed) catch _ { return }
   expect chosen == camera.marks()
 }
 
