@@ -159,6 +159,14 @@ spec fn is_given(points: FourPoints, quad: Quad) -> Bool {
     and points.3 == quad.marks[3]
 }
 
+spec fn is_inset(inset: Coordinate, size: Dimensions, quad: Quad) -> Bool {
+  [top_left, top_right, bottom_right, bottom_left] = quad.marks
+  (every mark in [top_left, top_right] { mark.y == inset })
+    and (every mark in [top_left, bottom_left] { mark.x == inset })
+    and (every mark in [top_right, bottom_right] { size.width - mark.x == inset })
+    and (every mark in [bottom_left, bottom_right] { size.height - mark.y == inset })
+}
+
 // Whether this is the sheet's size at whichever resolution was given.
 spec fn Options.is_size(self, header: ppm.Header) -> Bool {
   every pixels: Amount {
@@ -178,6 +186,11 @@ fn run(options: Options) {
       and if options.printed is some(given) { is_given(given, printed) }
   }
 
+  // With an inset, the printed marks that are fitted are that far in from the sheet's edges.
+  claim before homographies.fit(printed, _) {
+    if options.inset is some(inset) { is_inset(inset, options.sheet, printed) }
+  }
+
   // The plan uses that fit, and the margin and size that were asked for.
   claim before Plan.new(_, _, homography, settings) {
     settings.margin == options.margin
@@ -186,6 +199,9 @@ fn run(options: Options) {
   }
 
   claim before save(plan, _, _) { options.is_size(plan.header) }
+  claim before save(plan, _, _) {
+    if options.maxval is some(maxval) { plan.header.maxval == maxval }
+  }
 
   // The file that's kept safe is the photo that was read.
   claim before save(_, photo, _) { read_photo(photo) returned _ }
