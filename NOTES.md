@@ -1,6 +1,12 @@
 # Notes
 
 ## Open questions about the spec
+- **Should the search be told how large the marks are?** If it misses a mark, a berry of its size up
+  to 40 mm away can stand in for it, and so can four magnets. The picture is then out of scale with
+  no warning, which breaks rule 1. An option for the marks' size would rule out most such spots.
+- **Should a sheet on its side be refused?** It's written stretched, with a warning and exit code 0.
+  There's no warning if the marks are nearly square, or the sheet is upside down. Refusing would
+  also stop some steep but upright photos.
 - **What if a side rounds down to no pixels?** The spec says that both sides are rounded down and
   are at least one. Such a run is refused, since a picture padded to one pixel isn't true to scale.
 - **Which mark is the top left in a tilted photo?** The marks look alike, so it's the one nearest
@@ -9,9 +15,9 @@
 - **How near is "nearly in a line"?** Three marks are, when their triangle's height is less than a
   hundredth of its longest side.
 - **How large is "the allowed margin"?** The user chooses it, in photo pixels. It's 0 otherwise.
-- **What if a source is exactly at the margin?** Sources are floats, so rounding decides. With
-  `--inset 0.5 --px-per-mm 1` and marks on the photo's very corners, some sheets are refused until
-  they get `--margin 0.01`. There's no allowance for that, since it would loosen rule 4.
+- **What if a source is exactly at the margin?** Sources are floats, so rounding decides. A scan
+  that's cropped to the sheet, with marks in whole pixels and its own resolution, is often refused
+  until it gets `--margin 0.01`. Allowing a billionth of a pixel would end that, but loosen rule 4.
 - **Is the reprojection error meant to catch a misplaced mark?** It can't. A homography fits any
   four marks exactly, so the error shows only rounding. That would take a fifth mark.
 
@@ -40,6 +46,8 @@
 - A comment in a photo's header counts as the line break that ends it, even just after the maxval.
 - `-o -` is refused if standard output is the photo. Standard error isn't checked, so don't send it
   there.
+- A run that's interrupted while it saves leaves a hidden `.NAME.….saving~` file, until the next
+  save of that name.
 - A grid line is one pixel wide, in the pixel that its millimetre falls in.
 - The search passes over spots that are under 5 pixels across, or under 1/200 of the photo's shorter
   side, and those that aren't darker than half the paper's level.
