@@ -7,19 +7,9 @@
 - **Should a sheet on its side be refused?** It's written stretched, with a warning and exit code 0.
   There's no warning if the marks are nearly square, or the sheet is upside down. Refusing would
   also stop some steep but upright photos.
-- **What if a side rounds down to no pixels?** The spec says that both sides are rounded down and
-  are at least one. Such a run is refused, since a picture padded to one pixel isn't true to scale.
-- **Which mark is the top left in a tilted photo?** The marks look alike, so it's the one nearest
-  the photo's own top left: the least x + y, and the higher of two that tie. A photo that's turned
-  by more than 45 degrees has to be turned upright first.
-- **How near is "nearly in a line"?** Three marks are, when their triangle's height is less than a
-  hundredth of its longest side.
-- **How large is "the allowed margin"?** The user chooses it, in photo pixels. It's 0 otherwise.
 - **What if a source is exactly at the margin?** Sources are floats, so rounding decides. A scan
   that's cropped to the sheet, with marks in whole pixels and its own resolution, is often refused
   until it gets `--margin 0.01`. Allowing a billionth of a pixel would end that, but loosen rule 4.
-- **Is the reprojection error meant to catch a misplaced mark?** It can't. A homography fits any
-  four marks exactly, so the error shows only rounding. That would take a fifth mark.
 
 ## Rules that must always hold
 1. The picture is true to scale: each pixel shows the spot of the sheet that its position says.
@@ -34,11 +24,19 @@
 7. A run never harms my photo, and one that's refused writes nothing.
 
 ## Other rules that a user would notice
+- A run is refused if a side rounds down to no pixels, since padding it wouldn't be true to scale.
+- The top left mark is the one with the least x + y, and the higher of two that tie. So a photo
+  that's turned by more than 45 degrees has to be turned upright first.
+- Three marks are nearly in a line when their triangle's height is under a hundredth of its longest
+  side.
+- Four marks always have a reprojection error of 0, apart from rounding, so it can't show that one
+  is misplaced.
+- The margin is in the photo's pixels, and is 0 by default.
 - A pixel's source is that of its centre. The photo ends half a pixel past its outer pixels'
   centres, and the margin is a straight-line distance from there.
 - A source within the margin takes the colour of the photo's nearest edge.
-- A spot beyond the horizon is refused like one at infinity, whatever the margin. So is one that's
-  too near the horizon for rounding to tell: under a billionth of the top left mark's depth.
+- A spot beyond the horizon is refused like one at infinity, whatever the margin. A depth under a
+  billionth of the top left mark's counts as infinity.
 - Printed marks have to be on the sheet, and follow the same rules of order as those in the photo.
 - Sizes and resolutions have at most six decimal places, and marks are rounded to six. None may be
   over ten billion, and neither side of a PPM may be over 2,147,483,647 pixels.
