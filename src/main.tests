@@ -193,6 +193,58 @@ test "a look-alike isn't taken for a mark that's in plain view" with scenarios {
   })
 }
 
+// A photo of a 100 by 130 mm sheet, at a pixel to the millimetre, with a disc of ink at each of
+// these centres and diameters.
+fn discs_photo(discs: [(F64, F64, F64)]) -> List<u8> {
+  image = cameras.painted(100, 130, (x, y) => {
+    is_inked = discs.any(((cx, cy, across)) => (F64(x) - cx).hypot(F64(y) - cy) <= across / 2)
+    [if is_inked { '#' } else { 'z' }; 3]
+  }).image
+
+  ppm_file(100, 130, 255, image.samples.map(sample => Int(sample)))
+}
+
+const discs_sheet = "discs --sheet 100x130 --inset 8 --px-per-mm 0.5 --margin 40"
+const three_marks: List<(F64, F64, F64)> = [(7.5, 7.5, 8), (91.5, 7.5, 8), (91.5, 121.5, 8)]
+
+const magnets: List<(F64, F64, F64)> = [
+  (17.5, 17.5, 10),
+  (81.5, 17.5, 10),
+  (81.5, 111.5, 10),
+  (17.5, 111.5, 10),
+]
+
+test "given the marks' size, neither magnets nor a berry stand in for a hidden one" with scenarios {
+  berry: List<(F64, F64, F64)> = [(10.5, 119.5, 8.8)]
+  with_tool(() => {
+    write_file("discs", discs_photo(three_marks + each(magnets, berry)))
+    expect run_command("{discs_sheet} -o out").exit_code == 0
+    expect_failure(
+      "{discs_sheet} --mark-size 8",
+      1,
+      "four corner marks weren't found, so check --mark-size, or give their positions with --marks",
+    )
+  })
+}
+
+test "given the marks' size, magnets are no rival to them" with scenarios {
+  with_tool(() => {
+    write_file("discs", discs_photo(three_marks + [(7.5, 121.5, 8)] + magnets))
+    expect run_command("{discs_sheet} -o out").stderr.contains("the marks could be at")
+    outcome = run_command("{discs_sheet} --mark-size 8 -o out")
+    expect outcome.exit_code == 0 and outcome.stderr.contains("top left mark at 7.5,7.5")
+    picture = ppm.read(read_file_bytes("out") else panic("it was saved"))
+    expect picture.header == ppm.Header { width: 50, height: 65, maxval: 255 }
+  })
+}
+
+test "the marks' size has no effect on marks that are given" with scenarios {
+  with_tool(() => {
+    expect run_command("{flat} --mark-size 6 -o -")
+      == CommandResult { stdout: photo, stderr: flat_report }
+  })
+}
+
 test "warns of a sheet that seems to lie on its side" with scenarios {
   with_tool(() => {
     outcome = run_command("{flat} --sheet 2x3 -o out")
