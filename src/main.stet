@@ -28,6 +28,7 @@ data Options {
   inset: Coordinate?,    // how far each printed mark is from the sheet's edges
   printed: FourPoints?,  // or else where the marks are printed, in millimetres
   marks: FourPoints?,    // where the marks are in the photo, in pixels (searched for by default)
+  mark_size: Amount?,    // or the diameter of the marks to search for, in millimetres
   dpi: Amount?,          // the picture's pixels per inch
   px_per_mm: Amount?,    // or else its pixels per millimetre
   grid: grids.Spacing?,  // draw a grid with lines this far apart
@@ -44,6 +45,7 @@ Options is cli.Cli {
   inset as "--inset MM",
   printed as "--printed X,Y X,Y X,Y X,Y",
   marks as "--marks X,Y X,Y X,Y X,Y",
+  mark_size as "--mark-size MM",
   grid as "--grid MM",
   margin as "--margin PIXELS"
 }
@@ -83,8 +85,8 @@ fn check_marks(points: FourPoints) -> Quad {
   }
 }
 
-fn find_marks(photo: Photo, sheet: Sheet) -> Quad {
-  search.choose_marks(targets.find(photo.image), sheet.printed) catch doubt {
+fn find_marks(photo: Photo, sheet: Sheet, size: Amount?) -> Quad {
+  search.choose_marks(targets.find(photo.image), sheet.printed, size) catch doubt {
     message = match doubt {
       :not_found => "four matching corner marks weren't found, so give their positions with --marks"
       :either(one, other) => {
@@ -191,6 +193,11 @@ fn run(options: Options) {
     if options.inset is some(inset) { is_inset(inset, options.sheet, printed) }
   }
 
+  // The search is told the marks' size, and isn't made if they're given.
+  claim before search.choose_marks(_, _, size) {
+    size == options.mark_size and options.marks is none
+  }
+
   // The plan uses that fit, and the margin and size that were asked for.
   claim before Plan.new(_, _, homography, settings) {
     settings.margin == options.margin
@@ -215,7 +222,12 @@ fn run(options: Options) {
 
   sheet = options.layout() catch e { fail Failure { cause: :bad_input, message: e.message() } }
   photo = read_photo(options.photo.path())
-  marks = if options.marks is some(given) { check_marks(given) } else { find_marks(photo, sheet) }
+  marks = if options.marks is some(given) {
+    check_marks(given)
+  } else {
+    find_marks(photo, sheet, options.mark_size)
+  }
+
   homography = homographies.fit(sheet.printed, marks)
   plan = make_plan(options, photo, homography)
   save(plan, options.photo.path(), options.out.path()) catch io.Error(e) {

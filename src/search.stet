@@ -1,8 +1,10 @@
 // Chooses the corner marks from a photo's dark targets. They're the outermost four that are all the
 // same size on the sheet, unless another four could just as well be the marks.
+import math { pi }
 import vectors { vec2 }
 import ./homographies
 import ./quads { Point, Quad, per_corner }
+import ./sheets { Amount }
 import ./targets { Target }
 
 // In the photo, a near mark may have this many times the area of a far one.
@@ -122,7 +124,36 @@ fn Candidate.rival(self, found: [Target], printed: Quad) -> Candidate? {
 
 pub type Doubt = not_found | either(Quad, Quad)
 
-pub fn choose_marks(found: [Target], printed: Quad) -> Quad {
+// Whether the spot is the mark in that corner, and has the area of a disc that's within a tenth of
+// this many millimetres across, once these marks have flattened it.
+spec fn is_mark_of_size(
+  spot: Target,
+  corner: Int,
+  marks: Quad,
+  printed: Quad,
+  size: Amount,
+) -> Bool {
+  scale = homographies.fit(printed, marks).area_scale(printed.marks[corner].vector())
+  Point.near(spot.centre) == marks.marks[corner]
+    and 0.9 * F64(size) <= 2 * (spot.area / scale / pi).sqrt() <= 1.1 * F64(size)
+}
+
+spec fn are_of_size(marks: Quad, found: [Target], printed: Quad, size: Amount?) -> Bool {
+  if size is some(given) {
+    every corner in 0..4 {
+      any spot in found { is_mark_of_size(spot, corner, marks, printed, given) }
+    }
+  }
+}
+
+// `size` is the marks' diameter in millimetres, if it's known.
+pub fn choose_marks(found: [Target], printed: Quad, size: Amount? = none) -> Quad {
+  // Spots of another size are never chosen, and are never a rival.
+  claim if succeeds { are_of_size(result, found, printed, size) }
+  claim if fails Doubt.either(one, other) {
+    are_of_size(one, found, printed, size) and are_of_size(other, found, printed, size)
+  }
+
   chosen = outermost(found, printed) else fail Doubt.not_found
   if chosen.rival(found, printed) is some(rival) { fail Doubt.either(chosen.marks, rival.marks) }
   chosen.marks

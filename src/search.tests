@@ -139,3 +139,83 @@ test "the marks are chosen if all the other spots are well inside them" (
 
   expect choose_marks(found, sheet.printed) == camera.marks()
 }
+
+// Whether these four are each within a tenth of 5 mm across. It maps a tiny square from the photo
+// back to the sheet, so it doesn't share the search's way of measuring.
+fn are_five_across(four: [Target; 4]) -> Bool {
+  seen = cameras.quad_of(per_corner(i => four[i].centre)) catch _ { return false }
+  to_sheet = homographies.fit(seen, sheet.printed)
+  four.all(spot => {
+    [at, right, below] = [vec2(0.0, 0.0), vec2(1e-5, 0.0), vec2(0.0, 1e-5)].map(step => {
+      to_sheet.to_photo(spot.centre + step) else panic("it's in view")
+    }) else panic("there are three")
+
+    4.5 * 4.5 <= spot.area * (right - at).cross(below - at) * 1e10 * 4 / pi <= 5.5 * 5.5
+  })
+}
+
+fn spots_at(quad: Quad, found: [Target]) -> [Target; 4] {
+  per_corner(i => {
+    found.first_where(spot => Point.near(spot.centre) == quad.marks[i]) else panic("it was found")
+  })
+}
+
+test "given a size, no spot of another is taken or offered, even if a mark is hidden" (
+  camera: Camera,
+  seed: u32,
+) {
+  var rng = random.new(seed)
+  var found = marks_seen_by(camera, edit rng)
+  if rng.below(2) == 0 { _ = found.remove(rng.below(4)) }
+  found += strays_seen_by(camera, edit rng)
+  chosen = choose_marks(found, sheet.printed, 5) catch doubt {
+    if doubt is :either(one, other) {
+      expect are_five_across(spots_at(one, found)) and are_five_across(spots_at(other, found))
+    }
+
+    return
+  }
+
+  expect are_five_across(spots_at(chosen, found))
+}
+
+// Tries every four of the spots, in every order.
+fn count_fours_five_across(found: [Target]) -> Int {
+  found.sum(a => found.sum(b => found.sum(c => found.count(d => are_five_across([a, b, c, d])))))
+}
+
+test "given a size, the marks are chosen if no other four spots on the sheet have it" (
+  camera: Camera,
+  seed: u32,
+) {
+  var rng = random.new(seed)
+  var found = marks_seen_by(camera, edit rng)
+  for _ in 0..rng.below(7) {
+    reach = vec2(19 + 10 * rng.float(), 29 + 10 * rng.float())
+    spot = vec2(30.0, 40.0) + reach.times(diagonals[rng.below(4)])
+    found.push(seen_by(camera, spot, 8 + 32 * rng.float()))
+  }
+
+  rng.shuffle(edit found)
+  if count_fours_five_across(found) == 1 {
+    expect choose_marks(found, sheet.printed, 5) == camera.marks()
+  }
+}
+
+test "given a size, four weights of another don't hide the marks, however far out they are" (
+  camera: Camera,
+  seed: u32,
+) {
+  var rng = random.new(seed)
+  spread = 1.1 + rng.float()
+  flattened_area = [6 + 8 * rng.float(), 26 + 60 * rng.float()][rng.below(2)]
+  weights = diagonals.map(diagonal => {
+    spot = vec2(30.0, 40.0) + vec2(24.0, 34.0).times(diagonal) * spread
+    seen_by(camera, spot, flattened_area * spread * spread)
+  })
+
+  found = marks_seen_by(camera, edit rng) + weights
+  if count_fours_five_across(found) == 1 {
+    expect choose_marks(found, sheet.printed, 5) == camera.marks()
+  }
+}
