@@ -1,9 +1,6 @@
 # Notes
 
 ## Open questions about the spec
-- **Should the search be told how large the marks are?** If it misses a mark, a berry of its size up
-  to 40 mm away can stand in for it, and so can four magnets. The picture is then out of scale with
-  no warning, which breaks rule 1. An option for the marks' size would rule out most such spots.
 - **Should a sheet on its side be refused?** It's written stretched, with a warning and exit code 0.
   There's no warning if the marks are nearly square, or the sheet is upside down. Refusing would
   also stop some steep but upright photos.
@@ -22,6 +19,8 @@
    height times three samples.
 6. Colours are blended in linear light, and every written sample is from 0 to the output's maxval.
 7. A run never harms my photo, and one that's refused writes nothing.
+8. If I give the marks' size, the search never uses a spot that's more than a tenth off it. A spot's
+   size is the diameter of a disc of its area, as the four spots in question would flatten it.
 
 ## Other rules that a user would notice
 - A run is refused if a side rounds down to no pixels, since padding it wouldn't be true to scale.
@@ -52,5 +51,10 @@
 - The search refuses to choose if another four spots enclose at least half as much as the outermost
   four, and match in size to within a tenth or as well as those do. It looks for them among the 20
   spots nearest each corner.
+- The marks have to enclose two thirds as much as any spots of a like size do, so that a colour
+  chart can't stand in for them. With `--mark-size`, one outer set of four that are all of another
+  size is left out of that.
+- With `--mark-size`, marks that lie inside other spots of nearly their size are looked for among
+  the 20 spots nearest each corner. Their areas then have to match each other to within a tenth.
 - If the marks look wide where the sheet is tall, or the reverse, there's a warning. The picture is
   still written, since a steep tilt looks the same.

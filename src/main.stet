@@ -88,9 +88,13 @@ fn check_marks(points: FourPoints) -> Quad {
 fn find_marks(photo: Photo, sheet: Sheet, size: Amount?) -> Quad {
   search.choose_marks(targets.find(photo.image), sheet.printed, size) catch doubt {
     message = match doubt {
+      :not_found if size is not none => {
+        "four corner marks weren't found, so check --mark-size, or give their positions with --marks"
+      }
       :not_found => "four matching corner marks weren't found, so give their positions with --marks"
       :either(one, other) => {
         "the marks could be at {listed(one)} or at {listed(other)}, so give them with --marks"
+          + if size is none { "" } else { " (both sets fit --mark-size)" }
       }
     }
 

@@ -238,6 +238,21 @@ test "given the marks' size, magnets are no rival to them" with scenarios {
   })
 }
 
+test "given the marks' size, two sets that both have it are listed" with scenarios {
+  dots: List<(F64, F64, F64)> = [
+    (17.5, 21.5, 6),
+    (81.5, 21.5, 6),
+    (81.5, 107.5, 6),
+    (17.5, 107.5, 6),
+  ]
+  with_tool(() => {
+    write_file("discs", discs_photo(three_marks + [(7.5, 121.5, 8)] + dots))
+    outcome = run_command("{discs_sheet} --mark-size 8 -o -")
+    expect outcome.exit_code == 1 and outcome.stdout == ""
+    expect outcome.stderr.ends_with("give them with --marks (both sets fit --mark-size)\n")
+  })
+}
+
 test "the marks' size has no effect on marks that are given" with scenarios {
   with_tool(() => {
     expect run_command("{flat} --mark-size 6 -o -")
@@ -306,6 +321,9 @@ table BadOptions  | arguments: Str              | message: Str {
   one_coordinate  | "--marks 0 2,0 2,1 0,1"     | "--marks has to be X,Y for each mark"
   not_a_number    | "--marks nan,0 2,0 2,1 0,1" | "--marks has to be X,Y for each mark"
   negative_margin | "--margin -1"               | "--margin: can't be negative"
+  zero_mark_size  | "--mark-size 0"             | "--mark-size"
+  negative_size   | "--mark-size -8"            | "--mark-size"
+  seven_places    | "--mark-size 8.0000001"     | "--mark-size"
   large_maxval    | "--maxval 65536"            | "--maxval"
 }
 

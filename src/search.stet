@@ -1,5 +1,6 @@
 // Chooses the corner marks from a photo's dark targets. They're the outermost four that are all the
-// same size on the sheet, unless another four could just as well be the marks.
+// same size on the sheet, unless another four could just as well be the marks. If the marks' size
+// is given, only four of that size count.
 import math { pi }
 import vectors { vec2 }
 import ./homographies
@@ -27,8 +28,8 @@ const good_true_ratio = 1.1
 // pattern on the sheet, such as a colour chart.
 const min_rival_share = 0.5
 
-// Rivals are made from this many of the targets nearest each corner, which bounds the work.
-const rivals_per_corner = 20
+// Other fours are made from this many of the targets nearest each corner, which bounds the work.
+const targets_per_corner = 20
 
 // Toward each corner, clockwise from the top left.
 const diagonals = [vec2(-1.0, -1.0), vec2(1.0, -1.0), vec2(1.0, 1.0), vec2(-1.0, 1.0)]
@@ -36,8 +37,15 @@ const diagonals = [vec2(-1.0, -1.0), vec2(1.0, -1.0), vec2(1.0, 1.0), vec2(-1.0,
 // The outermost target toward each corner. One target may be that for two corners.
 data Outline { corners: [Target; 4] }
 
+spec fn Outline.is_among(self, found: [Target]) -> Bool {
+  every corner in @corners {
+    any spot in found { identical(spot, corner) }
+  }
+}
+
 fn Outline.around(group: [Target]) -> Outline {
   require not group.is_empty()
+  claim result.is_among(group)
 
   corners = per_corner(i => {
     group.max_by(target => target.centre.dot(diagonals[i])) else panic("the group isn't empty")
@@ -51,29 +59,37 @@ fn Outline.enclosed_area(self) -> F64 {
   (c.centre - a.centre).cross(d.centre - b.centre) / 2
 }
 
-// Four targets that could be the marks. `true_ratio` is the largest one's area on the sheet over
-// the smallest one's.
-data Candidate { outline: Outline, marks: Quad, true_ratio: F64 }
+// Four targets that could be the marks. `true_areas` are their areas on the sheet, in square
+// millimetres, and `true_ratio` is the largest over the smallest.
+data Candidate { outline: Outline, marks: Quad, true_areas: [F64; 4], true_ratio: F64 }
 
-fn Outline.as_candidate(self, printed: Quad) -> Candidate? {
+// Whether a disc with this area is within a tenth of this size across.
+fn has_size(area: F64, size: Amount) -> Bool {
+  0.9 * F64(size) <= 2 * (area / pi).sqrt() <= 1.1 * F64(size)
+}
+
+fn Outline.as_candidate(self, printed: Quad, size: Amount?) -> Candidate? {
+  claim if result is some(candidate) { are_of_size(candidate.marks, @corners, printed, size) }
+
   points = per_corner(i => Point.near(@corners[i].centre) else panic("it's in the photo"))
   marks = Quad.new(points) catch _ { return none }
 
   // If a mark is hidden, some other spot takes its place. Unless it's near the mark, that suggests
   // a tilt which the sizes of the four don't bear out.
   homography = homographies.fit(printed, marks)
-  [a, b, c, d] = per_corner(i => {
-    @corners[i].area / homography.area_scale(printed.marks[i].vector())
-  })
-
+  true_areas = per_corner(i => @corners[i].area / homography.area_scale(printed.marks[i].vector()))
+  [a, b, c, d] = true_areas
   true_ratio = max(max(a, b), max(c, d)) / min(min(a, b), min(c, d))
   if true_ratio > max_true_ratio { return none }
-  Candidate { outline: self, marks, true_ratio }
+  if size is some(given) and not true_areas.all(area => has_size(area, given)) { return none }
+  Candidate { outline: self, marks, true_areas, true_ratio }
 }
 
 // Outlines the targets of each range of sizes by themselves, so that a speck or a weight beside the
 // sheet doesn't hide a mark.
 fn outlines_by_size(found: [Target]) -> List<Outline> {
+  claim every outline in result { outline.is_among(found) }
+
   var outlines = List<Outline>(), least = 1.0
   while found.any(target => target.area >= least) {
     similar = found.filter(target => least <= target.area <= least * max_seen_ratio)
@@ -84,41 +100,102 @@ fn outlines_by_size(found: [Target]) -> List<Outline> {
   outlines
 }
 
-fn outermost(found: [Target], printed: Quad) -> Candidate? {
+fn outermost(found: [Target], printed: Quad, size: Amount?) -> Candidate? {
+  claim if result is some(candidate) { are_of_size(candidate.marks, found, printed, size) }
+
   outlines = outlines_by_size(found).sorted_by(outline => -outline.enclosed_area())
   largest = try outlines.first()
   for outline in outlines {
     if outline.enclosed_area() < largest.enclosed_area() * min_enclosed_share { break }
-    if outline.as_candidate(printed) is some(candidate) { return candidate }
+    if outline.as_candidate(printed, size) is some(candidate) { return candidate }
   }
 
   none
 }
 
-// Returns the best other four, if their sizes match well, or at least as well as this one's do.
-fn Candidate.rival(self, found: [Target], printed: Quad) -> Candidate? {
+// Tries every four of the targets nearest the corners. Returns those that enclose this share of the
+// outline, and whose sizes match to within this ratio.
+fn Outline.candidates_near(
+  self,
+  found: [Target],
+  printed: Quad,
+  size: Amount?,
+  min_share: F64,
+  max_ratio: F64,
+) -> List<Candidate> {
+  claim every candidate in result { are_of_size(candidate.marks, found, printed, size) }
+
   [top_left, top_right, bottom_right, bottom_left] = per_corner(i => {
-    var nearest = found.sorted_by(target => (target.centre - @outline.corners[i].centre).length())
-    nearest.truncate(rivals_per_corner)
+    var nearest = found.sorted_by(target => (target.centre - @corners[i].centre).length())
+    nearest.truncate(targets_per_corner)
     nearest
   })
 
-  var rivals = List<Candidate>()
+  prove every corner in [top_left, top_right, bottom_right, bottom_left] {
+    every target in corner {
+      any spot in found { identical(spot, target) }
+    }
+  }
+
+  var candidates = List<Candidate>()
   for a in top_left {
+    invariant every other in candidates { are_of_size(other.marks, found, printed, size) }
+
     for b in top_right {
+      invariant every other in candidates { are_of_size(other.marks, found, printed, size) }
+
       for c in bottom_right {
+        invariant every other in candidates { are_of_size(other.marks, found, printed, size) }
+
         for d in bottom_left {
+          invariant every other in candidates { are_of_size(other.marks, found, printed, size) }
+
           outline = Outline { corners: [a, b, c, d] }
-          if outline.enclosed_area() < @outline.enclosed_area() * min_rival_share { continue }
-          other = outline.as_candidate(printed) else continue
-          if other.marks != @marks and other.true_ratio <= max(@true_ratio, good_true_ratio) {
-            rivals.push(other)
-          }
+          prove outline.is_among(found)
+          if outline.enclosed_area() < @enclosed_area() * min_share { continue }
+          candidate = outline.as_candidate(printed, size) else continue
+          if candidate.true_ratio <= max_ratio { candidates.push(candidate) }
         }
       }
     }
   }
 
+  candidates
+}
+
+// Leaves out the outermost four if none of them has the marks' size. They're weights or the like,
+// which say nothing of how much the marks should enclose.
+fn without_weights(found: [Target], printed: Quad, size: Amount) -> List<Target> {
+  claim every target in result {
+    any spot in found { identical(spot, target) }
+  }
+
+  four = outermost(found, printed, none) else return found
+  if four.true_areas.any(area => has_size(area, size)) { return found }
+  found.filter(target => not four.outline.corners.has(target))
+}
+
+// Spots of nearly the marks' size keep them out of every outline, if they lie further out. Only the
+// size can tell them apart, so this finds nothing without it.
+fn behind_look_alikes(found: [Target], printed: Quad, size: Amount?) -> Candidate? {
+  claim if result is some(candidate) { are_of_size(candidate.marks, found, printed, size) }
+
+  others = without_weights(found, printed, try size)
+  if outermost(others, printed, size) is some(candidate) { return candidate }
+
+  // This tries so many fours that one could have the size by chance, so they have to match well.
+  largest = try outlines_by_size(others).max_by(outline => outline.enclosed_area())
+  candidates = largest.candidates_near(found, printed, size, min_enclosed_share, good_true_ratio)
+  candidates.max_by(candidate => candidate.outline.enclosed_area())
+}
+
+// Returns the best other four, if their sizes match well, or at least as well as this one's do.
+fn Candidate.rival(self, found: [Target], printed: Quad, size: Amount?) -> Candidate? {
+  claim if result is some(candidate) { are_of_size(candidate.marks, found, printed, size) }
+
+  max_ratio = max(@true_ratio, good_true_ratio)
+  var rivals = @outline.candidates_near(found, printed, size, min_rival_share, max_ratio)
+  rivals.retain(other => other.marks != @marks)
   rivals.min_by(other => other.true_ratio)
 }
 
@@ -154,7 +231,12 @@ pub fn choose_marks(found: [Target], printed: Quad, size: Amount? = none) -> Qua
     are_of_size(one, found, printed, size) and are_of_size(other, found, printed, size)
   }
 
-  chosen = outermost(found, printed) else fail Doubt.not_found
-  if chosen.rival(found, printed) is some(rival) { fail Doubt.either(chosen.marks, rival.marks) }
+  chosen = outermost(found, printed, size)
+    else behind_look_alikes(found, printed, size)
+    else fail Doubt.not_found
+  if chosen.rival(found, printed, size) is some(rival) {
+    fail Doubt.either(chosen.marks, rival.marks)
+  }
+
   chosen.marks
 }

@@ -184,10 +184,7 @@ fn count_fours_five_across(found: [Target]) -> Int {
   found.sum(a => found.sum(b => found.sum(c => found.count(d => are_five_across([a, b, c, d])))))
 }
 
-test "given a size, the marks are chosen if no other four spots on the sheet have it" (
-  camera: Camera,
-  seed: u32,
-) {
+fn check_among_look_alikes(camera: Camera, seed: u32) {
   var rng = random.new(seed)
   var found = marks_seen_by(camera, edit rng)
   for _ in 0..rng.below(7) {
@@ -202,6 +199,17 @@ test "given a size, the marks are chosen if no other four spots on the sheet hav
   }
 }
 
+test "given a size, the marks are chosen if no other four spots on the sheet have it" (
+  camera: Camera,
+  seed: u32,
+) {
+  check_among_look_alikes(camera, seed)
+}
+
+test "that holds when a mark and three larger spots look like a set of weights" {
+  check_among_look_alikes(Camera { pitch: 0, yaw: 0, roll: 0 }, 2131453357)
+}
+
 test "given a size, four weights of another don't hide the marks, however far out they are" (
   camera: Camera,
   seed: u32,
@@ -214,8 +222,53 @@ test "given a size, four weights of another don't hide the marks, however far ou
     seen_by(camera, spot, flattened_area * spread * spread)
   })
 
+  // At a steep enough tilt they don't look like a set, and are like the marks of a larger sheet.
+  _ = choose_marks(weights, sheet.printed) catch _ { return }
   found = marks_seen_by(camera, edit rng) + weights
   if count_fours_five_across(found) == 1 {
     expect choose_marks(found, sheet.printed, 5) == camera.marks()
   }
+}
+
+fn disc_area(diameter: F64) -> F64 { pi * diameter * diameter / 4 }
+
+test "each spot may be a tenth off the size, as the four would flatten it, and no more" {
+  scale = each(0.5, 1.0, 20.0)
+  (diameter, is_near) = each((7.199, false), (7.201, true), (8.799, true), (8.801, false))
+  var corners = corners_of(6 * scale, 6 * scale, 54 * scale, 74 * scale, disc_area(8 * scale))
+  corners[each(0..4)].area = disc_area(diameter * scale)
+  if is_near {
+    expect choose_marks(corners, sheet.printed, 8) succeeds
+  } else {
+    expect choose_marks(corners, sheet.printed, 8) fails :not_found
+  }
+}
+
+test "given a size, four that flatten to it are still a rival" {
+  found = corners_of(6, 6, 54, 74, disc_area(8)) + corners_of(12, 14.5, 48, 65.5, disc_area(6))
+  expect choose_marks(found, sheet.printed, 8) fails :either(_, _)
+}
+
+test "given a size, a chart that flattens to it doesn't stand in when a mark is hidden" {
+  var corners = corners_of(6, 6, 54, 74, disc_area(8))
+  _ = corners.remove(each(0..4))
+  chart = corners_of(18, 23, 42, 57, disc_area(4))
+  expect choose_marks(chart, sheet.printed, 8) succeeds
+  expect choose_marks(corners + chart, sheet.printed, 8) fails :not_found
+}
+
+test "given a size, marks that lie behind look-alikes have to match well" {
+  var corners = corners_of(6, 6, 54, 74, disc_area(8))
+  look_alikes = [target(2, 2, disc_area(6)), target(58, 78, disc_area(11))]
+  expect choose_marks(corners + look_alikes, sheet.printed) fails :not_found
+  corners[1].area = disc_area(8) * 1.09
+  expect choose_marks(corners + look_alikes, sheet.printed, 8) == sheet.printed
+  corners[1].area = disc_area(8) * 1.11
+  expect choose_marks(corners + look_alikes, sheet.printed, 8) fails :not_found
+}
+
+test "given a size, finds discs in a photo from any angle" (camera: Camera) {
+  found = targets.find(camera.shoot(marks + clutter).image)
+  expect choose_marks(found, sheet.printed, 5) == choose_marks(found, sheet.printed)
+  expect choose_marks(found, sheet.printed, 6) fails :not_found
 }

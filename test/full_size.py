@@ -1,7 +1,7 @@
 #!/usr/bin/env python3
 # Photographs a herbarium sheet with a simulated 24-megapixel camera, has the built program find its
 # marks and flatten it, and then measures the ruler in the result. That's done with one byte to a
-# sample, and with two.
+# sample, with two, and with the marks' size given.
 import math
 import os
 import re
@@ -83,8 +83,8 @@ def expect_edges(reds, millimetres):
     assert all(abs(edge - mm) < 0.1 for edge, mm in zip(edges, millimetres)), edges
 
 
-def check_flattening(sample_size):
-    options = f"photo.ppm --sheet 290x420 --inset 10 --dpi {DPI} -o flat.ppm"
+def check_flattening(sample_size, more_options):
+    options = f"photo.ppm --sheet 290x420 --inset 10 --dpi {DPI} -o flat.ppm {more_options}"
     run = subprocess.run([os.environ["PROGRAM"], *options.split()], capture_output=True, text=True)
     assert run.returncode == 0, run.stderr
 
@@ -104,6 +104,6 @@ def check_flattening(sample_size):
 
 
 photo = take_photo()
-for sample_size in (1, 2):
+for sample_size, more_options in [(1, ""), (2, ""), (1, "--mark-size 6")]:
     save_photo(photo, sample_size)
-    check_flattening(sample_size)
+    check_flattening(sample_size, more_options)
