@@ -260,11 +260,51 @@ test "the marks' size has no effect on marks that are given" with scenarios {
   })
 }
 
-test "warns of a sheet that seems to lie on its side" with scenarios {
+const wide_photo = "P6\n6 3\n255\naaabbbcccdddeeefffggghhhiiijjjkkklllmmmnnnooopppqqqrrr"
+
+const tall_sheet =
+  "in --sheet 2x3 --inset 0 --px-per-mm 1 --marks -0.5,-0.5 5.5,-0.5 5.5,2.5 -0.5,2.5"
+
+const on_its_side = "the sheet seems to lie on its side, so turn the photo upright, or give --upright if it's only steeply tilted"
+
+test "refuses a sheet that seems to lie on its side" with scenarios {
   with_tool(() => {
-    outcome = run_command("{flat} --sheet 2x3 -o out")
-    expect outcome.exit_code == 0
-    expect outcome.stderr.ends_with("seems to lie on its side. If so, this picture is stretched.\n")
+    expect_failure("{flat} --sheet 2x3", 1, on_its_side)
+    write_file("in", wide_photo)
+    expect_failure(tall_sheet, 1, on_its_side)
+  })
+}
+
+test "a sheet that seems to lie on its side is written if it's said to be upright" with scenarios {
+  with_tool(() => {
+    write_file("in", wide_photo)
+    outcome = run_command("{tall_sheet} --upright -o -")
+    expect outcome.exit_code == 0 and outcome.stdout == "P6\n2 3\n255\nbbbeeehhhkkknnnqqq"
+    expect outcome.stderr.ends_with(
+      "bottom left mark at -0.5,2.5: reprojection error 0.000000 px\n"
+    )
+    write_file("in", photo)
+    expect run_command("{flat} --mark-size 6 --upright -o -")
+      == CommandResult { stdout: photo, stderr: flat_report }
+  })
+}
+
+test "a sheet on its side is refused if its marks are searched for, too" with scenarios {
+  with_tool(() => {
+    write_file("discs", discs_photo(three_marks + [(7.5, 121.5, 8)]))
+    expect_failure("{discs_sheet} --sheet 130x100 {each("", "--mark-size 8")}", 1, on_its_side)
+  })
+}
+
+test "a sheet on its side that's refused for another reason keeps that reason" with scenarios {
+  with_tool(() => {
+    outside = "the sheet reaches too far outside the photo (--margin 1.59 would allow it)"
+    expect_failure(tall_sheet, 1, outside)
+    write_file("in", wide_photo)
+    no_pixels = "at that resolution, a side of the sheet is less than one pixel"
+    expect_failure("{tall_sheet} --px-per-mm 0.4", 2, no_pixels)
+    expect run_command("{tall_sheet} -o in")
+      == CommandResult { exit_code: 2, stderr: "rectify: --out is the photo itself\n" }
   })
 }
 
