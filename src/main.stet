@@ -29,6 +29,7 @@ data Options {
   printed: FourPoints?,  // or else where the marks are printed, in millimetres
   marks: FourPoints?,    // where the marks are in the photo, in pixels (searched for by default)
   mark_size: Amount?,    // or the diameter of the marks to search for, in millimetres
+  upright: Bool,         // the photo is upright, even if the sheet seems to lie on its side
   dpi: Amount?,          // the picture's pixels per inch
   px_per_mm: Amount?,    // or else its pixels per millimetre
   grid: grids.Spacing?,  // draw a grid with lines this far apart
@@ -212,6 +213,12 @@ fn run(options: Options) {
   claim before save(plan, _, _) { options.is_size(plan.header) }
   claim before save(plan, _, _) {
     if options.maxval is some(maxval) { plan.header.maxval == maxval }
+  }
+
+  // There's no picture of a sheet that seems to lie on its side, unless it's said to be upright.
+  claim before io.save_or_print(_, _) {
+    options.upright
+      or (last homographies.fit(printed, seen) returned _ and not seen.looks_sideways(printed))
   }
 
   // The file that's kept safe is the photo that was read.

@@ -308,6 +308,24 @@ test "a sheet on its side that's refused for another reason keeps that reason" w
   })
 }
 
+test "any sheet that seems to lie on its side needs --upright, which changes nothing else" (
+  seed: u32,
+) with scenarios {
+  var rng = random.new(seed)
+  scene = Scene.random(edit rng)
+  command = "in {scene.options()} --maxval 100 --margin {rng.below(200)} -o -"
+  with_tool(() => {
+    upright = run_command("{command} --upright")
+    expect not upright.stderr.contains("on its side")
+    if upright.exit_code == 0 and scene.sideways_stretch() > 1.3 {
+      expect run_command(command)
+        == CommandResult { exit_code: 1, stderr: "rectify: {on_its_side}\n" }
+    } else {
+      expect run_command(command) == upright
+    }
+  })
+}
+
 table BadMarks | places: Str       | reason: Str {
   in_line      | "0,0 1,0 2,0 0,1" | "three of them are nearly in a line"
   crossed      | "0,0 2,0 0,1 2,1" | "they would fold the sheet, since they don't go around it in turn"

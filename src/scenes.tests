@@ -131,6 +131,23 @@ pub fn Scene.furthest_outside(self) -> F64? {
   furthest
 }
 
+// How many times as wide as it's tall the marks' outline is, by the lengths of its sides.
+fn aspect(marks: [Place; 4]) -> F64 {
+  [top, right, bottom, left] = per_corner(i => {
+    (from, to) = (marks[i], marks[(i + 1) % 4])
+    F64(to.x - from.x).hypot(F64(to.y - from.y))
+  })
+
+  (top + bottom) / (left + right)
+}
+
+// How much the marks are stretched if they're wide on the sheet and tall in the photo, or the
+// reverse. Otherwise it's 1.
+pub fn Scene.sideways_stretch(self) -> F64 {
+  (printed, seen) = (aspect(@printed), aspect(@seen))
+  if (printed > 1) == (seen > 1) { 1 } else { max(printed, seen) / min(printed, seen) }
+}
+
 fn listed(places: [Place; 4]) -> Text { places.map(place => "{place.x},{place.y}").join(" ") }
 
 // The command's options for this scene.
