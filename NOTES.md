@@ -1,9 +1,6 @@
 # Notes
 
 ## Open questions about the spec
-- **Should a sheet on its side be refused?** It's written stretched, with a warning and exit code 0.
-  There's no warning if the marks are nearly square, or the sheet is upside down. Refusing would
-  also stop some steep but upright photos.
 - **What if a source is exactly at the margin?** Sources are floats, so rounding decides. A scan
   that's cropped to the sheet, with marks in whole pixels and its own resolution, is often refused
   until it gets `--margin 0.01`. Allowing a billionth of a pixel would end that, but loosen rule 4.
@@ -21,6 +18,7 @@
 7. A run never harms my photo, and one that's refused writes nothing.
 8. If I give the marks' size, the search never uses a spot that's more than a tenth off it. A spot's
    size is the diameter of a disc of its area, as the four spots in question would flatten it.
+9. I get no picture of a sheet that seems to lie on its side, unless I say that it's upright.
 
 ## Other rules that a user would notice
 - A run is refused if a side rounds down to no pixels, since padding it wouldn't be true to scale.
@@ -56,5 +54,6 @@
   size is left out of that.
 - With `--mark-size`, marks that lie inside other spots of nearly their size are looked for among
   the 20 spots nearest each corner. Their areas then have to match each other to within a tenth.
-- If the marks look wide where the sheet is tall, or the reverse, there's a warning. The picture is
-  still written, since a steep tilt looks the same.
+- A sheet seems to lie on its side if the marks look wide where the printed ones are tall, or the
+  reverse, and that's a stretch of over 1.3. Any other reason to refuse the run comes first, but
+  it's refused before a save is tried, so it exits with 1 even if the output couldn't be written.

@@ -133,17 +133,21 @@ fn explain(refusal: Refusal) -> Text {
 
 const standard_output: Path = "/dev/stdout"
 
-fn save(plan: Plan, photo: Path, out: Path?) {
-  claim never uses files except [files.read, io.save_or_print]
-
-  // The picture is never written to the photo, whether it's saved or printed.
-  claim before io.save_or_print(target, _) {
-    io.is_same_file(photo, target else standard_output) returned false
-  }
-
+fn check_output(photo: Path, out: Path?) {
   if io.is_same_file(photo, out else standard_output) {
     fail Failure { cause: :bad_input, message: "--out is the photo itself" }
   }
+}
+
+fn check_upright(marks: Quad, printed: Quad) {
+  if marks.looks_sideways(printed) {
+    advice = "turn the photo upright, or give --upright if it's only steeply tilted"
+    fail Failure { cause: :refused, message: "the sheet seems to lie on its side, so {advice}" }
+  }
+}
+
+fn save(plan: Plan, out: Path?) {
+  claim never uses files except [files.read, io.save_or_print]
 
   io.save_or_print(out, add => plan.write(add))
 }
@@ -210,8 +214,8 @@ fn run(options: Options) {
       and identical(fitted, homography)
   }
 
-  claim before save(plan, _, _) { options.is_size(plan.header) }
-  claim before save(plan, _, _) {
+  claim before save(plan, _) { options.is_size(plan.header) }
+  claim before save(plan, _) {
     if options.maxval is some(maxval) { plan.header.maxval == maxval }
   }
 
@@ -221,8 +225,11 @@ fn run(options: Options) {
       or (last homographies.fit(printed, seen) returned _ and not seen.looks_sideways(printed))
   }
 
-  // The file that's kept safe is the photo that was read.
-  claim before save(_, photo, _) { read_photo(photo) returned _ }
+  // The picture is never written to the photo that was read, whether it's saved or printed.
+  claim before io.save_or_print(target, _) {
+    read_photo(options.photo.path()) returned _
+      and io.is_same_file(options.photo.path(), target else standard_output) returned false
+  }
 
   // A run that's refused writes nothing, and one that succeeds has written the picture.
   claim if fails failure {
@@ -241,14 +248,17 @@ fn run(options: Options) {
 
   homography = homographies.fit(sheet.printed, marks)
   plan = make_plan(options, photo, homography)
-  save(plan, options.photo.path(), options.out.path()) catch io.Error(e) {
+  {
+    check_output(options.photo.path(), options.out.path())
+
+    // This comes last, so that --upright is only suggested when nothing else is wrong.
+    if not options.upright { check_upright(marks, sheet.printed) }
+    save(plan, options.out.path())
+  } catch io.Error(e) {
     fail Failure { cause: :not_written, message: "the picture wasn't written: {e}" }
   }
 
   io.print_error(report(plan.header, marks, homography.reprojection_errors(sheet.printed, marks)))
-  if marks.looks_sideways(sheet.printed) {
-    io.print_error("warning: the sheet seems to lie on its side. If so, this picture is stretched.")
-  }
 }
 
 fn main() -> u8 {

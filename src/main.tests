@@ -94,7 +94,7 @@ fn check_picture(edit rng: random.Rng, photo_maxval: Int, maxval: Int) {
     List.filled_by(scene.photo_width * scene.photo_height * 3, _ => rng.below(photo_maxval + 1))
   write_file("in", ppm_file(scene.photo_width, scene.photo_height, photo_maxval, noise))
 
-  var command = "in {scene.options()} -o out"
+  var command = "in {scene.options()} --upright -o out"
   if maxval != photo_maxval { command.add(" --maxval {maxval}") }
   outcome = run_command(command)
   if outcome.stderr.cut_text("(--margin ") is (_, some(advice)) {

@@ -147,7 +147,7 @@ fn Quad.aspect(self) -> F64 {
 const max_tilt_stretch = 1.3
 
 // Whether these marks look more like the printed ones on their side than upright. A steep tilt can
-// look the same, so it's no ground for refusing them.
+// look the same, which only the user can tell.
 pub fn Quad.looks_sideways(self, printed: Quad) -> Bool {
   stretch = @aspect() / printed.aspect()
   (@aspect() > 1) != (printed.aspect() > 1) and max(stretch, 1 / stretch) > max_tilt_stretch

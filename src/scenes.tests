@@ -135,7 +135,7 @@ pub fn Scene.furthest_outside(self) -> F64? {
 fn aspect(marks: [Place; 4]) -> F64 {
   [top, right, bottom, left] = per_corner(i => {
     (from, to) = (marks[i], marks[(i + 1) % 4])
-    F64(to.x - from.x).hypot(F64(to.y - from.y))
+    vec2(F64(to.x - from.x), F64(to.y - from.y)).length()
   })
 
   (top + bottom) / (left + right)
