@@ -354,6 +354,26 @@ test "refuses a sheet that reaches infinity, or past the margin" with scenarios 
   })
 }
 
+// The outer pixels come from the marks, which are at the photo's edge if `left` is -0.5.
+fn cropped_scan(left: Str) -> Text {
+  write_file("in", "P6\n23 15\n255\n{"m".repeat(23 * 15 * 3)}")
+  "in --sheet 12x4 --inset 0.5 --px-per-mm 1 --marks {left},-0.5 22.5,-0.5 22.5,14.5 {left},14.5"
+}
+
+test "a source may be at the margin, or a millionth of a pixel past it" with scenarios {
+  with_tool(() => {
+    outcome = run_command("{cropped_scan(each("-0.5", "-0.500001"))} -o -")
+    expect outcome.exit_code == 0 and outcome.stdout == "P6\n12 4\n255\n{"m".repeat(12 * 4 * 3)}"
+  })
+}
+
+test "a source that's two millionths of a pixel past the margin is refused" with scenarios {
+  with_tool(() => {
+    message = "the sheet reaches too far outside the photo (--margin 0.01 would allow it)"
+    expect_failure(cropped_scan("-0.500002"), 1, message)
+  })
+}
+
 test "refuses a photo that it can't read" with scenarios {
   with_tool(() => {
     options = flat.trim_prefix("in ")
