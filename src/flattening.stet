@@ -41,10 +41,11 @@ spec fn Mapping.has_every_source(self) -> Bool {
   }
 }
 
+// A millionth of a pixel past the margin counts as within it.
 spec fn Mapping.has_corners_within(self, photo: Photo, margin: F64) -> Bool {
   every y in [0, @height - 1] {
     every x in [0, @width - 1] {
-      @source(x, y) is some(source) and photo.distance_outside(source) <= margin
+      @source(x, y) is some(source) and photo.distance_outside(source) <= margin + 1e-6
     }
   }
 }
@@ -57,8 +58,9 @@ spec fn Mapping.has_corners_within(self, photo: Photo, margin: F64) -> Bool {
 fn Mapping.overhang(self, photo: Photo) -> F64? {
   claim (result is not none) == @has_every_source()
   claim if result is some(distance) {
-    distance >= 0
-      and every margin: Margin { @has_corners_within(photo, margin) == (distance <= margin) }
+    distance >= 0 and every margin: Margin {
+      @has_corners_within(photo, margin) == (distance <= margin + 1e-6)
+    }
   }
 
   var furthest = 0.0

@@ -57,6 +57,32 @@ test "a source may be as far outside the photo as the margin, and no further" {
   }) fails Refusal.outside_photo(_)
 }
 
+test "whichever side is at the margin, it may be a millionth past and no more" (seed: u32) {
+  var rng = random.new(seed)
+  (width, height) = (10 + rng.below(50), 10 + rng.below(50))
+  photo = painted(width, height, (_, _) => [0; 3])
+  size = Dimensions { width: 12, height: 7 }
+  margin = F64(rng.below(2) * rng.below(40)) / 4
+  settings = Settings { ..at_resolution(1), margin }
+
+  // The marks are at the outer pixels' centres, so they're the furthest sources.
+  printed = rectangle(0.5, 0.5, 11.5, 6.5)
+  for side in 0..4 {
+    for millionths in 0..=2 {
+      [left, top, right, bottom] =
+        per_corner(i => if i == side { margin + F64(millionths) / 1e6 } else { 0.0 })
+      seen =
+        rectangle(-0.5 - left, -0.5 - top, F64(width) - 0.5 + right, F64(height) - 0.5 + bottom)
+      homography = homographies.fit(printed, seen)
+      if millionths <= 1 {
+        expect Plan.new(photo, size, homography, settings) succeeds
+      } else {
+        expect Plan.new(photo, size, homography, settings) fails Refusal.outside_photo(_)
+      }
+    }
+  }
+}
+
 test "no margin lets through a sheet that reaches the horizon" {
   // The depth is 0 where y is 0.5 or 16.5, so the first row is at infinity or beyond it.
   top = each(64.5, 80.5)
@@ -98,7 +124,7 @@ fn refusal_by_every_pixel(homography: Homography, margin: F64) -> Refusal? {
     }
   }
 
-  if furthest > margin { :outside_photo(furthest) } else { none }
+  if furthest > margin + 1e-6 { :outside_photo(furthest) } else { none }
 }
 
 test "the corners refuse just what a look at every pixel would" {
@@ -136,7 +162,8 @@ fn plan_for(scene: Scene, photo: Photo, margin: Margin) -> Plan {
 
 type Reach = inside | outside | infinite
 
-// Expects the scene to need just the margin that its furthest pixel does, to within rounding.
+// Expects the scene to need a millionth less margin than its furthest pixel does, to within
+// rounding.
 fn check_refusals(scene: Scene) -> Reach {
   photo = painted(scene.photo_width, scene.photo_height, (_, _) => [0; 3])
   furthest = scene.furthest_outside() else {
@@ -145,10 +172,11 @@ fn check_refusals(scene: Scene) -> Reach {
   }
 
   rounding = 1e-11 * (1 + furthest * furthest)
-  plan = plan_for(scene, photo, max(0, furthest + rounding))
+  needed = furthest - 1e-6
+  plan = plan_for(scene, photo, max(0, needed + rounding))
   expect plan.header == Header { width: scene.width(), height: scene.height(), maxval: 255 }
-  if furthest < rounding { return :inside }
-  expect plan_for(scene, photo, furthest - rounding) fails Refusal.outside_photo(_)
+  if needed < rounding { return :inside }
+  expect plan_for(scene, photo, needed - rounding) fails Refusal.outside_photo(_)
   :outside
 }
 

@@ -98,10 +98,10 @@ fn check_picture(edit rng: random.Rng, photo_maxval: Int, maxval: Int) {
   if maxval != photo_maxval { command.add(" --maxval {maxval}") }
   outcome = run_command(command)
   if outcome.stderr.cut_text("(--margin ") is (_, some(advice)) {
-    expect scene.furthest_outside() is some(distance) and distance > -1e-9
+    expect scene.furthest_outside() is some(distance) and distance > 1e-6 - 1e-9
     expect run_command("{command} --margin {advice.cut(' ').0}").exit_code == 0
   } else {
-    expect scene.furthest_outside() is some(distance) and distance < 1e-9
+    expect scene.furthest_outside() is some(distance) and distance < 1e-6 + 1e-9
     expect outcome.exit_code == 0
   }
 
@@ -372,6 +372,16 @@ test "a source that's two millionths of a pixel past the margin is refused" with
     message = "the sheet reaches too far outside the photo (--margin 0.01 would allow it)"
     expect_failure(cropped_scan("-0.500002"), 1, message)
   })
+}
+
+test "the margin that's suggested is enough, however far outside a source is" (seed: u32) {
+  var rng = random.new(seed)
+  for digits in -5..=25 {
+    distance = rng.float() * F64(10).powi(digits)
+    (_, some(advice)) =
+      explain(:outside_photo(distance)).cut_text("--margin ") else panic("it suggests one")
+    expect advice.cut(' ').0.to_float() is some(margin) and margin >= distance
+  }
 }
 
 test "refuses a photo that it can't read" with scenarios {
