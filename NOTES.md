@@ -1,17 +1,15 @@
 # Notes
 
 ## Open questions about the spec
-- **What if a source is exactly at the margin?** Sources are floats, so rounding decides. A scan
-  that's cropped to the sheet, with marks in whole pixels and its own resolution, is often refused
-  until it gets `--margin 0.01`. Allowing a billionth of a pixel would end that, but loosen rule 4.
+None.
 
 ## Rules that must always hold
 1. The picture is true to scale: each pixel shows the spot of the sheet that its position says.
 2. Its width and height are the sheet's size times the resolution, rounded down, and at least one.
 3. Marks are used in the order that I gave them, or refused. They're refused unless they go
    clockwise from the top left, don't fold the sheet, and have no three nearly in a line.
-4. I get no picture if any of its pixels would come from infinity, or from further outside the
-   photo than the margin.
+4. I get no picture if any of its pixels would come from infinity, or from over a millionth of a
+   pixel past the margin. I'm never refused for a source that's within the margin.
 5. A photo is read only if it's a binary PPM with a maxval from 1 to 65535 and exactly width times
    height times three samples.
 6. Colours are blended in linear light, and every written sample is from 0 to the output's maxval.
@@ -31,6 +29,9 @@
 - The margin is in the photo's pixels, and is 0 by default.
 - A pixel's source is that of its centre. The photo ends half a pixel past its outer pixels'
   centres, and the margin is a straight-line distance from there.
+- That distance is worked out in floats and rounded to 11 decimal places, so rounding can still
+  decide for a source that's a millionth past the margin to about that many places.
+- The margin that a refusal suggests is enough.
 - A source within the margin takes the colour of the photo's nearest edge.
 - A spot beyond the horizon is refused like one at infinity, whatever the margin. A depth under a
   billionth of the top left mark's counts as infinity.

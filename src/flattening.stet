@@ -12,6 +12,9 @@ import ./sheets { Dimensions, Resolution }
 // How many pixels outside the photo a source may be.
 pub type Margin = F64 where it >= 0, "can't be negative"
 
+// Marks are rounded to a millionth of a pixel, so that much past the margin counts as within it.
+const margin_allowance = 1e-6
+
 pub data Settings {
   resolution: Resolution,
   maxval: Maxval,
@@ -121,7 +124,7 @@ pub fn Plan.new(
   height = settings.resolution.pixels_in(size.height)
   mapping = Mapping { homography, resolution: settings.resolution, width, height }
   overhang = mapping.overhang(photo) else fail Refusal.at_infinity
-  if overhang > settings.margin { fail Refusal.outside_photo(overhang) }
+  if overhang > settings.margin + margin_allowance { fail Refusal.outside_photo(overhang) }
   Plan { photo, mapping, settings, header: Header { width, height, maxval: settings.maxval } }
 }
 

@@ -125,7 +125,8 @@ fn explain(refusal: Refusal) -> Text {
   match refusal {
     :at_infinity => "the marks would send part of the sheet to infinity"
     :outside_photo(distance) => {
-      enough = ((distance * 100).floor() + 1) / 100
+      // A huge distance has no hundredths, and can round down on the way.
+      enough = max(((distance * 100).floor() + 1) / 100, distance)
       "the sheet reaches too far outside the photo (--margin {enough.to_fixed(2)} would allow it)"
     }
   }

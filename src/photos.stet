@@ -50,7 +50,8 @@ pub fn Photo.light_at(self, at: Vec2<F64>) -> Rgb {
   upper.mix(lower, down)
 }
 
-// Returns how many pixels a place is from the photo's edge, or 0 if it's inside.
+// Returns how many pixels a place is from the photo's edge, or 0 if it's inside. That's to 11
+// decimal places, so that noise in a float's last digits doesn't decide a tie with a limit.
 pub fn Photo.distance_outside(self, at: Vec2<F64>) -> F64 {
   spec right = F64(@image.header.width) - 0.5
   spec bottom = F64(@image.header.height) - 0.5
@@ -68,7 +69,16 @@ pub fn Photo.distance_outside(self, at: Vec2<F64>) -> F64 {
   proof covers_overshoot(at.x, right, offset.x)
   proof covers_overshoot(at.y, bottom, offset.y)
   proof length_covers_each_axis(offset)
-  offset.length()
+  to_eleven_places(offset.length())
+}
+
+// A float of over 1e5 doesn't have that many.
+fn to_eleven_places(distance: F64) -> F64 {
+  claim if distance >= 0 { result >= 0 and distance <= result * 1.0000000001 + 1e-10 }
+  claim if distance == 0 { result == 0 }
+
+  if not (0 < distance <= 1e5) { return distance }
+  (distance * 1e11 + 0.5).floor() / 1e11
 }
 
 fn nearest_sample(level: F32, maxval: Maxval) -> u16 {
