@@ -90,7 +90,8 @@ fn find_marks(photo: Photo, sheet: Sheet, size: Amount?) -> Quad {
   search.choose_marks(targets.find(photo.image), sheet.printed, size) catch doubt {
     message = match doubt {
       :not_found if size is not none => {
-        "four corner marks weren't found, so check --mark-size, or give their positions with --marks"
+        "four corner marks weren't found, so check --mark-size, "
+          + "or give their positions with --marks"
       }
       :not_found => "four matching corner marks weren't found, so give their positions with --marks"
       :either(one, other) => {
@@ -206,6 +207,14 @@ fn run(options: Options) {
   // The search is told the marks' size, and isn't made if they're given.
   claim before search.choose_marks(_, _, size) {
     size == options.mark_size and options.marks is none
+  }
+
+  // Otherwise the marks that it chose are fitted, to the printed ones that it measured them by.
+  claim before Plan.new(_, _, _, _) {
+    if options.marks is none {
+      last search.choose_marks(_, printed, _) returned chosen
+        and last homographies.fit(printed, chosen) returned _
+    }
   }
 
   // The plan uses that fit, and the margin and size that were asked for.
