@@ -14,14 +14,23 @@ None.
    height times three samples.
 6. Colours are blended in linear light, and every written sample is from 0 to the output's maxval.
 7. A run never harms my photo, and one that's refused writes nothing.
-8. If I give the marks' size, the search never uses a spot that's more than a tenth off it. A spot's
-   size is the diameter of a disc of its area, as the four spots in question would flatten it.
-9. I get no picture of a sheet that seems to lie on its side, unless I say that it's upright.
+8. If I give the marks' size, the search never uses a spot that's more than a tenth off it, as a
+   corner or as a check mark. A spot's size is the diameter of a disc of its area, as the four
+   corners in question would flatten it, the way round that's used.
+9. I get no picture of a sheet that seems to lie on its side, unless I say that it's upright, or the
+   search tries all four ways round and my check marks pass in just one.
+10. I get no picture unless every check mark passes, by the very fit that makes the picture. One
+    passes if its miss, rounded to a thousandth of a millimetre, is at most the tolerance.
+11. Check marks never bend the fit: the four corner marks alone decide it.
+12. A sheet is turned only if its check marks pass that way round and no other. It's never turned
+    with `--marks` or `--upright`.
+13. Four spots whose check marks fail every way round are never chosen, and are never a rival.
+14. Each check mark is on the sheet, and over twice the tolerance from every other printed mark.
 
 ## Other rules that a user would notice
 - A run is refused if a side rounds down to no pixels, since padding it wouldn't be true to scale.
 - The top left mark is the one with the least x + y, and the higher of two that tie. So a photo
-  that's turned by more than 45 degrees has to be turned upright first.
+  that's turned by more than 45 degrees has to be turned upright first, unless check marks turn it.
 - Three marks are nearly in a line when their triangle's height is under a hundredth of its longest
   side.
 - Four marks always have a reprojection error of 0, apart from rounding, so it can't show that one
@@ -36,8 +45,8 @@ None.
 - A spot beyond the horizon is refused like one at infinity, whatever the margin. A depth under a
   billionth of the top left mark's counts as infinity.
 - Printed marks have to be on the sheet, and follow the same rules of order as those in the photo.
-- Sizes and resolutions have at most six decimal places, and marks are rounded to six. None may be
-  over ten billion, and neither side of a PPM may be over 2,147,483,647 pixels.
+- Sizes, resolutions and the tolerance have at most six decimal places, and marks are rounded to
+  six. None may be over ten billion, and neither side of a PPM may be over 2,147,483,647 pixels.
 - A photo is refused if a sample is above its maxval, or if anything follows its last sample.
 - A comment in a photo's header counts as the line break that ends it, even just after the maxval.
 - `-o -` is refused if standard output is the photo. Standard error isn't checked, so don't send it
@@ -58,3 +67,12 @@ None.
 - A sheet seems to lie on its side if the marks look wide where the printed ones are tall, or the
   reverse, and that's a stretch of over 1.3. Any other reason to refuse the run comes first, but
   it's refused before a save is tried, so it exits with 1 even if the output couldn't be written.
+- With `--marks`, a check mark that fails is reported after every other reason to refuse the run,
+  except that the sheet seems to lie on its side.
+- A miss is worked out in floats, so one that's exactly between two thousandths may round either way.
+- A place in the photo counts as on the horizon if it's over a billion times as deep as the top left
+  mark.
+- A spot is one of the four corners, and so can't be a check mark, if a disc of its area covers that
+  corner's place in the photo. So marks that I give needn't be at their spots' very centres.
+- Rivals are refused before the way up is, and are listed from the photo's top left, as `--marks`
+  takes them.
