@@ -63,6 +63,19 @@ pub fn Homography.to_photo(self, on_sheet: Vec2<F64>) -> Vec2<F64>? {
   (try @matrix.project(on_sheet - @sheet_origin)) + @photo_origin
 }
 
+// Returns which spot on the sheet a place in the photo shows, or none if it's on the horizon or
+// beyond it.
+pub fn Homography.to_sheet(self, in_photo: Vec2<F64>) -> Vec2<F64>? {
+  // This is Cramer's rule, which has an answer even for a matrix that `inverse` would give up on.
+  Mat3 { x, y, z } = @matrix
+  seen = Vec3.of(in_photo - @photo_origin, 1)
+  weight = seen.dot(x.cross(y))
+
+  // The spot's depth is the determinant over that. As at the other extreme, rounding needs room.
+  if weight <= @matrix.determinant().abs() * min_depth { return none }
+  vec2(seen.dot(y.cross(z)), seen.dot(z.cross(x))) / weight + @sheet_origin
+}
+
 // Every pixel of the largest picture, at the lowest resolution, is in reach.
 pub spec fn is_in_reach(on_sheet: Vec2<F64>) -> Bool {
   on_sheet.x.abs() <= 1e17 and on_sheet.y.abs() <= 1e17

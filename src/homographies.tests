@@ -23,6 +23,28 @@ test "a spot at infinity, or beyond it, has no place in the photo" {
   expect homography.to_photo(vec2(32, each(-64.0, -65.0, -1e6))) is none
 }
 
+test "a place in the photo leads back to the spot that the camera saw there" (
+  camera: Camera,
+  x: u8,
+  y: u8,
+) {
+  spot = vec2(F64(x) / 255 * 60, F64(y) / 255 * 80)
+  found = fit(sheet.printed, camera.marks()).to_sheet(camera.see(spot)) else panic("it's in view")
+  expect (found - spot).length() < 1e-5
+}
+
+test "a place on the photo's horizon, or beyond it, shows no spot, however its depth rounds" {
+  // The far side looks half as long, so the sides meet where y is 10.
+  seen = quad_of([vec2(0, 0), vec2(10, 0), vec2(7.5, 5), vec2(2.5, 5)])
+  for millimetres in 1..=200 {
+    side = F64(millimetres)
+    square = quad_of([vec2(0, 0), vec2(side, 0), vec2(side, side), vec2(0, side)])
+    homography = fit(square, seen)
+    expect homography.to_sheet(vec2(3, 9.999999)) is some(spot) and spot.y > side * 1e6
+    for y in [10.0, 10.000001, 1e10] { expect homography.to_sheet(vec2(3, y)) is none }
+  }
+}
+
 test "an error is the distance from where a mark lands to where it was seen" {
   square = quad_of([vec2(0, 0), vec2(64, 0), vec2(64, 64), vec2(0, 64)])
   moved = quad_of([vec2(0, 0), vec2(64, 0), vec2(67, 68), vec2(0, 64)])
