@@ -2,6 +2,7 @@
 import cli
 import io
 import system
+import ./checks { Check, Checks, Reading }
 import ./flattening { Margin, Plan, Refusal, Settings }
 import ./grids
 import ./homographies { Homography }
@@ -29,6 +30,8 @@ data Options {
   printed: FourPoints?,  // or else where the marks are printed, in millimetres
   marks: FourPoints?,    // where the marks are in the photo, in pixels (searched for by default)
   mark_size: Amount?,    // or the diameter of the marks to search for, in millimetres
+  check: List<Check>,    // where a check mark is printed, and its place in the photo
+  tolerance: Amount?,    // how many millimetres a check mark may be off by (0.5 by default)
   upright: Bool,         // the photo is upright, even if the sheet seems to lie on its side
   dpi: Amount?,          // the picture's pixels per inch
   px_per_mm: Amount?,    // or else its pixels per millimetre
@@ -37,7 +40,9 @@ data Options {
   maxval: ppm.Maxval?,   // the picture's largest sample, if not the photo's
 }
   where (inset is none) != (printed is none), "give either --inset or --printed",
-    (dpi is none) != (px_per_mm is none), "give either --dpi or --px-per-mm"
+    (dpi is none) != (px_per_mm is none), "give either --dpi or --px-per-mm",
+    check.size <= 12, "--check may be given up to 12 times",
+    tolerance is none or not check.is_empty(), "--tolerance needs --check"
 
 Options is cli.Cli {
   photo as "PHOTO",
@@ -47,6 +52,8 @@ Options is cli.Cli {
   printed as "--printed X,Y X,Y X,Y X,Y",
   marks as "--marks X,Y X,Y X,Y X,Y",
   mark_size as "--mark-size MM",
+  check as "--check X,Y@U,V",
+  tolerance as "--tolerance MM",
   grid as "--grid MM",
   margin as "--margin PIXELS"
 }
@@ -69,6 +76,24 @@ fn Options.resolution(self) -> Resolution {
 fn Options.layout(self) -> Sheet {
   if @printed is some(points) { return Sheet.new(@sheet, as_array(points)) }
   Sheet.with_inset(@sheet, @inset else panic("one layout is given"))
+}
+
+const default_tolerance: Amount = 0.5
+
+fn Options.checks(self, sheet: Sheet) -> Checks {
+  tolerance = @tolerance else default_tolerance
+  checks.check_layout(@check, tolerance, sheet) catch e {
+    message = match e {
+      :off_sheet(mark) => "--check {mark} is off the sheet"
+      :too_near(mark, other) => {
+        "--check {mark} has to be over twice the --tolerance from the mark at {other}"
+      }
+    }
+
+    fail Failure { cause: :bad_input, message }
+  }
+
+  Checks { marks: @check, tolerance }
 }
 
 fn read_photo(path: Path) -> Photo {
@@ -141,6 +166,17 @@ fn check_output(photo: Path, out: Path?) {
   }
 }
 
+fn measure_checks(extras: Checks, homography: Homography) -> List<Reading> {
+  extras.measure(homography) catch failed {
+    reason = match failed.fault {
+      :off_by(miss) => "is off by {miss.to_fixed(3)} mm, which is more than --tolerance allows"
+      :on_horizon => "can't be measured, since its place in the photo is on or beyond the horizon"
+    }
+
+    fail Failure { cause: :refused, message: "check mark {failed.printed} {reason}" }
+  }
+}
+
 fn check_upright(marks: Quad, printed: Quad) {
   if marks.looks_sideways(printed) {
     advice = "turn the photo upright, or give --upright if it's only steeply tilted"
@@ -156,10 +192,15 @@ fn save(plan: Plan, out: Path?) {
 
 const corner_names: [Str; 4] = ["top left", "top right", "bottom right", "bottom left"]
 
-fn report(header: ppm.Header, marks: Quad, errors: [F64; 4]) -> Text {
+fn report(header: ppm.Header, marks: Quad, errors: [F64; 4], readings: [Reading]) -> Text {
   var lines: List<Text> = ["wrote {header.width} x {header.height} pixels"]
   for i, mark in marks.marks {
     lines.push("{corner_names[i]} mark at {mark}: reprojection error {errors[i].to_fixed(6)} px")
+  }
+
+  for reading in readings {
+    Reading { printed, seen, miss } = reading
+    lines.push("check mark {printed} at {seen}: off by {miss.to_fixed(3)} mm")
   }
 
   lines.join("\n")
@@ -229,6 +270,16 @@ fn run(options: Options) {
     if options.maxval is some(maxval) { plan.header.maxval == maxval }
   }
 
+  // There's no picture unless every check mark that was given passes, by the fit that makes it.
+  claim before save(plan, _) {
+    last Plan.new(_, _, homography, _) returned planned
+      and identical(planned, plan)
+      and last Checks.measure(measured, _) returned _
+      and measured.marks == options.check
+      and measured.tolerance == (options.tolerance else 0.5)
+      and measured.all_pass(homography)
+  }
+
   // There's no picture of a sheet that seems to lie on its side, unless it's said to be upright.
   claim before io.save_or_print(_, _) {
     options.upright
@@ -249,6 +300,7 @@ fn run(options: Options) {
   claim if succeeds { io.save_or_print returned _ }
 
   sheet = options.layout() catch e { fail Failure { cause: :bad_input, message: e.message() } }
+  extras = options.checks(sheet)
   photo = read_photo(options.photo.path())
   marks = if options.marks is some(given) {
     check_marks(given)
@@ -258,17 +310,20 @@ fn run(options: Options) {
 
   homography = homographies.fit(sheet.printed, marks)
   plan = make_plan(options, photo, homography)
-  {
+  readings = {
     check_output(options.photo.path(), options.out.path())
+    passed = measure_checks(extras, homography)
 
     // This comes last, so that --upright is only suggested when nothing else is wrong.
     if not options.upright { check_upright(marks, sheet.printed) }
     save(plan, options.out.path())
+    passed
   } catch io.Error(e) {
     fail Failure { cause: :not_written, message: "the picture wasn't written: {e}" }
   }
 
-  io.print_error(report(plan.header, marks, homography.reprojection_errors(sheet.printed, marks)))
+  errors = homography.reprojection_errors(sheet.printed, marks)
+  io.print_error(report(plan.header, marks, errors, readings))
 }
 
 fn main() -> u8 {

@@ -48,7 +48,7 @@ test "saves or prints the picture, and reports on each mark" with scenarios {
 
 test "each mark is reported with its own error" {
   header = ppm.Header { width: 3, height: 2, maxval: 255 }
-  expect report(header, cameras.sheet.printed, [0.1, 0.02, 3, 0.000004]).lines()[1..] == [
+  expect report(header, cameras.sheet.printed, [0.1, 0.02, 3, 0.000004], []).lines()[1..] == [
     "top left mark at 6,6: reprojection error 0.100000 px",
     "top right mark at 54,6: reprojection error 0.020000 px",
     "bottom right mark at 54,74: reprojection error 3.000000 px",
@@ -323,6 +323,89 @@ test "any sheet that seems to lie on its side needs --upright, which changes not
     } else {
       expect run_command(command) == upright
     }
+  })
+}
+
+// The photo at a tenth of a pixel to the millimetre, and then as if it were tilted.
+const large = "in --sheet 30x20 --inset 0 --px-per-mm 0.1 {marks}"
+const tilted = "{large} --marks 0,-0.5 2,-0.5 2.5,1.5 -0.5,1.5"
+
+test "reports each check mark after the corners, and makes the same picture" with scenarios {
+  with_tool(() => {
+    lines = "check mark 10,10 at 0.53,0.54: off by 0.500 mm\n"
+      + "check mark 5,2.5 at 0,-0.25: off by 0.000 mm\n"
+    expect run_command("{large} --check 10,10@0.53,0.54 --check 5,2.5@0,-0.25 -o -")
+      == CommandResult { stdout: photo, stderr: flat_report + lines }
+  })
+}
+
+const too_far = "which is more than --tolerance allows"
+
+test "the first check mark that fails refuses the run" with scenarios {
+  with_tool(() => {
+    expect_failure(
+      "{tilted} --check 15,10@1,0.3 --check 6,5@0.35,-0.11 --check 9,9@2,1 --tolerance 0.25",
+      1,
+      "check mark 6,5 is off by 0.350 mm, {too_far}",
+    )
+    expect_failure(
+      "{large} --check 10,10@0.5501,0.5",
+      1,
+      "check mark 10,10 is off by 0.501 mm, {too_far}",
+    )
+  })
+}
+
+test "a check mark that's given on or beyond the horizon fails" with scenarios {
+  with_tool(() => {
+    expect_failure(
+      "{tilted} --check 15,10@1,{each("-4.5", "-4.6", "-1e10")}",
+      1,
+      "check mark 15,10 can't be measured, since its place in the photo is on or beyond the horizon",
+    )
+  })
+}
+
+test "a check mark that fails comes after every refusal but the sideways one" with scenarios {
+  with_tool(() => {
+    failing = "{tall_sheet} --check 1,1.5@0,0"
+    outside = "the sheet reaches too far outside the photo (--margin 1.59 would allow it)"
+    expect_failure(failing, 1, outside)
+    write_file("in", wide_photo)
+    expect run_command("{failing} -o in")
+      == CommandResult { exit_code: 2, stderr: "rectify: --out is the photo itself\n" }
+    expect_failure(failing, 1, "check mark 1,1.5 is off by 1.302 mm, {too_far}")
+    expect_failure("{tall_sheet} --check 1,1.5@2.5,1", 1, on_its_side)
+  })
+}
+
+test "takes twelve check marks, and no more" with scenarios {
+  with_tool(() => {
+    given = List.filled_by(13, i => "--check {2 * i + 1},5@{F64(2 * i - 4) / 10},0")
+    expect run_command("{large} {given[..12].join(" ")} -o -").stdout == photo
+    outcome = run_command("{large} {given.join(" ")} -o -")
+    expect outcome.exit_code == 2 and outcome.stderr.contains("--check may be given up to 12")
+  })
+}
+
+table BadChecks | arguments: Str                                   | message: Str {
+  no_check      | "--tolerance 0.5"                                | "--tolerance needs --check"
+  zero          | "--check 9,9@0,0 --tolerance 0"                  | "--tolerance"
+  negative      | "--check 9,9@0,0 --tolerance -1"                 | "--tolerance"
+  one_number    | "--check 9@0,0"                                  | "--check has to be"
+  no_place      | "--check 9,9@"                                   | "--check has to be"
+  two_places    | "--check 9,9@0,0@1,1"                            | "--check has to be"
+  not_a_number  | "--check 9,9@nan,0"                              | "--check has to be"
+  off_sheet     | "--check -1,9@0,0"                               | "--check -1,9 is off the sheet"
+  by_corner     | "--check 0.6,0.8@-0.44,-0.42"                    | "--check 0.6,0.8 has to be over twice the --tolerance from the mark at 0,0"
+  by_another    | "--check 9,9@0,0 --check 9,13@1,1 --tolerance 2" | "--check 9,13 has to be over twice the --tolerance from the mark at 9,9"
+}
+
+test "refuses check marks that make no sense" (bad: BadChecks) with scenarios {
+  with_tool(() => {
+    outcome = run_command("{large} {bad.arguments} -o -")
+    expect outcome.exit_code == 2 and outcome.stdout == ""
+    expect outcome.stderr.starts_with("rectify: {bad.message}")
   })
 }
 

@@ -63,7 +63,7 @@ spec fn shoelace(a: Point, b: Point, c: Point) -> Int {
     + (c.x.units * a.y.units - a.x.units * c.y.units)
 }
 
-spec fn pythagoras(a: Point, b: Point) -> Int {
+pub spec fn pythagoras(a: Point, b: Point) -> Int {
   (b.x.units - a.x.units) * (b.x.units - a.x.units)
     + (b.y.units - a.y.units) * (b.y.units - a.y.units)
 }
@@ -93,7 +93,8 @@ fn Point.offset_to(self, other: Point) -> (i128, i128) {
   (other.x.units - @x.units, other.y.units - @y.units)
 }
 
-fn distance_squared(a: Point, b: Point) -> i128 {
+// In millionths, squared.
+pub fn distance_squared(a: Point, b: Point) -> i128 {
   claim result == pythagoras(a, b)
 
   (x, y) = a.offset_to(b)

@@ -75,8 +75,12 @@ pub fn Resolution.pixels_in(self, length: Amount) -> Side {
 pub type Sheet { pub readonly size: Dimensions, pub readonly printed: Quad }
   claim every mark in @printed.marks { is_on_sheet(mark, @size) }
 
-spec fn is_on_sheet(mark: Point, size: Dimensions) -> Bool {
+pub spec fn is_on_sheet(mark: Point, size: Dimensions) -> Bool {
   0 <= mark.x.units <= size.width.units and 0 <= mark.y.units <= size.height.units
+}
+
+pub fn Dimensions.holds(self, mark: Point) -> Bool {
+  0 <= mark.x <= @width and 0 <= mark.y <= @height
 }
 
 pub type LayoutError = mark_off_sheet | inset_too_large | bad_marks(quads.Problem)
@@ -95,9 +99,7 @@ pub fn Sheet.new(size: Dimensions, marks: [Point; 4]) -> Sheet {
       and quads.is_acceptable(marks[0], marks[1], marks[2], marks[3]))
   claim if succeeds { result.size == size and result.printed.marks == marks }
 
-  if not marks.all(mark => 0 <= mark.x <= size.width and 0 <= mark.y <= size.height) {
-    fail LayoutError.mark_off_sheet
-  }
+  if not marks.all(mark => size.holds(mark)) { fail LayoutError.mark_off_sheet }
 
   printed = Quad.new(marks) catch problem { fail LayoutError.bad_marks(problem) }
   Sheet { size, printed }
