@@ -1,22 +1,28 @@
 // Check marks: extra printed marks that take no part in the fit, and so can show that it's wrong.
+import math { pi }
 import vectors { Vec2 }
 import ./homographies { Homography }
-import ./quads { Point }
+import ./quads { Point, Quad }
 import ./sheets { Amount, Sheet }
+import ./targets { Target, has_size }
 
-// Where one is printed, in millimetres, and its place in the photo.
-pub data Check { printed: Point, seen: Point }
+// Where one is printed, in millimetres, and its place in the photo unless that's searched for.
+pub data Check { printed: Point, seen: Point? }
 
 pub Check is Shown {
-  fn text(self) -> Text { "{@printed}@{@seen}" }
+  fn text(self) -> Text {
+    if @seen is some(place) { "{@printed}@{place}" } else { "{@printed}" }
+  }
 }
 
 pub Check is FromText {
-  misfit = "has to be X,Y@U,V, such as 40,25@512.5,388"
+  misfit = "has to be X,Y or X,Y@U,V, such as 40,25 or 40,25@512.5,388"
 
   fn read(text: Str) -> Check? {
-    (printed, seen) = text.cut('@')
-    Check { printed: try Point.read(printed), seen: try Point.read(try seen) }
+    (on_sheet, in_photo) = text.cut('@')
+    printed = try Point.read(on_sheet)
+    place = in_photo else return Check { printed, seen: none }
+    Check { printed, seen: try Point.read(place) }
   }
 }
 
@@ -58,19 +64,34 @@ pub fn check_layout(marks: [Check], tolerance: Amount, sheet: Sheet) {
   }
 }
 
-// A run's check marks, in the order that they were given.
-pub data Checks { marks: List<Check>, tolerance: Amount }
+// A run's check marks, in the order that they were given, and the spots that they're searched for
+// among. `size` is their diameter in millimetres, if it's known.
+pub data Checks { marks: List<Check>, tolerance: Amount, size: Amount?, spots: List<Target> }
 
 // A check mark, where it's seen in the photo, and how many millimetres it misses by.
 pub data Reading { printed: Point, seen: Point, miss: F64 }
 
-pub type Fault = off_by(F64) | on_horizon
+pub type Fault = off_by(F64) | on_horizon | no_spot
 pub data Failed { printed: Point, fault: Fault }
 
-// Returns none for a place that's on the horizon or beyond it.
-fn miss_of(printed: Point, seen: Vec2<F64>, homography: Homography) -> F64? {
-  distance = ((try homography.to_sheet(seen)) - printed.vector()).length()
-  (distance * 1000).round() / 1000
+fn miss_of(printed: Point, flattened: Vec2<F64>) -> F64 {
+  ((flattened - printed.vector()).length() * 1000).round() / 1000
+}
+
+// A corner that's given by hand is somewhere on its spot, and seldom at the very centre.
+fn is_corner(spot: Target, corners: Quad) -> Bool {
+  corners.marks.any(corner => pi * (corner.vector() - spot.centre).length_squared() <= spot.area)
+}
+
+// Returns where a spot is on the sheet, or none if it can't be a check mark.
+fn Checks.flatten(self, spot: Target, corners: Quad, homography: Homography) -> Vec2<F64>? {
+  flattened = try homography.to_sheet(spot.centre)
+  if is_corner(spot, corners) { return none }
+  if @size is some(size) and not has_size(spot.area / homography.area_scale(flattened), size) {
+    return none
+  }
+
+  flattened
 }
 
 // Whether the place flattens to within the tolerance of the printed one, to the nearest thousandth.
@@ -79,21 +100,57 @@ spec fn Checks.is_near(self, printed: Point, seen: Vec2<F64>, homography: Homogr
     and ((flattened - printed.vector()).length() * 1000).round() / 1000 <= F64(@tolerance)
 }
 
-pub spec fn Checks.all_pass(self, homography: Homography) -> Bool {
-  every mark in @marks { @is_near(mark.printed, mark.seen.vector(), homography) }
+// Whether the spot isn't a corner, and is within a tenth of any size that's given, once it's flat.
+spec fn Checks.counts(self, spot: Target, corners: Quad, homography: Homography) -> Bool {
+  not is_corner(spot, corners)
+    and homography.to_sheet(spot.centre) is some(flattened)
+    and if @size is some(size) {
+      area = spot.area / homography.area_scale(flattened)
+      0.9 * F64(size) <= 2 * (area / pi).sqrt() <= 1.1 * F64(size)
+    }
 }
 
-// Measures each check mark by this fit, and fails at the first that doesn't pass.
-pub fn Checks.measure(self, homography: Homography) -> List<Reading> {
-  claim succeeds == @all_pass(homography)
+spec fn Checks.passes(self, mark: Check, corners: Quad, homography: Homography) -> Bool {
+  if mark.seen is some(place) { return @is_near(mark.printed, place.vector(), homography) }
+  any spot in @spots {
+    @counts(spot, corners, homography) and @is_near(mark.printed, spot.centre, homography)
+  }
+}
+
+pub spec fn Checks.all_pass(self, corners: Quad, homography: Homography) -> Bool {
+  every mark in @marks { @passes(mark, corners, homography) }
+}
+
+fn Checks.read(self, mark: Check, corners: Quad, homography: Homography) -> Reading {
+  claim (succeeds and result.miss <= F64(@tolerance)) == @passes(mark, corners, homography)
+
+  printed = mark.printed
+  if mark.seen is some(seen) {
+    flattened = homography.to_sheet(seen.vector()) else fail Fault.on_horizon
+    return Reading { printed, seen, miss: miss_of(printed, flattened) }
+  }
+
+  misses = @spots.filter_map(spot => {
+    (spot.centre, miss_of(printed, try @flatten(spot, corners, homography)))
+  })
+
+  (centre, miss) = misses.min_by(it => it.1) else fail Fault.no_spot
+  Reading { printed, seen: Point.near(centre) else panic("it's in the photo"), miss }
+}
+
+// Measures each check mark by the fit to these corners, and fails at the first that doesn't pass.
+pub fn Checks.measure(self, corners: Quad, homography: Homography) -> List<Reading> {
+  claim succeeds == @all_pass(corners, homography)
 
   var readings = List<Reading>()
   for mark in @marks {
-    Check { printed, seen } = mark
-    miss = miss_of(printed, seen.vector(), homography)
-      else fail Failed { printed, fault: :on_horizon }
-    if not (miss <= F64(@tolerance)) { fail Failed { printed, fault: :off_by(miss) } }
-    readings.push(Reading { printed, seen, miss })
+    printed = mark.printed
+    reading = @read(mark, corners, homography) catch fault { fail Failed { printed, fault } }
+    if not (reading.miss <= F64(@tolerance)) {
+      fail Failed { printed, fault: :off_by(reading.miss) }
+    }
+
+    readings.push(reading)
   }
 
   readings

@@ -6,9 +6,7 @@ fn parsed(texts: [Str]) -> List<Check> {
   texts.map(text => Check.read(text) else panic("it's a check mark"))
 }
 
-fn lay_out(places: [Str], tolerance: Amount) {
-  check_layout(places.flat_map(place => parsed(["{place}@0,0"])), tolerance, sheet)
-}
+fn lay_out(places: [Str], tolerance: Amount) { check_layout(parsed(places), tolerance, sheet) }
 
 test "a check mark may be on any edge of the sheet, and not a millionth past it" {
   expect lay_out(["0,40", "60,40", "30,0", "30,80"], 0.5) succeeds
@@ -27,12 +25,23 @@ test "the largest tolerance doesn't overflow" {
 }
 
 // The sheet at a pixel to the millimetre.
-fn measure_flat(marks: [Str], tolerance: Amount) -> List<Reading> {
-  Checks { marks: parsed(marks), tolerance }.measure(homographies.fit(sheet.printed, sheet.printed))
+fn measure_flat(
+  marks: [Str],
+  tolerance: Amount,
+  spots: List<Target> = [],
+  size: Amount? = none,
+) -> List<Reading> {
+  checks = Checks { marks: parsed(marks), tolerance, size, spots }
+  checks.measure(sheet.printed, homographies.fit(sheet.printed, sheet.printed))
 }
 
-fn failure_flat(marks: [Str], tolerance: Amount) -> Failed? {
-  _ = measure_flat(marks, tolerance) catch failed { return failed }
+fn failure_flat(
+  marks: [Str],
+  tolerance: Amount,
+  spots: List<Target> = [],
+  size: Amount? = none,
+) -> Failed? {
+  _ = measure_flat(marks, tolerance, spots, size) catch failed { return failed }
   none
 }
 
@@ -55,12 +64,50 @@ test "a miss is in millimetres on the sheet, from any angle" (camera: Camera, se
   angle = 7 * rng.float()
   place = camera.see(printed.vector() + vec2(angle.cos(), angle.sin()) * miss)
   seen = Point.near(place) else panic("it's in range")
-  checks = Checks { marks: [Check { printed, seen }], tolerance: 0.5 }
+  mark = Check { printed, seen: if rng.below(2) == 0 { seen } else { none } }
+  spots = [Target { centre: place, area: 1e-9 }]
+  checks = Checks { marks: [mark], tolerance: 0.5, size: none, spots }
   homography = homographies.fit(sheet.printed, camera.marks())
-  readings = checks.measure(homography) catch failed {
+  readings = checks.measure(camera.marks(), homography) catch Failed(failed) {
     expect miss > 0.5 and failed == Failed { printed, fault: :off_by(miss) }
     return
   }
 
   expect miss <= 0.5 and readings == [Reading { printed, seen, miss }]
+}
+
+fn disc(x: F64, y: F64, across: F64) -> Target {
+  Target { centre: vec2(x, y), area: pi * across * across / 4 }
+}
+
+test "one that's searched for is the spot with the least miss, whatever its size" {
+  spots = [disc(20, 30.4, 5), disc(20.1, 30, 9), disc(19.7, 30, 5), disc(40, 33, 5)]
+  expect measure_flat(["20,30"], 0.5, spots).map(it => (it.seen.text(), it.miss))
+    == [("20.1,30", 0.1)]
+  expect failure_flat(["40,30"], 0.5, spots)?.fault == :off_by(3)
+  expect failure_flat(["40,30"], 0.5)?.fault == :no_spot
+}
+
+test "a corner's spot is no check mark, even if the corner is given off its centre" {
+  spots = [disc(6, 6, 5), disc(54, 8.4, 5), disc(52.3, 72.3, 5), disc(6, 74, 5)]
+  expect failure_flat(["54,8.5"], 0.5, spots)?.fault == :no_spot
+}
+
+test "a check mark that's the nearest spot to a hidden corner isn't taken for that corner" {
+  expect measure_flat(["54,8.6"], 0.5, [disc(54, 8.6, 5)]) succeeds
+}
+
+test "given a size, only spots within a tenth of it count, unless a place is given" {
+  (across, counts) = each((4.499, false), (4.501, true), (5.499, true), (5.501, false))
+  spots = [disc(20, 30, across), disc(20, 37, 5)]
+  expect failure_flat(["20,30"], 0.5, spots, 5)?.fault == if counts { none } else { :off_by(7) }
+  expect measure_flat(["20,30@20,30"], 0.5, spots, 5) succeeds
+}
+
+test "given a size, finds a check mark in a photo from any angle" (camera: Camera) {
+  spots = targets.find(camera.shoot([(vec2(45, 60), 3), (vec2(15, 20), 4)]).image)
+  homography = homographies.fit(sheet.printed, camera.marks())
+  checks = Checks { marks: parsed(["45,60"]), tolerance: 0.5, size: 6, spots }
+  expect checks.measure(camera.marks(), homography) succeeds
+  expect Checks { ..checks, marks: parsed(["15,20"]) }.measure(camera.marks(), homography) fails _
 }

@@ -11,7 +11,7 @@ import ./ppm
 import ./quads { Coordinate, Point, Quad }
 import ./search
 import ./sheets { Amount, Dimensions, Resolution, Sheet }
-import ./targets
+import ./targets { Target }
 
 // The one way in which the program changes a file is by saving the picture.
 claim never uses files except [files.read, save]
@@ -30,7 +30,7 @@ data Options {
   printed: FourPoints?,  // or else where the marks are printed, in millimetres
   marks: FourPoints?,    // where the marks are in the photo, in pixels (searched for by default)
   mark_size: Amount?,    // or the diameter of the marks to search for, in millimetres
-  check: List<Check>,    // where a check mark is printed, and its place in the photo
+  check: List<Check>,    // where a check mark is printed, and its place in the photo if you know it
   tolerance: Amount?,    // how many millimetres a check mark may be off by (0.5 by default)
   upright: Bool,         // the photo is upright, even if the sheet seems to lie on its side
   dpi: Amount?,          // the picture's pixels per inch
@@ -52,7 +52,7 @@ Options is cli.Cli {
   printed as "--printed X,Y X,Y X,Y X,Y",
   marks as "--marks X,Y X,Y X,Y X,Y",
   mark_size as "--mark-size MM",
-  check as "--check X,Y@U,V",
+  check as "--check X,Y[@U,V]",
   tolerance as "--tolerance MM",
   grid as "--grid MM",
   margin as "--margin PIXELS"
@@ -78,11 +78,10 @@ fn Options.layout(self) -> Sheet {
   Sheet.with_inset(@sheet, @inset else panic("one layout is given"))
 }
 
-const default_tolerance: Amount = 0.5
+fn Options.allowed_miss(self) -> Amount { @tolerance else 0.5 }
 
-fn Options.checks(self, sheet: Sheet) -> Checks {
-  tolerance = @tolerance else default_tolerance
-  checks.check_layout(@check, tolerance, sheet) catch e {
+fn check_layout(options: Options, sheet: Sheet) {
+  checks.check_layout(options.check, options.allowed_miss(), sheet) catch e {
     message = match e {
       :off_sheet(mark) => "--check {mark} is off the sheet"
       :too_near(mark, other) => {
@@ -92,9 +91,9 @@ fn Options.checks(self, sheet: Sheet) -> Checks {
 
     fail Failure { cause: :bad_input, message }
   }
-
-  Checks { marks: @check, tolerance }
 }
+
+fn Options.needs_spots(self) -> Bool { @marks is none or @check.any(mark => mark.seen is none) }
 
 fn read_photo(path: Path) -> Photo {
   file = io.read(path) catch e { fail Failure { cause: :bad_input, message: "{e}" } }
@@ -111,8 +110,8 @@ fn check_marks(points: FourPoints) -> Quad {
   }
 }
 
-fn find_marks(photo: Photo, sheet: Sheet, size: Amount?) -> Quad {
-  search.choose_marks(targets.find(photo.image), sheet.printed, size) catch doubt {
+fn find_marks(spots: [Target], sheet: Sheet, size: Amount?) -> Quad {
+  search.choose_marks(spots, sheet.printed, size) catch doubt {
     message = match doubt {
       :not_found if size is not none => {
         "four corner marks weren't found, so check --mark-size, "
@@ -166,11 +165,13 @@ fn check_output(photo: Path, out: Path?) {
   }
 }
 
-fn measure_checks(extras: Checks, homography: Homography) -> List<Reading> {
-  extras.measure(homography) catch failed {
+fn measure_checks(extras: Checks, marks: Quad, homography: Homography) -> List<Reading> {
+  extras.measure(marks, homography) catch failed {
     reason = match failed.fault {
       :off_by(miss) => "is off by {miss.to_fixed(3)} mm, which is more than --tolerance allows"
       :on_horizon => "can't be measured, since its place in the photo is on or beyond the horizon"
+      :no_spot if extras.size is none => "can't be measured, since no spot was found for it"
+      :no_spot => "can't be measured, since no spot of --mark-size was found for it"
     }
 
     fail Failure { cause: :refused, message: "check mark {failed.printed} {reason}" }
@@ -274,10 +275,11 @@ fn run(options: Options) {
   claim before save(plan, _) {
     last Plan.new(_, _, homography, _) returned planned
       and identical(planned, plan)
-      and last Checks.measure(measured, _) returned _
+      and last Checks.measure(measured, corners, _) returned _
       and measured.marks == options.check
       and measured.tolerance == (options.tolerance else 0.5)
-      and measured.all_pass(homography)
+      and measured.size == options.mark_size
+      and measured.all_pass(corners, homography)
   }
 
   // There's no picture of a sheet that seems to lie on its side, unless it's said to be upright.
@@ -300,19 +302,27 @@ fn run(options: Options) {
   claim if succeeds { io.save_or_print returned _ }
 
   sheet = options.layout() catch e { fail Failure { cause: :bad_input, message: e.message() } }
-  extras = options.checks(sheet)
+  check_layout(options, sheet)
   photo = read_photo(options.photo.path())
+  spots = if options.needs_spots() { targets.find(photo.image) } else { [] }
+  extras = Checks {
+    marks: options.check,
+    tolerance: options.allowed_miss(),
+    size: options.mark_size,
+    spots,
+  }
+
   marks = if options.marks is some(given) {
     check_marks(given)
   } else {
-    find_marks(photo, sheet, options.mark_size)
+    find_marks(spots, sheet, options.mark_size)
   }
 
   homography = homographies.fit(sheet.printed, marks)
   plan = make_plan(options, photo, homography)
   readings = {
     check_output(options.photo.path(), options.out.path())
-    passed = measure_checks(extras, homography)
+    passed = measure_checks(extras, marks, homography)
 
     // This comes last, so that --upright is only suggested when nothing else is wrong.
     if not options.upright { check_upright(marks, sheet.printed) }

@@ -379,6 +379,41 @@ test "a check mark that fails comes after every refusal but the sideways one" wi
   })
 }
 
+const four_marks: List<(F64, F64, F64)> = three_marks + [(7.5, 121.5, 8)]
+const by_hand = "--marks 7.5,7.5 91.5,7.5 91.5,121.5 7.5,121.5"
+
+test "a check mark is searched for, whether or not the corners are" with scenarios {
+  with_tool(() => {
+    write_file("discs", discs_photo(four_marks + [(24.5, 74.5, 8)]))
+    command = "{discs_sheet} {each("", by_hand)} -o -"
+    plain = run_command(command)
+    lines = "check mark 25,75.25 at 24.5,74.5: off by 0.250 mm\n"
+      + "check mark 60,40 at 59.5,39.5: off by 0.000 mm\n"
+    expect run_command("{command} --check 25,75.25 --check 60,40@59.5,39.5")
+      == CommandResult { stdout: plain.stdout, stderr: plain.stderr + lines }
+  })
+}
+
+test "with the corners given, says why a check mark that's searched for fails" with scenarios {
+  with_tool(() => {
+    command = "{discs_sheet} {by_hand} --check 25,75"
+    write_file("discs", discs_photo(four_marks))
+    expect_failure(command, 1, "check mark 25,75 can't be measured, since no spot was found for it")
+
+    write_file("discs", discs_photo(four_marks + [(24.5, 74.5, 10)]))
+    expect run_command("{command} -o out").exit_code == 0
+    expect_failure(
+      "{command} --mark-size 8",
+      1,
+      "check mark 25,75 can't be measured, since no spot of --mark-size was found for it",
+    )
+
+    // The sheet is upside down, but marks that are given are never reordered.
+    write_file("discs", discs_photo(four_marks + [(74.5, 54.5, 8)]))
+    expect_failure(command, 1, "check mark 25,75 is off by 53.852 mm, {too_far}")
+  })
+}
+
 test "takes twelve check marks, and no more" with scenarios {
   with_tool(() => {
     given = List.filled_by(13, i => "--check {2 * i + 1},5@{F64(2 * i - 4) / 10},0")

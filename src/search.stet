@@ -6,7 +6,7 @@ import vectors { vec2 }
 import ./homographies
 import ./quads { Point, Quad, per_corner }
 import ./sheets { Amount }
-import ./targets { Target }
+import ./targets { Target, has_size }
 
 // In the photo, a near mark may have this many times the area of a far one.
 const max_seen_ratio = 4.0
@@ -62,11 +62,6 @@ fn Outline.enclosed_area(self) -> F64 {
 // Four targets that could be the marks. `true_areas` are their areas on the sheet, in square
 // millimetres, and `true_ratio` is the largest over the smallest.
 data Candidate { outline: Outline, marks: Quad, true_areas: [F64; 4], true_ratio: F64 }
-
-// Whether a disc with this area is within a tenth of this size across.
-fn has_size(area: F64, size: Amount) -> Bool {
-  0.9 * F64(size) <= 2 * (area / pi).sqrt() <= 1.1 * F64(size)
-}
 
 fn Outline.as_candidate(self, printed: Quad, size: Amount?) -> Candidate? {
   claim if result is some(candidate) { are_of_size(candidate.marks, @corners, printed, size) }

@@ -3,9 +3,15 @@ import math { pi, tau }
 import vectors { Vec2, vec2 }
 import extra/space
 import ./ppm { Image }
+import ./sheets { Amount }
 
 // Both are in pixels.
 pub data Target { centre: Vec2<F64>, area: F64 }
+
+// Whether a disc with this area is within a tenth of this size across.
+pub fn has_size(area: F64, size: Amount) -> Bool {
+  0.9 * F64(size) <= 2 * (area / pi).sqrt() <= 1.1 * F64(size)
+}
 
 // Smaller spots are dust: in pixels across, and as a share of the photo's shorter side.
 const min_diameter = 5.0
