@@ -1,6 +1,6 @@
 // Check marks: extra printed marks that take no part in the fit, and so can show that it's wrong.
 import math { pi }
-import vectors { Vec2 }
+import vectors { Vec2, vec2 }
 import ./homographies { Homography }
 import ./quads { Point, Quad }
 import ./sheets { Amount, Sheet }
@@ -65,8 +65,17 @@ pub fn check_layout(marks: [Check], tolerance: Amount, sheet: Sheet) {
 }
 
 // A run's check marks, in the order that they were given, and the spots that they're searched for
-// among. `size` is their diameter in millimetres, if it's known.
-pub data Checks { marks: List<Check>, tolerance: Amount, size: Amount?, spots: List<Target> }
+// among, from the top of the photo down. `size` is their diameter in millimetres, if it's known.
+pub type Checks {
+  pub readonly marks: List<Check>,
+  pub readonly tolerance: Amount,
+  pub readonly size: Amount?,
+  spots: List<Target>,
+}
+
+pub fn Checks.new(marks: [Check], tolerance: Amount, size: Amount?, found: [Target]) -> Checks {
+  Checks { marks, tolerance, size, spots: found.sorted_by(spot => spot.centre.y) }
+}
 
 // A check mark, where it's seen in the photo, and how many millimetres it misses by.
 pub data Reading { printed: Point, seen: Point, miss: F64 }
@@ -154,4 +163,49 @@ pub fn Checks.measure(self, corners: Quad, homography: Homography) -> List<Readi
   }
 
   readings
+}
+
+// Returns the corners of an upright box in the photo that holds every place that could pass.
+fn Checks.box_around(self, printed: Point, homography: Homography) -> (Vec2<F64>, Vec2<F64>) {
+  far = vec2(F64.infinity(), F64.infinity())
+  reach = F64(@tolerance) + 0.001  // A miss that's just over the tolerance may round down to it.
+  var low = far, high = -far
+  for x in [-reach, reach] {
+    for y in [-reach, reach] {
+      corner = homography.to_photo(printed.vector() + vec2(x, y)) else return (-far, far)
+      low = low.min(corner)
+      high = high.max(corner)
+    }
+  }
+
+  (low, high)
+}
+
+fn Checks.passes_nearby(self, mark: Check, corners: Quad, homography: Homography) -> Bool {
+  claim if result { @passes(mark, corners, homography) }
+
+  if mark.seen is some(seen) {
+    return @allows(mark.printed, homography.to_sheet(seen.vector()))
+  }
+
+  (low, high) = @box_around(mark.printed, homography)
+  for spot in @spots[@spots.partition_point(it => it.centre.y < low.y)..] {
+    if spot.centre.y > high.y { break }
+    if not (low.x <= spot.centre.x <= high.x) { continue }
+    if @allows(mark.printed, @flatten(spot, corners, homography)) { return true }
+  }
+
+  false
+}
+
+fn Checks.allows(self, printed: Point, flattened: Vec2<F64>?) -> Bool {
+  flattened is some(place) and miss_of(printed, place) <= F64(@tolerance)
+}
+
+// Whether `measure` would succeed. The search asks this of a great many fits, so it only looks at
+// the spots near where each check mark should be.
+pub fn Checks.accept(self, corners: Quad, homography: Homography) -> Bool {
+  claim if result { @all_pass(corners, homography) }
+
+  @marks.all(mark => @passes_nearby(mark, corners, homography))
 }

@@ -1,6 +1,7 @@
 import random
 import vectors { vec2 }
 import ./cameras { Camera, sheet }
+import ./scenes { Scene, quad_at }
 
 fn parsed(texts: [Str]) -> List<Check> {
   texts.map(text => Check.read(text) else panic("it's a check mark"))
@@ -31,7 +32,7 @@ fn measure_flat(
   spots: List<Target> = [],
   size: Amount? = none,
 ) -> List<Reading> {
-  checks = Checks { marks: parsed(marks), tolerance, size, spots }
+  checks = Checks(parsed(marks), tolerance, size, spots)
   checks.measure(sheet.printed, homographies.fit(sheet.printed, sheet.printed))
 }
 
@@ -66,7 +67,7 @@ test "a miss is in millimetres on the sheet, from any angle" (camera: Camera, se
   seen = Point.near(place) else panic("it's in range")
   mark = Check { printed, seen: if rng.below(2) == 0 { seen } else { none } }
   spots = [Target { centre: place, area: 1e-9 }]
-  checks = Checks { marks: [mark], tolerance: 0.5, size: none, spots }
+  checks = Checks([mark], 0.5, none, spots)
   homography = homographies.fit(sheet.printed, camera.marks())
   readings = checks.measure(camera.marks(), homography) catch Failed(failed) {
     expect miss > 0.5 and failed == Failed { printed, fault: :off_by(miss) }
@@ -107,7 +108,43 @@ test "given a size, only spots within a tenth of it count, unless a place is giv
 test "given a size, finds a check mark in a photo from any angle" (camera: Camera) {
   spots = targets.find(camera.shoot([(vec2(45, 60), 3), (vec2(15, 20), 4)]).image)
   homography = homographies.fit(sheet.printed, camera.marks())
-  checks = Checks { marks: parsed(["45,60"]), tolerance: 0.5, size: 6, spots }
+  checks = Checks(parsed(["45,60"]), 0.5, 6, spots)
   expect checks.measure(camera.marks(), homography) succeeds
   expect Checks { ..checks, marks: parsed(["15,20"]) }.measure(camera.marks(), homography) fails _
+}
+
+// Tries a check mark on a random fit, which may have its horizon on the sheet, among spots that
+// miss by about the tolerance. Returns whether it passes.
+fn check_agreement(edit rng: random.Rng) -> Bool {
+  scene = Scene.random(edit rng)
+  corners = quad_at(scene.seen)
+  homography = homographies.fit(quad_at(scene.printed), corners)
+  printed = Point.near(vec2(rng.float(), rng.float()) * 14) else panic("it's in range")
+  tolerances: [Amount; 3] = [0.001, 0.5, 4]
+  tolerance = tolerances[rng.below(3)]
+  var spots = List<Target>()
+  for _ in 0..rng.below(5) {
+    angle = [F64(rng.below(4)) * pi / 2, 7 * rng.float()][rng.below(2)]
+    miss = F64(tolerance) + 0.0015 * rng.float()
+    place = homography.to_photo(printed.vector() + vec2(angle.cos(), angle.sin()) * miss)
+    if place is some(centre) and centre.length() < 1e6 { spots.push(Target { centre, area: 1 }) }
+  }
+
+  checks = Checks([Check { printed, seen: none }], tolerance, none, spots)
+  _ = checks.measure(corners, homography) catch _ {
+    expect not checks.accept(corners, homography)
+    return false
+  }
+
+  expect checks.accept(corners, homography)
+  true
+}
+
+test "a look at the nearby spots accepts just what a look at all of them does" {
+  var rng = random.new(4), passed = 0
+  for _ in 0..20_000 {
+    if check_agreement(edit rng) { passed += 1 }
+  }
+
+  expect 2000 < passed < 18_000
 }

@@ -110,9 +110,14 @@ fn check_marks(points: FourPoints) -> Quad {
   }
 }
 
-fn find_marks(spots: [Target], sheet: Sheet, size: Amount?) -> Quad {
-  search.choose_marks(spots, sheet.printed, size) catch doubt {
+fn find_marks(spots: [Target], sheet: Sheet, size: Amount?, extras: Checks) -> Quad {
+  search.choose_marks(spots, sheet.printed, size, extras) catch doubt {
     message = match doubt {
+      :not_found if not extras.marks.is_empty() => {
+        suspects = if size is none { "--check" } else { "--mark-size, --check" }
+        "no four corner marks were found that every check mark passes by, "
+          + "so look at {suspects} and --tolerance, or give their positions with --marks"
+      }
       :not_found if size is not none => {
         "four corner marks weren't found, so check --mark-size, "
           + "or give their positions with --marks"
@@ -247,14 +252,14 @@ fn run(options: Options) {
   }
 
   // The search is told the marks' size, and isn't made if they're given.
-  claim before search.choose_marks(_, _, size) {
+  claim before search.choose_marks(_, _, size, _) {
     size == options.mark_size and options.marks is none
   }
 
   // Otherwise the marks that it chose are fitted, to the printed ones that it measured them by.
   claim before Plan.new(_, _, _, _) {
     if options.marks is none {
-      last search.choose_marks(_, printed, _) returned chosen
+      last search.choose_marks(_, printed, _, _) returned chosen
         and last homographies.fit(printed, chosen) returned _
     }
   }
@@ -305,17 +310,11 @@ fn run(options: Options) {
   check_layout(options, sheet)
   photo = read_photo(options.photo.path())
   spots = if options.needs_spots() { targets.find(photo.image) } else { [] }
-  extras = Checks {
-    marks: options.check,
-    tolerance: options.allowed_miss(),
-    size: options.mark_size,
-    spots,
-  }
-
+  extras = Checks.new(options.check, options.allowed_miss(), options.mark_size, spots)
   marks = if options.marks is some(given) {
     check_marks(given)
   } else {
-    find_marks(spots, sheet, options.mark_size)
+    find_marks(spots, sheet, options.mark_size, extras)
   }
 
   homography = homographies.fit(sheet.printed, marks)

@@ -414,6 +414,33 @@ test "with the corners given, says why a check mark that's searched for fails" w
   })
 }
 
+const none_pass = "no four corner marks were found that every check mark passes by, so look at"
+const or_by_hand = "--check and --tolerance, or give their positions with --marks"
+
+test "a check mark keeps a berry from standing in for a hidden mark" with scenarios {
+  with_tool(() => {
+    write_file("discs", discs_photo(three_marks + [(10.5, 119.5, 8), (24.5, 74.5, 8)]))
+    expect run_command("{discs_sheet} --mark-size 8 -o out").exit_code == 0
+    command = "{discs_sheet} --check {each("25,75", "25,75@24.5,74.5")}"
+    expect_failure(command, 1, "{none_pass} {or_by_hand}")
+    expect_failure("{command} --mark-size 8", 1, "{none_pass} --mark-size, {or_by_hand}")
+  })
+}
+
+test "magnets are no rival unless the check marks pass by them too" with scenarios {
+  with_tool(() => {
+    write_file("discs", discs_photo(four_marks + magnets + [(24.5, 74.5, 8), (49.5, 64.5, 8)]))
+    outcome = run_command("{discs_sheet} --check 25,75 -o out")
+    expect outcome.exit_code == 0 and outcome.stderr.contains("top left mark at 7.5,7.5")
+    expect_failure(
+      "{discs_sheet} --check 50,65",
+      1,
+      "the marks could be at 7.5,7.5 91.5,7.5 91.5,121.5 7.5,121.5 "
+        + "or at 17.5,17.5 81.5,17.5 81.5,111.5 17.5,111.5, so give them with --marks",
+    )
+  })
+}
+
 test "takes twelve check marks, and no more" with scenarios {
   with_tool(() => {
     given = List.filled_by(13, i => "--check {2 * i + 1},5@{F64(2 * i - 4) / 10},0")

@@ -1,8 +1,10 @@
 // Chooses the corner marks from a photo's dark targets. They're the outermost four that are all the
 // same size on the sheet, unless another four could just as well be the marks. If the marks' size
-// is given, only four of that size count.
+// is given, only four of that size count, and if there are check marks, only four that they pass
+// by.
 import math { pi }
 import vectors { vec2 }
+import ./checks { Checks }
 import ./homographies
 import ./quads { Point, Quad, per_corner }
 import ./sheets { Amount }
@@ -59,19 +61,27 @@ fn Outline.enclosed_area(self) -> F64 {
   (c.centre - a.centre).cross(d.centre - b.centre) / 2
 }
 
+// What's known of the marks.
+data Wanted { printed: Quad, size: Amount?, checks: Checks }
+
+const no_checks = Checks.new([], 1, none, [])
+
 // Four targets that could be the marks. `true_areas` are their areas on the sheet, in square
 // millimetres, and `true_ratio` is the largest over the smallest.
 data Candidate { outline: Outline, marks: Quad, true_areas: [F64; 4], true_ratio: F64 }
 
-fn Outline.as_candidate(self, printed: Quad, size: Amount?) -> Candidate? {
-  claim if result is some(candidate) { are_of_size(candidate.marks, @corners, printed, size) }
+fn Outline.as_candidate(self, wanted: Wanted) -> Candidate? {
+  claim if result is some(candidate) { wanted.is_met(candidate.marks, @corners) }
 
   points = per_corner(i => Point.near(@corners[i].centre) else panic("it's in the photo"))
   marks = Quad.new(points) catch _ { return none }
 
+  Wanted { printed, size, checks } = wanted
+  homography = homographies.fit(printed, marks)
+  if not checks.accept(marks, homography) { return none }
+
   // If a mark is hidden, some other spot takes its place. Unless it's near the mark, that suggests
   // a tilt which the sizes of the four don't bear out.
-  homography = homographies.fit(printed, marks)
   true_areas = per_corner(i => @corners[i].area / homography.area_scale(printed.marks[i].vector()))
   [a, b, c, d] = true_areas
   true_ratio = max(max(a, b), max(c, d)) / min(min(a, b), min(c, d))
@@ -95,14 +105,14 @@ fn outlines_by_size(found: [Target]) -> List<Outline> {
   outlines
 }
 
-fn outermost(found: [Target], printed: Quad, size: Amount?) -> Candidate? {
-  claim if result is some(candidate) { are_of_size(candidate.marks, found, printed, size) }
+fn outermost(found: [Target], wanted: Wanted) -> Candidate? {
+  claim if result is some(candidate) { wanted.is_met(candidate.marks, found) }
 
   outlines = outlines_by_size(found).sorted_by(outline => -outline.enclosed_area())
   largest = try outlines.first()
   for outline in outlines {
     if outline.enclosed_area() < largest.enclosed_area() * min_enclosed_share { break }
-    if outline.as_candidate(printed, size) is some(candidate) { return candidate }
+    if outline.as_candidate(wanted) is some(candidate) { return candidate }
   }
 
   none
@@ -113,12 +123,11 @@ fn outermost(found: [Target], printed: Quad, size: Amount?) -> Candidate? {
 fn Outline.candidates_near(
   self,
   found: [Target],
-  printed: Quad,
-  size: Amount?,
+  wanted: Wanted,
   min_share: F64,
   max_ratio: F64,
 ) -> List<Candidate> {
-  claim every candidate in result { are_of_size(candidate.marks, found, printed, size) }
+  claim every candidate in result { wanted.is_met(candidate.marks, found) }
 
   [top_left, top_right, bottom_right, bottom_left] = per_corner(i => {
     var nearest = found.sorted_by(target => (target.centre - @corners[i].centre).length())
@@ -134,21 +143,21 @@ fn Outline.candidates_near(
 
   var candidates = List<Candidate>()
   for a in top_left {
-    invariant every other in candidates { are_of_size(other.marks, found, printed, size) }
+    invariant every other in candidates { wanted.is_met(other.marks, found) }
 
     for b in top_right {
-      invariant every other in candidates { are_of_size(other.marks, found, printed, size) }
+      invariant every other in candidates { wanted.is_met(other.marks, found) }
 
       for c in bottom_right {
-        invariant every other in candidates { are_of_size(other.marks, found, printed, size) }
+        invariant every other in candidates { wanted.is_met(other.marks, found) }
 
         for d in bottom_left {
-          invariant every other in candidates { are_of_size(other.marks, found, printed, size) }
+          invariant every other in candidates { wanted.is_met(other.marks, found) }
 
           outline = Outline { corners: [a, b, c, d] }
           prove outline.is_among(found)
           if outline.enclosed_area() < @enclosed_area() * min_share { continue }
-          candidate = outline.as_candidate(printed, size) else continue
+          candidate = outline.as_candidate(wanted) else continue
           if candidate.true_ratio <= max_ratio { candidates.push(candidate) }
         }
       }
@@ -165,31 +174,31 @@ fn without_weights(found: [Target], printed: Quad, size: Amount) -> List<Target>
     any spot in found { identical(spot, target) }
   }
 
-  four = outermost(found, printed, none) else return found
+  four = outermost(found, Wanted { printed, size: none, checks: no_checks }) else return found
   if four.true_areas.any(area => has_size(area, size)) { return found }
   found.filter(target => not four.outline.corners.has(target))
 }
 
 // Spots of nearly the marks' size keep them out of every outline, if they lie further out. Only the
 // size can tell them apart, so this finds nothing without it.
-fn behind_look_alikes(found: [Target], printed: Quad, size: Amount?) -> Candidate? {
-  claim if result is some(candidate) { are_of_size(candidate.marks, found, printed, size) }
+fn behind_look_alikes(found: [Target], wanted: Wanted) -> Candidate? {
+  claim if result is some(candidate) { wanted.is_met(candidate.marks, found) }
 
-  others = without_weights(found, printed, try size)
-  if outermost(others, printed, size) is some(candidate) { return candidate }
+  others = without_weights(found, wanted.printed, try wanted.size)
+  if outermost(others, wanted) is some(candidate) { return candidate }
 
   // This tries so many fours that one could have the size by chance, so they have to match well.
   largest = try outlines_by_size(others).max_by(outline => outline.enclosed_area())
-  candidates = largest.candidates_near(found, printed, size, min_enclosed_share, good_true_ratio)
+  candidates = largest.candidates_near(found, wanted, min_enclosed_share, good_true_ratio)
   candidates.max_by(candidate => candidate.outline.enclosed_area())
 }
 
 // Returns the best other four, if their sizes match well, or at least as well as this one's do.
-fn Candidate.rival(self, found: [Target], printed: Quad, size: Amount?) -> Candidate? {
-  claim if result is some(candidate) { are_of_size(candidate.marks, found, printed, size) }
+fn Candidate.rival(self, found: [Target], wanted: Wanted) -> Candidate? {
+  claim if result is some(candidate) { wanted.is_met(candidate.marks, found) }
 
   max_ratio = max(@true_ratio, good_true_ratio)
-  var rivals = @outline.candidates_near(found, printed, size, min_rival_share, max_ratio)
+  var rivals = @outline.candidates_near(found, wanted, min_rival_share, max_ratio)
   rivals.retain(other => other.marks != @marks)
   rivals.min_by(other => other.true_ratio)
 }
@@ -218,20 +227,27 @@ spec fn are_of_size(marks: Quad, found: [Target], printed: Quad, size: Amount?) 
   }
 }
 
+spec fn Wanted.is_met(self, marks: Quad, found: [Target]) -> Bool {
+  are_of_size(marks, found, @printed, @size)
+    and @checks.all_pass(marks, homographies.fit(@printed, marks))
+}
+
 // `size` is the marks' diameter in millimetres, if it's known.
-pub fn choose_marks(found: [Target], printed: Quad, size: Amount? = none) -> Quad {
-  // Spots of another size are never chosen, and are never a rival.
-  claim if succeeds { are_of_size(result, found, printed, size) }
+pub fn choose_marks(
+  found: [Target],
+  printed: Quad,
+  size: Amount? = none,
+  checks: Checks = no_checks,
+) -> Quad {
+  // Spots of another size, or that a check mark fails by, are never chosen, and are never a rival.
+  spec asked = Wanted { printed, size, checks }
+  claim if succeeds { asked.is_met(result, found) }
   claim if fails Doubt.either(one, other) {
-    are_of_size(one, found, printed, size) and are_of_size(other, found, printed, size)
+    asked.is_met(one, found) and asked.is_met(other, found)
   }
 
-  chosen = outermost(found, printed, size)
-    else behind_look_alikes(found, printed, size)
-    else fail Doubt.not_found
-  if chosen.rival(found, printed, size) is some(rival) {
-    fail Doubt.either(chosen.marks, rival.marks)
-  }
-
+  wanted = Wanted { printed, size, checks }
+  chosen = outermost(found, wanted) else behind_look_alikes(found, wanted) else fail Doubt.not_found
+  if chosen.rival(found, wanted) is some(rival) { fail Doubt.either(chosen.marks, rival.marks) }
   chosen.marks
 }
