@@ -1,7 +1,7 @@
 // The perspective map from millimetres on a sheet to pixels in its photo.
 import vectors { Vec2, Vec3, vec2, vec3 }
 import extra/space { Mat3 }
-import ./quads { Quad, per_corner }
+import ./quads { Point, Quad, Turns, per_corner }
 
 // The matrix works on offsets from the first mark, which keeps it well conditioned. Its third
 // coordinate is a point's depth in front of the camera, as a multiple of that mark's.
@@ -16,8 +16,8 @@ fn is_moderate(column: Vec3<F64>) -> Bool {
 }
 
 // Returns the matrix that takes the unit square's corners to the marks' offsets from the first.
-fn from_unit_square(quad: Quad) -> Mat3<F64> {
-  [_, across, opposite, down] = per_corner(i => quad.marks[0].vector_to(quad.marks[i]))
+fn from_unit_square(marks: [Point; 4]) -> Mat3<F64> {
+  [_, across, opposite, down] = per_corner(i => marks[0].vector_to(marks[i]))
 
   // These depths put the square's last corner on the opposite mark. They come from Cramer's rule,
   // whose divisor isn't 0 because no three marks are in a line.
@@ -33,12 +33,14 @@ fn from_unit_square(quad: Quad) -> Mat3<F64> {
 }
 
 // Returns the one homography that takes each printed mark to where it's seen in the photo.
-pub fn fit(printed: Quad, seen: Quad) -> Homography {
-  to_unit_square = from_unit_square(printed).inverse() else panic("no three marks are in a line")
+pub fn fit(printed: Quad, seen: Quad, turns: Turns = 0) -> Homography {
+  places = seen.turned(turns)
+  to_unit_square =
+    from_unit_square(printed.marks).inverse() else panic("no three marks are in a line")
   Homography {
-    matrix: from_unit_square(seen).times(to_unit_square),
+    matrix: from_unit_square(places).times(to_unit_square),
     sheet_origin: printed.marks[0].vector(),
-    photo_origin: seen.marks[0].vector(),
+    photo_origin: places[0].vector(),
   }
 }
 
@@ -104,10 +106,15 @@ pub proof fn in_view_between(
 }
 
 // Returns how many pixels each printed mark lands from where it was seen.
-pub fn Homography.reprojection_errors(self, printed: Quad, seen: Quad) -> [F64; 4] {
+pub fn Homography.reprojection_errors(
+  self,
+  printed: Quad,
+  seen: Quad,
+  turns: Turns = 0,
+) -> [F64; 4] {
   per_corner(i => {
     landed = @to_photo(printed.marks[i].vector()) else panic("marks are in front of the camera")
-    (landed - seen.marks[i].vector()).length()
+    (landed - seen.turned(turns)[i].vector()).length()
   })
 }
 

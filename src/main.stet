@@ -9,7 +9,7 @@ import ./homographies { Homography }
 import ./photos { Photo }
 import ./ppm
 import ./quads { Coordinate, Point, Quad }
-import ./search
+import ./search { Choice }
 import ./sheets { Amount, Dimensions, Resolution, Sheet }
 import ./targets { Target }
 
@@ -110,8 +110,9 @@ fn check_marks(points: FourPoints) -> Quad {
   }
 }
 
-fn find_marks(spots: [Target], sheet: Sheet, size: Amount?, extras: Checks) -> Quad {
-  search.choose_marks(spots, sheet.printed, size, extras) catch doubt {
+fn find_marks(options: Options, spots: [Target], sheet: Sheet, extras: Checks) -> Choice {
+  size = options.mark_size
+  search.choose_marks(spots, sheet.printed, size, extras, options.upright) catch doubt {
     message = match doubt {
       :not_found if not extras.marks.is_empty() => {
         suspects = if size is none { "--check" } else { "--mark-size, --check" }
@@ -127,6 +128,8 @@ fn find_marks(spots: [Target], sheet: Sheet, size: Amount?, extras: Checks) -> Q
         "the marks could be at {listed(one)} or at {listed(other)}, so give them with --marks"
           + if size is none { "" } else { " (both sets fit --mark-size)" }
       }
+      :which_way_up =>
+        "the check marks can't tell which way up the sheet is, so turn the photo upright"
     }
 
     fail Failure { cause: :refused, message }
@@ -198,15 +201,19 @@ fn save(plan: Plan, out: Path?) {
 
 const corner_names: [Str; 4] = ["top left", "top right", "bottom right", "bottom left"]
 
-fn report(header: ppm.Header, marks: Quad, errors: [F64; 4], readings: [Reading]) -> Text {
+fn report(header: ppm.Header, choice: Choice, errors: [F64; 4], readings: [Reading]) -> Text {
   var lines: List<Text> = ["wrote {header.width} x {header.height} pixels"]
-  for i, mark in marks.marks {
+  for i, mark in choice.marks.turned(choice.turns) {
     lines.push("{corner_names[i]} mark at {mark}: reprojection error {errors[i].to_fixed(6)} px")
   }
 
   for reading in readings {
     Reading { printed, seen, miss } = reading
     lines.push("check mark {printed} at {seen}: off by {miss.to_fixed(3)} mm")
+  }
+
+  if choice.turns != 0 {
+    lines.push("sheet turned {choice.turns * 90} degrees clockwise in the photo")
   }
 
   lines.join("\n")
@@ -241,26 +248,26 @@ spec fn Options.is_size(self, header: ppm.Header) -> Bool {
 
 fn run(options: Options) {
   // Marks that are given are fitted as they are, each to the printed mark in the same position.
-  claim before homographies.fit(printed, seen) {
-    (if options.marks is some(given) { is_given(given, seen) })
+  claim before homographies.fit(printed, seen, turns) {
+    (if options.marks is some(given) { is_given(given, seen) and turns == 0 })
       and if options.printed is some(given) { is_given(given, printed) }
   }
 
   // With an inset, the printed marks that are fitted are that far in from the sheet's edges.
-  claim before homographies.fit(printed, _) {
+  claim before homographies.fit(printed, _, _) {
     if options.inset is some(inset) { is_inset(inset, options.sheet, printed) }
   }
 
   // The search is told the marks' size, and isn't made if they're given.
-  claim before search.choose_marks(_, _, size, _) {
+  claim before search.choose_marks(_, _, size, _, _) {
     size == options.mark_size and options.marks is none
   }
 
   // Otherwise the marks that it chose are fitted, to the printed ones that it measured them by.
   claim before Plan.new(_, _, _, _) {
     if options.marks is none {
-      last search.choose_marks(_, printed, _, _) returned chosen
-        and last homographies.fit(printed, chosen) returned _
+      last search.choose_marks(_, printed, _, _, _) returned chosen
+        and last homographies.fit(printed, chosen.marks, chosen.turns) returned _
     }
   }
 
@@ -287,10 +294,16 @@ fn run(options: Options) {
       and measured.all_pass(corners, homography)
   }
 
-  // There's no picture of a sheet that seems to lie on its side, unless it's said to be upright.
+  // A sheet is turned only if it was searched for, and its check marks pass no other way. Nor is
+  // there otherwise a picture of one that seems to lie on its side, unless it's said to be upright.
   claim before io.save_or_print(_, _) {
-    options.upright
-      or (last homographies.fit(printed, seen) returned _ and not seen.looks_sideways(printed))
+    last homographies.fit(printed, seen, turns) returned _
+      and last Checks.measure(measured, seen, _) returned _
+      and if turns != 0 or (seen.looks_sideways(printed) and not options.upright) {
+        options.marks is none
+          and not options.upright
+          and search.pass_no_other_way(measured, printed, seen, turns)
+      }
   }
 
   // The picture is never written to the photo that was read, whether it's saved or printed.
@@ -311,28 +324,29 @@ fn run(options: Options) {
   photo = read_photo(options.photo.path())
   spots = if options.needs_spots() { targets.find(photo.image) } else { [] }
   extras = Checks.new(options.check, options.allowed_miss(), options.mark_size, spots)
-  marks = if options.marks is some(given) {
-    check_marks(given)
+  choice = if options.marks is some(given) {
+    Choice { marks: check_marks(given) }
   } else {
-    find_marks(spots, sheet, options.mark_size, extras)
+    find_marks(options, spots, sheet, extras)
   }
 
-  homography = homographies.fit(sheet.printed, marks)
+  Choice { marks, turns, is_only_way } = choice
+  homography = homographies.fit(sheet.printed, marks, turns)
   plan = make_plan(options, photo, homography)
   readings = {
     check_output(options.photo.path(), options.out.path())
     passed = measure_checks(extras, marks, homography)
 
     // This comes last, so that --upright is only suggested when nothing else is wrong.
-    if not options.upright { check_upright(marks, sheet.printed) }
+    if not (options.upright or is_only_way) { check_upright(marks, sheet.printed) }
     save(plan, options.out.path())
     passed
   } catch io.Error(e) {
     fail Failure { cause: :not_written, message: "the picture wasn't written: {e}" }
   }
 
-  errors = homography.reprojection_errors(sheet.printed, marks)
-  io.print_error(report(plan.header, marks, errors, readings))
+  errors = homography.reprojection_errors(sheet.printed, marks, turns)
+  io.print_error(report(plan.header, choice, errors, readings))
 }
 
 fn main() -> u8 {

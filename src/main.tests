@@ -48,7 +48,8 @@ test "saves or prints the picture, and reports on each mark" with scenarios {
 
 test "each mark is reported with its own error" {
   header = ppm.Header { width: 3, height: 2, maxval: 255 }
-  expect report(header, cameras.sheet.printed, [0.1, 0.02, 3, 0.000004], []).lines()[1..] == [
+  choice = Choice { marks: cameras.sheet.printed }
+  expect report(header, choice, [0.1, 0.02, 3, 0.000004], []).lines()[1..] == [
     "top left mark at 6,6: reprojection error 0.100000 px",
     "top right mark at 54,6: reprojection error 0.020000 px",
     "bottom right mark at 54,74: reprojection error 3.000000 px",
@@ -194,14 +195,17 @@ test "a look-alike isn't taken for a mark that's in plain view" with scenarios {
 }
 
 // A photo of a 100 by 130 mm sheet, at a pixel to the millimetre, with a disc of ink at each of
-// these centres and diameters.
-fn discs_photo(discs: [(F64, F64, F64)]) -> List<u8> {
-  image = cameras.painted(100, 130, (x, y) => {
+// these centres and diameters. The paper has a letter for each 25 mm square, from g to z, and the
+// whole photo is then given these quarter turns clockwise.
+fn discs_photo(discs: [(F64, F64, F64)], turns: Int = 0) -> List<u8> {
+  (width, height) = if turns % 2 == 0 { (100, 130) } else { (130, 100) }
+  image = cameras.painted(width, height, (u, v) => {
+    (x, y) = [(u, v), (v, 129 - u), (99 - u, 129 - v), (99 - v, u)][turns]
     is_inked = discs.any(((cx, cy, across)) => (F64(x) - cx).hypot(F64(y) - cy) <= across / 2)
-    [if is_inked { '#' } else { 'z' }; 3]
+    [if is_inked { '#' } else { u8('g' + min(y / 25, 4) * 4 + x / 25) }; 3]
   }).image
 
-  ppm_file(100, 130, 255, image.samples.map(sample => Int(sample)))
+  ppm_file(width, height, 255, image.samples.map(sample => Int(sample)))
 }
 
 const discs_sheet = "discs --sheet 100x130 --inset 8 --px-per-mm 0.5 --margin 40"
@@ -438,6 +442,72 @@ test "magnets are no rival unless the check marks pass by them too" with scenari
       "the marks could be at 7.5,7.5 91.5,7.5 91.5,121.5 7.5,121.5 "
         + "or at 17.5,17.5 81.5,17.5 81.5,111.5 17.5,111.5, so give them with --marks",
     )
+  })
+}
+
+// At this resolution, each pixel shows one of the paper's letters.
+const lettered = "discs --sheet 100x130 --inset 8 --px-per-mm 0.04"
+const letters = "P6\n4 5\n255\nggghhhiiijjjkkklllmmmnnnooopppqqqrrrssstttuuuvvvwwwxxxyyyzzz"
+
+test "a sheet whose check marks pass just one way round comes out upright" with scenarios {
+  with_tool(() => {
+    (turns, top_left, check, ending) = each(
+      (0, "7.5,7.5", "21.5,7.5", ""),
+      (1, "121.5,7.5", "121.5,21.5", "sheet turned 90 degrees clockwise in the photo\n"),
+      (2, "91.5,121.5", "77.5,121.5", "sheet turned 180 degrees clockwise in the photo\n"),
+      (3, "7.5,91.5", "7.5,77.5", "sheet turned 270 degrees clockwise in the photo\n"),
+    )
+    write_file("discs", discs_photo(four_marks + [(21.5, 7.5, 8)], turns))
+    outcome = run_command("{lettered} --check {each("22,8", "22,8@{check}")} --mark-size 8 -o -")
+    expect outcome.exit_code == 0 and outcome.stdout == letters
+    expect outcome.stderr.lines()[1].starts_with("top left mark at {top_left}:")
+    expect outcome.stderr.count("reprojection error 0.000000 px") == 4
+    expect outcome.stderr.ends_with("px\ncheck mark 22,8 at {check}: off by 0.000 mm\n{ending}")
+  })
+}
+
+test "a sheet that's said to be upright isn't turned" with scenarios {
+  with_tool(() => {
+    write_file("discs", discs_photo(four_marks + [(21.5, 7.5, 8)], each(1..4)))
+    expect_failure("{lettered} --check 22,8 --upright", 1, "{none_pass} {or_by_hand}")
+  })
+}
+
+test "if several ways pass, a sheet is only taken as it lies" with scenarios {
+  with_tool(() => {
+    discs = four_marks + [(49.5, 24.5, 8), (49.5, 104.5, 8), (49.5, 64.5, 8)]
+    pair = "{lettered} --check 50,25 --check 50,105"
+    write_file("discs", discs_photo(discs, each(0, 2)))
+    outcome = run_command("{pair} -o -")
+    expect outcome.exit_code == 0 and not outcome.stderr.contains("turned")
+    expect outcome.stdout == run_command("{lettered} -o -").stdout
+
+    write_file("discs", discs_photo(discs, each(1, 3)))
+    unsure = "the check marks can't tell which way up the sheet is, so turn the photo upright"
+    expect_failure(pair, 1, unsure)
+    expect_failure("{lettered} --check 50,65", 1, on_its_side)
+  })
+}
+
+test "a sheet that only seems to lie on its side is written if just that way passes"
+    with scenarios {
+  with_tool(() => {
+    write_file("discs", discs_photo(four_marks + [(7.5, 64.5, 8)]))
+    wide = "{lettered} --sheet 130x100 --check 8,50"
+    outcome = run_command("{wide} -o -")
+    expect outcome.exit_code == 0 and not outcome.stderr.contains("turned")
+    expect_failure("{wide} {by_hand}", 1, on_its_side)
+  })
+}
+
+test "the margin is judged the way round that's used" with scenarios {
+  with_tool(() => {
+    // This sheet goes on for 25 mm below the last row of the photo's letters.
+    long = "discs --sheet 100x150 --printed 8,8 92,8 92,122 8,122 --px-per-mm 0.04 --check 22,8"
+    write_file("discs", discs_photo(four_marks + [(21.5, 7.5, 8)], each(0..4)))
+    outcome = run_command("{long} --margin 7.4 -o -")
+    expect outcome.exit_code == 1 and outcome.stderr.contains("outside the photo")
+    expect run_command("{long} --margin 7.5 -o -").stdout.ends_with("xxxyyyzzzwwwxxxyyyzzz")
   })
 }
 

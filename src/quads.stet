@@ -137,6 +137,12 @@ pub fn Quad.new(marks: [Point; 4]) -> Quad {
   Quad { marks }
 }
 
+// How many quarter turns clockwise a sheet has made in its photo.
+pub type Turns = Int where 0 <= it < 4
+
+// Returns the marks clockwise from the sheet's own top left. After one turn, that's the top right.
+pub fn Quad.turned(self, turns: Turns) -> [Point; 4] { per_corner(i => @marks[(i + turns) % 4]) }
+
 // The marks' width over their height.
 fn Quad.aspect(self) -> F64 {
   [a, b, c, d] = @marks

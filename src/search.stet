@@ -6,7 +6,7 @@ import math { pi }
 import vectors { vec2 }
 import ./checks { Checks }
 import ./homographies
-import ./quads { Point, Quad, per_corner }
+import ./quads { Point, Quad, Turns, per_corner }
 import ./sheets { Amount }
 import ./targets { Target, has_size }
 
@@ -61,33 +61,53 @@ fn Outline.enclosed_area(self) -> F64 {
   (c.centre - a.centre).cross(d.centre - b.centre) / 2
 }
 
-// What's known of the marks.
-data Wanted { printed: Quad, size: Amount?, checks: Checks }
+// What's known of the marks, and whether the photo is said to be upright.
+data Wanted { printed: Quad, size: Amount?, checks: Checks, upright: Bool }
+
+// How many ways round the sheet is tried.
+fn Wanted.way_count(self) -> Int {
+  if @upright or @checks.marks.is_empty() { 1 } else { 4 }
+}
 
 const no_checks = Checks.new([], 1, none, [])
 
-// Four targets that could be the marks. `true_areas` are their areas on the sheet, in square
-// millimetres, and `true_ratio` is the largest over the smallest.
-data Candidate { outline: Outline, marks: Quad, true_areas: [F64; 4], true_ratio: F64 }
+// Four targets that could be the marks of a sheet that has made these turns. `true_areas` are their
+// areas on the sheet, in square millimetres, and `true_ratio` is the largest over the smallest.
+data Candidate {
+  outline: Outline,
+  marks: Quad,
+  turns: Turns,
+  true_areas: [F64; 4],
+  true_ratio: F64,
+}
 
 fn Outline.as_candidate(self, wanted: Wanted) -> Candidate? {
-  claim if result is some(candidate) { wanted.is_met(candidate.marks, @corners) }
+  claim if result is some(candidate) { wanted.is_met(candidate, @corners) }
 
   points = per_corner(i => Point.near(@corners[i].centre) else panic("it's in the photo"))
   marks = Quad.new(points) catch _ { return none }
+  for turns in 0..wanted.way_count() {
+    homography = homographies.fit(wanted.printed, marks, turns)
+    if not wanted.checks.accept(marks, homography) { continue }
 
-  Wanted { printed, size, checks } = wanted
-  homography = homographies.fit(printed, marks)
-  if not checks.accept(marks, homography) { return none }
+    // If a mark is hidden, some other spot takes its place. Unless it's near the mark, that
+    // suggests a tilt which the sizes of the four don't bear out.
+    true_areas = per_corner(i => {
+      @corners[(i + turns) % 4].area / homography.area_scale(wanted.printed.marks[i].vector())
+    })
 
-  // If a mark is hidden, some other spot takes its place. Unless it's near the mark, that suggests
-  // a tilt which the sizes of the four don't bear out.
-  true_areas = per_corner(i => @corners[i].area / homography.area_scale(printed.marks[i].vector()))
-  [a, b, c, d] = true_areas
-  true_ratio = max(max(a, b), max(c, d)) / min(min(a, b), min(c, d))
-  if true_ratio > max_true_ratio { return none }
-  if size is some(given) and not true_areas.all(area => has_size(area, given)) { return none }
-  Candidate { outline: self, marks, true_areas, true_ratio }
+    [a, b, c, d] = true_areas
+    true_ratio = max(max(a, b), max(c, d)) / min(min(a, b), min(c, d))
+    is_off_size = wanted.size is some(given) and not true_areas.all(area => has_size(area, given))
+    if not (true_ratio > max_true_ratio or is_off_size) {
+      return Candidate { outline: self, marks, turns, true_areas, true_ratio }
+    }
+
+    // A sheet whose check marks pass as it lies is never turned, so the sizes get no other chance.
+    if turns == 0 { break }
+  }
+
+  none
 }
 
 // Outlines the targets of each range of sizes by themselves, so that a speck or a weight beside the
@@ -106,7 +126,7 @@ fn outlines_by_size(found: [Target]) -> List<Outline> {
 }
 
 fn outermost(found: [Target], wanted: Wanted) -> Candidate? {
-  claim if result is some(candidate) { wanted.is_met(candidate.marks, found) }
+  claim if result is some(candidate) { wanted.is_met(candidate, found) }
 
   outlines = outlines_by_size(found).sorted_by(outline => -outline.enclosed_area())
   largest = try outlines.first()
@@ -127,7 +147,7 @@ fn Outline.candidates_near(
   min_share: F64,
   max_ratio: F64,
 ) -> List<Candidate> {
-  claim every candidate in result { wanted.is_met(candidate.marks, found) }
+  claim every candidate in result { wanted.is_met(candidate, found) }
 
   [top_left, top_right, bottom_right, bottom_left] = per_corner(i => {
     var nearest = found.sorted_by(target => (target.centre - @corners[i].centre).length())
@@ -143,16 +163,16 @@ fn Outline.candidates_near(
 
   var candidates = List<Candidate>()
   for a in top_left {
-    invariant every other in candidates { wanted.is_met(other.marks, found) }
+    invariant every other in candidates { wanted.is_met(other, found) }
 
     for b in top_right {
-      invariant every other in candidates { wanted.is_met(other.marks, found) }
+      invariant every other in candidates { wanted.is_met(other, found) }
 
       for c in bottom_right {
-        invariant every other in candidates { wanted.is_met(other.marks, found) }
+        invariant every other in candidates { wanted.is_met(other, found) }
 
         for d in bottom_left {
-          invariant every other in candidates { wanted.is_met(other.marks, found) }
+          invariant every other in candidates { wanted.is_met(other, found) }
 
           outline = Outline { corners: [a, b, c, d] }
           prove outline.is_among(found)
@@ -174,7 +194,8 @@ fn without_weights(found: [Target], printed: Quad, size: Amount) -> List<Target>
     any spot in found { identical(spot, target) }
   }
 
-  four = outermost(found, Wanted { printed, size: none, checks: no_checks }) else return found
+  four = outermost(found, Wanted { printed, size: none, checks: no_checks, upright: true })
+    else return found
   if four.true_areas.any(area => has_size(area, size)) { return found }
   found.filter(target => not four.outline.corners.has(target))
 }
@@ -182,7 +203,7 @@ fn without_weights(found: [Target], printed: Quad, size: Amount) -> List<Target>
 // Spots of nearly the marks' size keep them out of every outline, if they lie further out. Only the
 // size can tell them apart, so this finds nothing without it.
 fn behind_look_alikes(found: [Target], wanted: Wanted) -> Candidate? {
-  claim if result is some(candidate) { wanted.is_met(candidate.marks, found) }
+  claim if result is some(candidate) { wanted.is_met(candidate, found) }
 
   others = without_weights(found, wanted.printed, try wanted.size)
   if outermost(others, wanted) is some(candidate) { return candidate }
@@ -195,7 +216,7 @@ fn behind_look_alikes(found: [Target], wanted: Wanted) -> Candidate? {
 
 // Returns the best other four, if their sizes match well, or at least as well as this one's do.
 fn Candidate.rival(self, found: [Target], wanted: Wanted) -> Candidate? {
-  claim if result is some(candidate) { wanted.is_met(candidate.marks, found) }
+  claim if result is some(candidate) { wanted.is_met(candidate, found) }
 
   max_ratio = max(@true_ratio, good_true_ratio)
   var rivals = @outline.candidates_near(found, wanted, min_rival_share, max_ratio)
@@ -203,33 +224,69 @@ fn Candidate.rival(self, found: [Target], wanted: Wanted) -> Candidate? {
   rivals.min_by(other => other.true_ratio)
 }
 
-pub type Doubt = not_found | either(Quad, Quad)
+pub type Doubt = not_found | either(Quad, Quad) | which_way_up
 
-// Whether the spot is the mark in that corner, and has the area of a disc that's within a tenth of
-// this many millimetres across, once these marks have flattened it.
+// The marks from the photo's top left, and the way round to use them. `is_only_way` says that all
+// four ways were tried, and the check marks passed in no other.
+pub data Choice { marks: Quad, turns: Turns = 0, is_only_way: Bool = false }
+
+// Whether the spot is the mark in that corner of the sheet, and has the area of a disc that's
+// within a tenth of this many millimetres across, once these marks have flattened it.
 spec fn is_mark_of_size(
   spot: Target,
   corner: Int,
   marks: Quad,
+  turns: Turns,
   printed: Quad,
   size: Amount,
 ) -> Bool {
-  scale = homographies.fit(printed, marks).area_scale(printed.marks[corner].vector())
-  Point.near(spot.centre) == marks.marks[corner]
+  scale = homographies.fit(printed, marks, turns).area_scale(printed.marks[corner].vector())
+  Point.near(spot.centre) == marks.marks[(corner + turns) % 4]
     and 0.9 * F64(size) <= 2 * (spot.area / scale / pi).sqrt() <= 1.1 * F64(size)
 }
 
-spec fn are_of_size(marks: Quad, found: [Target], printed: Quad, size: Amount?) -> Bool {
+spec fn are_of_size(
+  marks: Quad,
+  turns: Turns,
+  found: [Target],
+  printed: Quad,
+  size: Amount?,
+) -> Bool {
   if size is some(given) {
     every corner in 0..4 {
-      any spot in found { is_mark_of_size(spot, corner, marks, printed, given) }
+      any spot in found { is_mark_of_size(spot, corner, marks, turns, printed, given) }
     }
   }
 }
 
-spec fn Wanted.is_met(self, marks: Quad, found: [Target]) -> Bool {
-  are_of_size(marks, found, @printed, @size)
-    and @checks.all_pass(marks, homographies.fit(@printed, marks))
+spec fn Wanted.allows(self, marks: Quad, turns: Turns, found: [Target]) -> Bool {
+  (turns == 0 or not (@upright or @checks.marks.is_empty()))
+    and are_of_size(marks, turns, found, @printed, @size)
+    and @checks.all_pass(marks, homographies.fit(@printed, marks, turns))
+}
+
+spec fn Wanted.is_met(self, candidate: Candidate, found: [Target]) -> Bool {
+  @allows(candidate.marks, candidate.turns, found)
+}
+
+pub spec fn pass_no_other_way(checks: Checks, printed: Quad, marks: Quad, turns: Turns) -> Bool {
+  every other in 0..4 {
+    other == turns or not checks.all_pass(marks, homographies.fit(printed, marks, other))
+  }
+}
+
+// This measures every spot, so that no shortcut has a say in whether a sheet is turned.
+fn Candidate.is_only_way(self, wanted: Wanted) -> Bool {
+  claim result == pass_no_other_way(wanted.checks, wanted.printed, @marks, @turns)
+
+  for other in 0..4 {
+    if other == @turns { continue }
+    homography = homographies.fit(wanted.printed, @marks, other)
+    _ = wanted.checks.measure(@marks, homography) catch _ { continue }
+    return false
+  }
+
+  true
 }
 
 // `size` is the marks' diameter in millimetres, if it's known.
@@ -238,16 +295,28 @@ pub fn choose_marks(
   printed: Quad,
   size: Amount? = none,
   checks: Checks = no_checks,
-) -> Quad {
+  upright: Bool = false,
+) -> Choice {
   // Spots of another size, or that a check mark fails by, are never chosen, and are never a rival.
-  spec asked = Wanted { printed, size, checks }
-  claim if succeeds { asked.is_met(result, found) }
+  spec asked = Wanted { printed, size, checks, upright }
+  claim if succeeds { asked.allows(result.marks, result.turns, found) }
   claim if fails Doubt.either(one, other) {
-    asked.is_met(one, found) and asked.is_met(other, found)
+    every marks in [one, other] {
+      any turns in 0..4 { asked.allows(marks, turns, found) }
+    }
   }
 
-  wanted = Wanted { printed, size, checks }
+  // A sheet is turned only if its check marks pass no other way.
+  claim if succeeds {
+    (result.turns == 0 or result.is_only_way)
+      and result.is_only_way
+        == (not upright and pass_no_other_way(checks, printed, result.marks, result.turns))
+  }
+
+  wanted = Wanted { printed, size, checks, upright }
   chosen = outermost(found, wanted) else behind_look_alikes(found, wanted) else fail Doubt.not_found
   if chosen.rival(found, wanted) is some(rival) { fail Doubt.either(chosen.marks, rival.marks) }
-  chosen.marks
+  is_only_way = not upright and chosen.is_only_way(wanted)
+  if chosen.turns != 0 and not is_only_way { fail Doubt.which_way_up }
+  Choice { marks: chosen.marks, turns: chosen.turns, is_only_way }
 }

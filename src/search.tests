@@ -1,6 +1,7 @@
 import random
 import vectors { Vec2 }
 import ./cameras { Camera, sheet }
+import ./checks { Check }
 
 const marks: List<(Vec2<F64>, F64)> = sheet.printed.marks.map(mark => (mark.vector(), 2.5))
 
@@ -15,7 +16,7 @@ const clutter: List<(Vec2<F64>, F64)> = [
 ]
 
 fn search(camera: Camera, discs: [(Vec2<F64>, F64)]) -> Quad {
-  choose_marks(targets.find(camera.shoot(discs).image), sheet.printed)
+  choose_marks(targets.find(camera.shoot(discs).image), sheet.printed).marks
 }
 
 test "finds the marks among other spots, to within a pixel, from any angle" (camera: Camera) {
@@ -43,13 +44,13 @@ fn target(x: F64, y: F64, area: F64) -> Target { Target { centre: vec2(x, y), ar
 test "a speck or a weight outside the marks isn't taken for one" {
   corners = sheet.printed.marks.map(mark => target(F64(mark.x), F64(mark.y), 100))
   stray = target(1, 1, each(20.0, 40.0, 250.0, 5000.0))
-  expect choose_marks([stray] + corners, sheet.printed) == sheet.printed
+  expect choose_marks([stray] + corners, sheet.printed).marks == sheet.printed
 }
 
 test "a colour chart's patches don't stand in for the marks when one is hidden" {
   var corners = sheet.printed.marks.map(mark => target(F64(mark.x), F64(mark.y), 100))
   chart = [target(20, 20, 20), target(40, 20, 20), target(40, 50, 20), target(20, 50, 20)]
-  expect choose_marks(corners + chart, sheet.printed) == sheet.printed
+  expect choose_marks(corners + chart, sheet.printed).marks == sheet.printed
   _ = corners.remove(each(0..4))
   expect choose_marks(corners + chart, sheet.printed) fails :not_found
 }
@@ -60,7 +61,8 @@ fn corners_of(left: F64, top: F64, right: F64, bottom: F64, area: F64) -> List<T
 
 test "another four of one size are a rival if they enclose half as much" {
   corners = corners_of(6, 6, 54, 74, 100)
-  expect choose_marks(corners + corners_of(6, 23.1, 54, 57, 900), sheet.printed) == sheet.printed
+  expect choose_marks(corners + corners_of(6, 23.1, 54, 57, 900), sheet.printed).marks
+    == sheet.printed
   expect choose_marks(corners + corners_of(6, 22.9, 54, 57, 900), sheet.printed) fails :either(_, _)
 }
 
@@ -73,7 +75,7 @@ test "a rival's sizes have to match to within a tenth, or as well as the outermo
   if is_rival {
     expect choose_marks(corners + inner, sheet.printed) fails :either(_, _)
   } else {
-    expect choose_marks(corners + inner, sheet.printed) == sheet.printed
+    expect choose_marks(corners + inner, sheet.printed).marks == sheet.printed
   }
 }
 
@@ -123,7 +125,7 @@ test "if the marks are all in view, nothing else is taken for them" (camera: Cam
   var found = marks_seen_by(camera, edit rng) + strays_seen_by(camera, edit rng)
   rng.shuffle(edit found)
   chosen = choose_marks(found, sheet.printed) catch _ { return }
-  expect chosen == camera.marks()
+  expect chosen.marks == camera.marks()
 }
 
 test "the marks are chosen if all the other spots are well inside them" (
@@ -137,7 +139,7 @@ test "the marks are chosen if all the other spots are well inside them" (
     found.push(seen_by(camera, spot, 10 + 30 * rng.float()))
   }
 
-  expect choose_marks(found, sheet.printed) == camera.marks()
+  expect choose_marks(found, sheet.printed).marks == camera.marks()
 }
 
 // Whether these four are each within a tenth of 5 mm across. It maps a tiny square from the photo
@@ -176,7 +178,7 @@ test "given a size, no spot of another is taken or offered, even if a mark is hi
     return
   }
 
-  expect are_five_across(spots_at(chosen, found))
+  expect are_five_across(spots_at(chosen.marks, found))
 }
 
 // Tries every four of the spots, in every order.
@@ -195,7 +197,7 @@ fn check_among_look_alikes(camera: Camera, seed: u32) {
 
   rng.shuffle(edit found)
   if count_fours_five_across(found) == 1 {
-    expect choose_marks(found, sheet.printed, 5) == camera.marks()
+    expect choose_marks(found, sheet.printed, 5).marks == camera.marks()
   }
 }
 
@@ -226,7 +228,7 @@ test "given a size, four weights of another don't hide the marks, however far ou
   _ = choose_marks(weights, sheet.printed) catch _ { return }
   found = marks_seen_by(camera, edit rng) + weights
   if count_fours_five_across(found) == 1 {
-    expect choose_marks(found, sheet.printed, 5) == camera.marks()
+    expect choose_marks(found, sheet.printed, 5).marks == camera.marks()
   }
 }
 
@@ -262,7 +264,7 @@ test "given a size, marks that lie behind look-alikes have to match well" {
   look_alikes = [target(2, 2, disc_area(6)), target(58, 78, disc_area(11))]
   expect choose_marks(corners + look_alikes, sheet.printed) fails :not_found
   corners[1].area = disc_area(8) * 1.09
-  expect choose_marks(corners + look_alikes, sheet.printed, 8) == sheet.printed
+  expect choose_marks(corners + look_alikes, sheet.printed, 8).marks == sheet.printed
   corners[1].area = disc_area(8) * 1.11
   expect choose_marks(corners + look_alikes, sheet.printed, 8) fails :not_found
 }
@@ -271,4 +273,45 @@ test "given a size, finds discs in a photo from any angle" (camera: Camera) {
   found = targets.find(camera.shoot(marks + clutter).image)
   expect choose_marks(found, sheet.printed, 5) == choose_marks(found, sheet.printed)
   expect choose_marks(found, sheet.printed, 6) fails :not_found
+}
+
+fn point(at: Vec2<F64>) -> Point { Point.near(at) else panic("it's in range") }
+
+fn searched(places: [Vec2<F64>], found: [Target], size: Amount? = none) -> Checks {
+  Checks(places.map(place => Check { printed: point(place), seen: none }), 0.5, size, found)
+}
+
+// Gives the photo some quarter turns clockwise.
+fn turn_photo(found: [Target], turns: Turns) -> List<Target> {
+  found.map(spot => {
+    var centre = spot.centre
+    for _ in 0..turns { centre = vec2(F64(cameras.photo_side) - centre.y, centre.x) }
+    Target { ..spot, centre }
+  })
+}
+
+test "a check mark tells which way up a sheet is, from any angle, wherever its corners are" (
+  camera: Camera,
+  turns: Turns,
+  is_skewed: Bool,
+) {
+  skewed = [vec2(6.0, 6.0), vec2(54.0, 6.0), vec2(46.0, 74.0), vec2(12.0, 70.0)]
+  printed = if is_skewed { cameras.quad_of(skewed) } else { sheet.printed }
+  places = printed.marks.map(mark => mark.vector()) + [vec2(22, 30)]
+  found = turn_photo(places.map(place => seen_by(camera, place, 20)), turns)
+  choice = choose_marks(found, printed, 5, searched([vec2(22, 30)], found, 5))
+  expect choice.turns == turns and choice.is_only_way
+  expect choice.marks.turned(turns) == per_corner(i => point(found[i].centre))
+}
+
+test "a sheet isn't turned to make its marks the right size, if its check marks pass as it lies" {
+  printed = cameras.quad_of([vec2(6, 6), vec2(54, 6), vec2(46, 74), vec2(14, 74)])
+  places = printed.marks.map(mark => mark.vector()) + [vec2(22, 30)]
+  found = turn_photo(places.map(place => target(place.x, place.y, 20)), 2)
+  choice = choose_marks(found, printed, 5, searched([vec2(22, 30)], found))
+  expect choice.turns == 2
+
+  stray = homographies.fit(printed, choice.marks).to_photo(vec2(22, 30)) else panic("it's in view")
+  more = found + [Target { centre: stray, area: 20 }]
+  expect choose_marks(more, printed, 5, searched([vec2(22, 30)], more)) fails :not_found
 }
