@@ -61,9 +61,12 @@ None.
   spots nearest each corner.
 - The marks have to enclose two thirds as much as any spots of a like size do, so that a colour
   chart can't stand in for them. With `--mark-size`, one outer set of four that are all of another
-  size is left out of that.
+  size is left out of that. With `--check`, so is one outer set that the check marks or the size
+  rule out.
 - With `--mark-size`, marks that lie inside other spots of nearly their size are looked for among
   the 20 spots nearest each corner. Their areas then have to match each other to within a tenth.
+- With `--check`, marks that lie inside other spots are looked for among those 20 too. Their areas
+  then have to match as a rival's would, unless just one of them is behind another spot.
 - A sheet seems to lie on its side if the marks look wide where the printed ones are tall, or the
   reverse, and that's a stretch of over 1.3. Any other reason to refuse the run comes first, but
   it's refused before a save is tried, so it exits with 1 even if the output couldn't be written.

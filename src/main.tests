@@ -511,6 +511,16 @@ test "the margin is judged the way round that's used" with scenarios {
   })
 }
 
+test "magnets outside the marks don't stop the run, even if it's upside down" with scenarios {
+  with_tool(() => {
+    // Here the discs that other tests call magnets are the marks.
+    inner = "discs --sheet 100x130 --printed 18,18 82,18 82,112 18,112 --px-per-mm 0.04"
+    write_file("discs", discs_photo(four_marks + magnets + [(34.5, 74.5, 10)], each(0..4)))
+    outcome = run_command("{inner} --check 35,75 {each("", "--mark-size 10")} -o -")
+    expect outcome.exit_code == 0 and outcome.stdout == letters
+  })
+}
+
 test "takes twelve check marks, and no more" with scenarios {
   with_tool(() => {
     given = List.filled_by(13, i => "--check {2 * i + 1},5@{F64(2 * i - 4) / 10},0")

@@ -187,6 +187,11 @@ fn Outline.candidates_near(
   candidates
 }
 
+// The outermost four that would be chosen if nothing were known but where the marks are printed.
+fn likeliest(found: [Target], printed: Quad) -> Candidate? {
+  outermost(found, Wanted { printed, size: none, checks: no_checks, upright: true })
+}
+
 // Leaves out the outermost four if none of them has the marks' size. They're weights or the like,
 // which say nothing of how much the marks should enclose.
 fn without_weights(found: [Target], printed: Quad, size: Amount) -> List<Target> {
@@ -194,8 +199,7 @@ fn without_weights(found: [Target], printed: Quad, size: Amount) -> List<Target>
     any spot in found { identical(spot, target) }
   }
 
-  four = outermost(found, Wanted { printed, size: none, checks: no_checks, upright: true })
-    else return found
+  four = likeliest(found, printed) else return found
   if four.true_areas.any(area => has_size(area, size)) { return found }
   found.filter(target => not four.outline.corners.has(target))
 }
@@ -212,6 +216,49 @@ fn behind_look_alikes(found: [Target], wanted: Wanted) -> Candidate? {
   largest = try outlines_by_size(others).max_by(outline => outline.enclosed_area())
   candidates = largest.candidates_near(found, wanted, min_enclosed_share, good_true_ratio)
   candidates.max_by(candidate => candidate.outline.enclosed_area())
+}
+
+// Returns the outermost four that pass, of those near the corners of this group's outline.
+fn behind_strays(group: [Target], found: [Target], wanted: Wanted, max_ratio: F64) -> Candidate? {
+  claim if result is some(candidate) { wanted.is_met(candidate, found) }
+
+  largest = try outlines_by_size(group).max_by(outline => outline.enclosed_area())
+  var candidates = largest.candidates_near(found, wanted, min_enclosed_share, max_true_ratio)
+
+  // Of so many fours, one could pass by chance, so they have to match as a rival would. The few
+  // that only replace one of the outline's spots needn't.
+  candidates.retain(it => {
+    it.true_ratio <= max_ratio or it.outline.corners.count(spot => largest.corners.has(spot)) >= 3
+  })
+
+  candidates.max_by(candidate => candidate.outline.enclosed_area())
+}
+
+// Looks further in, when there are check marks and the outermost four won't do. Those may be
+// weights, which say nothing of how much the marks should enclose, or a berry and three of the
+// marks. So this looks both with them and without them.
+fn behind_failures(found: [Target], wanted: Wanted) -> Candidate? {
+  claim if result is some(candidate) { wanted.is_met(candidate, found) }
+
+  four = likeliest(found, wanted.printed)
+    else return behind_strays(found, found, wanted, good_true_ratio)
+  others = found.filter(target => not four.outline.corners.has(target))
+  max_ratio = max(four.true_ratio, good_true_ratio)
+  tries = [
+    behind_strays(found, found, wanted, max_ratio),
+    behind_strays(others, found, wanted, max_ratio),
+    outermost(others, wanted),
+  ]
+
+  tries.filter_map(it => it).max_by(candidate => candidate.outline.enclosed_area())
+}
+
+fn best_four(found: [Target], wanted: Wanted) -> Candidate? {
+  claim if result is some(candidate) { wanted.is_met(candidate, found) }
+
+  if outermost(found, wanted) is some(candidate) { return candidate }
+  if wanted.checks.marks.is_empty() { return behind_look_alikes(found, wanted) }
+  behind_failures(found, wanted)
 }
 
 // Returns the best other four, if their sizes match well, or at least as well as this one's do.
@@ -314,7 +361,7 @@ pub fn choose_marks(
   }
 
   wanted = Wanted { printed, size, checks, upright }
-  chosen = outermost(found, wanted) else behind_look_alikes(found, wanted) else fail Doubt.not_found
+  chosen = best_four(found, wanted) else fail Doubt.not_found
   if chosen.rival(found, wanted) is some(rival) { fail Doubt.either(chosen.marks, rival.marks) }
   is_only_way = not upright and chosen.is_only_way(wanted)
   if chosen.turns != 0 and not is_only_way { fail Doubt.which_way_up }

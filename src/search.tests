@@ -315,3 +315,115 @@ test "a sheet isn't turned to make its marks the right size, if its check marks 
   more = found + [Target { centre: stray, area: 20 }]
   expect choose_marks(more, printed, 5, searched([vec2(22, 30)], more)) fails :not_found
 }
+
+// Maps a check mark back to the sheet by a fit of its own, and tries every spot for it.
+fn passes_by(four: [Target; 4], turns: Turns, place: Vec2<F64>, found: [Target]) -> Bool {
+  seen = cameras.quad_of(per_corner(i => four[i].centre)) catch _ { return false }
+  to_sheet = homographies.fit(seen, sheet.printed, (4 - turns) % 4)
+  found.any(spot => {
+    not four.has(spot)
+      and to_sheet.to_photo(spot.centre) is some(at)
+      and (at - place).length() < 0.5005
+  })
+}
+
+// Tries every four of the spots, every way round.
+fn count_fours_that_pass(place: Vec2<F64>, found: [Target]) -> Int {
+  found.sum(a => found.sum(b => found.sum(c => found.count(d => {
+    [0, 1, 2, 3].any(turns => passes_by([a, b, c, d], turns, place, found))
+  }))))
+}
+
+// It's off the diagonals too. On one, it wouldn't move when a corner slides along the other.
+const off_centre = vec2(14.0, 34.0)
+
+test "no four are taken or offered unless a check mark passes by them, even if a mark is hidden" (
+  camera: Camera,
+  turns: Turns,
+  seed: u32,
+) {
+  var rng = random.new(seed)
+  var spots = marks_seen_by(camera, edit rng) + [seen_by(camera, off_centre, 20)]
+  if rng.below(2) == 0 { _ = spots.remove(rng.below(5)) }
+  found = turn_photo(spots + strays_seen_by(camera, edit rng), turns)
+  choice = choose_marks(found, sheet.printed, none, searched([off_centre], found)) catch doubt {
+    if doubt is :either(one, other) {
+      for quad in [one, other] {
+        expect [0, 1, 2, 3].any(way => passes_by(spots_at(quad, found), way, off_centre, found))
+      }
+    }
+
+    return
+  }
+
+  ways =
+    [0, 1, 2, 3].filter(way => passes_by(spots_at(choice.marks, found), way, off_centre, found))
+  expect ways[0] == choice.turns and choice.is_only_way == (ways.size == 1)
+  expect choice.turns == 0 or ways.size == 1
+}
+
+// Expects the first four spots to be chosen, if a check mark passes by no other four.
+fn check_found_among(camera: Camera, turns: Turns, spots: List<Target>, size: Amount?) {
+  found = turn_photo(spots + [seen_by(camera, off_centre, 20)], turns)
+  four = per_corner(i => found[(i + 4 - turns) % 4])
+  if count_fours_that_pass(off_centre, found) > 1 { return }
+  if [0, 1, 2, 3].count(way => passes_by(four, way, off_centre, found)) > 1 { return }
+  choice = choose_marks(found, sheet.printed, size, searched([off_centre], found, size))
+  expect choice.turns == turns and spots_at(choice.marks, found) == four
+}
+
+test "the marks are chosen among look-alikes if a check mark passes by no other four" (
+  camera: Camera,
+  turns: Turns,
+  seed: u32,
+) {
+  var rng = random.new(seed)
+  var spots = marks_seen_by(camera, edit rng)
+  for _ in 0..rng.below(6) {
+    reach = vec2(19 + 10 * rng.float(), 29 + 10 * rng.float())
+    spot = vec2(30.0, 40.0) + reach.times(diagonals[rng.below(4)])
+    spots.push(seen_by(camera, spot, 8 + 32 * rng.float()))
+  }
+
+  check_found_among(camera, turns, spots, if rng.below(2) == 0 { 5 } else { none })
+}
+
+test "four weights that a check mark fails by don't hide the marks, however far out they are" (
+  camera: Camera,
+  turns: Turns,
+  seed: u32,
+) {
+  var rng = random.new(seed)
+  spread = 1.1 + rng.float()
+  area = 20 * [1.0, spread * spread, 0.3 + 6 * rng.float()][rng.below(3)]
+  weights = diagonals.map(diagonal => {
+    seen_by(camera, vec2(30.0, 40.0) + vec2(24.0, 34.0).times(diagonal) * spread, area)
+  })
+
+  // At a steep enough tilt they don't look like a set, and are like the marks of a larger sheet.
+  _ = choose_marks(weights, sheet.printed) catch _ { return }
+  size: Amount? = if rng.below(2) == 0 { 5 } else { none }
+  check_found_among(camera, turns, marks_seen_by(camera, edit rng) + weights, size)
+}
+
+fn choose_by_check(found: [Target]) -> Quad {
+  choose_marks(found, sheet.printed, none, searched([off_centre], found)).marks
+}
+
+test "marks that lie behind several strays have to match well, and behind one needn't" {
+  var found = corners_of(6, 6, 54, 74, 20) + [target(14, 34, 20), target(3, 3, 20)]
+  found[1].area = 29
+  expect choose_by_check(found) == sheet.printed
+  found += [target(58, 3, 10), target(58, 78, 20), target(2, 4, 39), target(56, 79, 39)]
+  expect choose_by_check(found) fails :not_found
+  found[1].area = 21.9
+  expect choose_by_check(found) == sheet.printed
+}
+
+test "a chart that a check mark passes by doesn't stand in when a mark is hidden" {
+  var corners = corners_of(6, 6, 54, 74, 20)
+  _ = corners.remove(each(0..4))
+  chart = corners_of(18, 23, 42, 57, 20) + [target(22, 37, 20)]
+  expect choose_by_check(chart) succeeds
+  expect choose_by_check(corners + chart) fails :not_found
+}
