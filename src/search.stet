@@ -88,7 +88,6 @@ fn Outline.as_candidate(self, wanted: Wanted) -> Candidate? {
   marks = Quad.new(points) catch _ { return none }
   for turns in 0..wanted.way_count() {
     homography = homographies.fit(wanted.printed, marks, turns)
-    if not wanted.checks.accept(marks, homography) { continue }
 
     // If a mark is hidden, some other spot takes its place. Unless it's near the mark, that
     // suggests a tilt which the sizes of the four don't bear out.
@@ -98,13 +97,15 @@ fn Outline.as_candidate(self, wanted: Wanted) -> Candidate? {
 
     [a, b, c, d] = true_areas
     true_ratio = max(max(a, b), max(c, d)) / min(min(a, b), min(c, d))
-    is_off_size = wanted.size is some(given) and not true_areas.all(area => has_size(area, given))
-    if not (true_ratio > max_true_ratio or is_off_size) {
-      return Candidate { outline: self, marks, turns, true_areas, true_ratio }
-    }
+    if true_ratio > max_true_ratio { continue }
+    if wanted.size is some(size) and not true_areas.all(area => has_size(area, size)) { continue }
 
-    // A sheet whose check marks pass as it lies is never turned, so the sizes get no other chance.
-    if turns == 0 { break }
+    // This comes after the sizes, since it can take far longer.
+    if not wanted.checks.accept(marks, homography) { continue }
+
+    // A sheet whose check marks pass as it lies is never turned, even if its sizes were wrong then.
+    if turns != 0 and wanted.checks.accept(marks, homographies.fit(wanted.printed, marks)) { break }
+    return Candidate { outline: self, marks, turns, true_areas, true_ratio }
   }
 
   none
