@@ -111,6 +111,11 @@ fn check_marks(points: FourPoints) -> Quad {
 }
 
 fn find_marks(options: Options, spots: [Target], sheet: Sheet, extras: Checks) -> Choice {
+  claim if succeeds and (result.turns != 0 or result.is_only_way) {
+    not options.upright
+      and search.pass_no_other_way(extras, sheet.printed, result.marks, result.turns)
+  }
+
   size = options.mark_size
   search.choose_marks(spots, sheet.printed, size, extras, options.upright) catch doubt {
     message = match doubt {
@@ -246,6 +251,10 @@ spec fn Options.is_size(self, header: ppm.Header) -> Bool {
   }
 }
 
+spec fn Options.are_checks(self, given: Checks) -> Bool {
+  given.marks == @check and given.tolerance == (@tolerance else 0.5) and given.size == @mark_size
+}
+
 fn run(options: Options) {
   // Marks that are given are fitted as they are, each to the printed mark in the same position.
   claim before homographies.fit(printed, seen, turns) {
@@ -258,9 +267,12 @@ fn run(options: Options) {
     if options.inset is some(inset) { is_inset(inset, options.sheet, printed) }
   }
 
-  // The search is told the marks' size, and isn't made if they're given.
-  claim before search.choose_marks(_, _, size, _, _) {
-    size == options.mark_size and options.marks is none
+  // The search is told the marks' size and the check marks, and isn't made if the marks are given.
+  claim before search.choose_marks(_, _, size, given, upright) {
+    size == options.mark_size
+      and options.are_checks(given)
+      and upright == options.upright
+      and options.marks is none
   }
 
   // Otherwise the marks that it chose are fitted, to the printed ones that it measured them by.
@@ -283,14 +295,17 @@ fn run(options: Options) {
     if options.maxval is some(maxval) { plan.header.maxval == maxval }
   }
 
+  claim before save(_, _) {
+    last Options.layout returned sheet
+      and checks.is_well_laid_out(options.check, options.tolerance else 0.5, sheet)
+  }
+
   // There's no picture unless every check mark that was given passes, by the fit that makes it.
   claim before save(plan, _) {
     last Plan.new(_, _, homography, _) returned planned
       and identical(planned, plan)
       and last Checks.measure(measured, corners, _) returned _
-      and measured.marks == options.check
-      and measured.tolerance == (options.tolerance else 0.5)
-      and measured.size == options.mark_size
+      and options.are_checks(measured)
       and measured.all_pass(corners, homography)
   }
 
@@ -331,6 +346,10 @@ fn run(options: Options) {
   }
 
   Choice { marks, turns, is_only_way } = choice
+  prove if turns != 0 or is_only_way {
+    search.pass_no_other_way(extras, sheet.printed, marks, turns)
+  }
+
   homography = homographies.fit(sheet.printed, marks, turns)
   plan = make_plan(options, photo, homography)
   readings = {

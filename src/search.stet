@@ -82,7 +82,9 @@ data Candidate {
 }
 
 fn Outline.as_candidate(self, wanted: Wanted) -> Candidate? {
-  claim if result is some(candidate) { wanted.is_met(candidate, @corners) }
+  claim if result is some(candidate) {
+    identical(candidate.outline, self) and wanted.suits(candidate)
+  }
 
   points = per_corner(i => Point.near(@corners[i].centre) else panic("it's in the photo"))
   marks = Quad.new(points) catch _ { return none }
@@ -313,8 +315,33 @@ spec fn Wanted.allows(self, marks: Quad, turns: Turns, found: [Target]) -> Bool 
     and @checks.all_pass(marks, homographies.fit(@printed, marks, turns))
 }
 
+// The same, of the candidate's own four spots.
+spec fn Wanted.suits(self, candidate: Candidate) -> Bool {
+  Candidate { outline, marks, turns, .. } = candidate
+  (turns == 0 or not (@upright or @checks.marks.is_empty()))
+    and homographies.fit(@printed, marks, turns) returns _
+    and @checks.all_pass(marks, homographies.fit(@printed, marks, turns))
+    and if @size is some(given) {
+      every corner in 0..4 {
+        is_mark_of_size(
+          outline.corners[(corner + turns) % 4],
+          corner,
+          marks,
+          turns,
+          @printed,
+          given,
+        )
+      }
+    }
+}
+
 spec fn Wanted.is_met(self, candidate: Candidate, found: [Target]) -> Bool {
-  @allows(candidate.marks, candidate.turns, found)
+  candidate.outline.is_among(found) and @suits(candidate)
+}
+
+proof fn met_is_allowed(wanted: Wanted, candidate: Candidate, found: [Target]) {
+  require wanted.is_met(candidate, found)
+  claim wanted.allows(candidate.marks, candidate.turns, found)
 }
 
 pub spec fn pass_no_other_way(checks: Checks, printed: Quad, marks: Quad, turns: Turns) -> Bool {
@@ -363,7 +390,12 @@ pub fn choose_marks(
 
   wanted = Wanted { printed, size, checks, upright }
   chosen = best_four(found, wanted) else fail Doubt.not_found
-  if chosen.rival(found, wanted) is some(rival) { fail Doubt.either(chosen.marks, rival.marks) }
+  proof met_is_allowed(wanted, chosen, found)
+  if chosen.rival(found, wanted) is some(rival) {
+    proof met_is_allowed(wanted, rival, found)
+    fail Doubt.either(chosen.marks, rival.marks)
+  }
+
   is_only_way = not upright and chosen.is_only_way(wanted)
   if chosen.turns != 0 and not is_only_way { fail Doubt.which_way_up }
   Choice { marks: chosen.marks, turns: chosen.turns, is_only_way }
