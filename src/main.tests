@@ -511,6 +511,15 @@ test "the margin is judged the way round that's used" with scenarios {
   })
 }
 
+test "magnets inside the marks don't stop the run, even if it's upside down" with scenarios {
+  with_tool(() => {
+    write_file("discs", discs_photo(four_marks + magnets + [(24.5, 74.5, 8)], 2))
+    outcome = run_command("{lettered} --margin 40 --check 25,75 -o -")
+    expect outcome.exit_code == 0 and outcome.stdout == letters
+    expect outcome.stderr.ends_with("sheet turned 180 degrees clockwise in the photo\n")
+  })
+}
+
 test "magnets outside the marks don't stop the run, even if it's upside down" with scenarios {
   with_tool(() => {
     // Here the discs that other tests call magnets are the marks.

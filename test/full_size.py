@@ -1,7 +1,7 @@
 #!/usr/bin/env python3
 # Photographs a herbarium sheet with a simulated 24-megapixel camera, has the built program find its
 # marks and flatten it, and then measures the ruler in the result. That's done with one byte to a
-# sample, with two, and with the marks' size given.
+# sample, with two, with the marks' size given, and upside down with twelve check marks.
 import math
 import os
 import re
@@ -11,6 +11,7 @@ WIDTH, HEIGHT = 4000, 6000
 PAPER, INK, TABLE = (238, 230, 210), (28, 26, 30), (70, 52, 40)
 LEAF, BERRY = (78, 92, 48), (90, 30, 34)
 MARKS = [(10, 10), (280, 10), (280, 410), (10, 410)]
+CHECKS = [(40, 50 + 55 * i) for i in range(6)] + [(262, 75 + 52 * i) for i in range(6)]
 DPI = 300
 
 
@@ -83,7 +84,7 @@ def expect_edges(reds, millimetres):
     assert all(abs(edge - mm) < 0.1 for edge, mm in zip(edges, millimetres)), edges
 
 
-def check_flattening(sample_size, more_options):
+def check_flattening(sample_size, more_options, place=see):
     options = f"photo.ppm --sheet 290x420 --inset 10 --dpi {DPI} -o flat.ppm {more_options}"
     run = subprocess.run([os.environ["PROGRAM"], *options.split()], capture_output=True, text=True)
     assert run.returncode == 0, run.stderr
@@ -91,7 +92,7 @@ def check_flattening(sample_size, more_options):
     found = re.findall(r"mark at (\S+),(\S+): reprojection error 0.000000 px", run.stderr)
     assert len(found) == 4, run.stderr
     for (x, y), mark in zip(found, MARKS):
-        assert math.dist((float(x), float(y)), see(*mark)) < 0.2, run.stderr
+        assert math.dist((float(x), float(y)), place(*mark)) < 0.2, run.stderr
 
     with open("flat.ppm", "rb") as file:
         magic, size, maxval, raster = file.read().split(b"\n", 3)
@@ -101,9 +102,26 @@ def check_flattening(sample_size, more_options):
     row, column = int(382.5 * DPI / 25.4), int(22.5 * DPI / 25.4)
     expect_edges(reds[row * 3425 : (row + 1) * 3425], range(40, 251, 10))
     expect_edges(reds[column::3425], range(40, 371, 10))
+    return run.stderr
 
 
 photo = take_photo()
 for sample_size, more_options in [(1, ""), (2, ""), (1, "--mark-size 6")]:
     save_photo(photo, sample_size)
     check_flattening(sample_size, more_options)
+
+
+def see_upside_down(x, y):
+    across, down = see(x, y)
+    return WIDTH - 1 - across, HEIGHT - 1 - down
+
+
+for x, y in CHECKS:
+    paint(photo, oval(x, y, 3, 3), INK)
+photo.reverse()
+photo[0::3], photo[2::3] = photo[2::3], photo[0::3]
+save_photo(photo, 1)
+checks = " ".join(f"--check {x},{y}" for x, y in CHECKS)
+report = check_flattening(1, f"--mark-size 6 --tolerance 0.02 {checks}", see_upside_down)
+assert re.findall(r"check mark (\d+),(\d+) at", report) == [(str(x), str(y)) for x, y in CHECKS]
+assert report.endswith("sheet turned 180 degrees clockwise in the photo\n"), report
