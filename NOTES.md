@@ -1,7 +1,9 @@
 # Notes
 
 ## Open questions about the spec
-None.
+- Should the search look as hard when there's just one check mark? It looks behind four spots that
+  fail, so that magnets don't stop the run, and with a mark hidden on a crowded sheet, other spots
+  can then pass by chance. For now it does, and README.md advises printing two or more.
 
 ## Rules that must always hold
 1. The picture is true to scale: each pixel shows the spot of the sheet that its position says.

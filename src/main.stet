@@ -29,7 +29,7 @@ data Options {
   inset: Coordinate?,    // how far each printed mark is from the sheet's edges
   printed: FourPoints?,  // or else where the marks are printed, in millimetres
   marks: FourPoints?,    // where the marks are in the photo, in pixels (searched for by default)
-  mark_size: Amount?,    // or the diameter of the marks to search for, in millimetres
+  mark_size: Amount?,    // the diameter of the marks to search for, in millimetres
   check: List<Check>,    // where a check mark is printed, and its place in the photo if you know it
   tolerance: Amount?,    // how many millimetres a check mark may be off by (0.5 by default)
   upright: Bool,         // the photo is upright, even if the sheet seems to lie on its side
