@@ -74,7 +74,7 @@
   it's refused before a save is tried, so it exits with 1 even if the output couldn't be written.
 - With `--marks`, a check mark that fails is reported after every other reason to refuse the run,
   except that the sheet seems to lie on its side.
-- A miss is worked out in floats, so one that's exactly between two thousandths may round either way.
+- A miss is worked out in floats, so one that's halfway between thousandths may round either way.
 - A place in the photo counts as on the horizon if it's over a billion times as deep as the top left
   mark.
 - A spot is one of the four corners, and so can't be a check mark, if a disc of its area covers that
