@@ -1,9 +1,7 @@
 # Notes
 
 ## Open questions about the spec
-- Should the search look as hard when there's just one check mark? It looks behind four spots that
-  fail, so that magnets don't stop the run, and with a mark hidden on a crowded sheet, other spots
-  can then pass by chance. For now it does, and README.md advises printing two or more.
+None.
 
 ## Rules that must always hold
 1. The picture is true to scale: each pixel shows the spot of the sheet that its position says.
@@ -28,6 +26,8 @@
     with `--marks` or `--upright`.
 13. Four spots whose check marks fail every way round are never chosen, and are never a rival.
 14. Each check mark is on the sheet, and over twice the tolerance from every other printed mark.
+15. A report is written only after its picture, and gives that picture's size and scale.
+16. The picture is the same, byte for byte, with or without `--report`.
 
 ## Other rules that a user would notice
 - A run is refused if a side rounds down to no pixels, since padding it wouldn't be true to scale.
@@ -51,8 +51,8 @@
   six. None may be over ten billion, and neither side of a PPM may be over 2,147,483,647 pixels.
 - A photo is refused if a sample is above its maxval, or if anything follows its last sample.
 - A comment in a photo's header counts as the line break that ends it, even just after the maxval.
-- `-o -` is refused if standard output is the photo. Standard error isn't checked, so don't send it
-  there.
+- `-o -` and `--report -` are refused if standard output is the photo. Standard error isn't checked,
+  so don't send it there.
 - A run that's interrupted while it saves leaves a hidden `.NAME.….saving~` file, until the next
   save of that name.
 - A grid line is one pixel wide, in the pixel that its millimetre falls in.
@@ -69,6 +69,7 @@
   the 20 spots nearest each corner. Their areas then have to match each other to within a tenth.
 - With `--check`, marks that lie inside other spots are looked for among those 20 too. Their areas
   then have to match as a rival's would, unless just one of them is behind another spot.
+- The search looks just as hard with one check mark as with several.
 - A sheet seems to lie on its side if the marks look wide where the printed ones are tall, or the
   reverse, and that's a stretch of over 1.3. Any other reason to refuse the run comes first, but
   it's refused before a save is tried, so it exits with 1 even if the output couldn't be written.
@@ -81,3 +82,13 @@
   corner's place in the photo. So marks that I give needn't be at their spots' very centres.
 - Rivals are refused before the way up is, and are listed from the photo's top left, as `--marks`
   takes them.
+- `--report` replaces any file but the photo. That's refused with 2, by rule 7.
+- The picture and the report go to the same place if they're one file or stream, by any path or
+  link, even if the file isn't there yet. That's refused before the photo is read.
+- If that only shows once the picture is saved, as with two new names on a disk that ignores case,
+  the picture stays and the report isn't written, which exits with 3.
+- Once the picture is written, standard error gets the usual report, even if `--report` then fails.
+- An older report stays until a new one replaces it whole. So it can be left beside a newer picture,
+  if the report can't be written or the run is interrupted between the two.
+- Runs don't take turns, so two at once with the same `-o` and `--report` can leave one's picture
+  and the other's report.
