@@ -13,31 +13,32 @@ import ./search { Choice }
 import ./sheets { Amount, Dimensions, Resolution, Sheet }
 import ./targets { Target }
 
-// The one way in which the program changes a file is by saving the picture.
-claim never uses files except [files.read, save]
+// The one way in which the program changes a file is by saving the picture or its report.
+claim never uses files except [files.read, save, save_report]
 
-// Nothing but the picture, or the help, goes to standard output.
-claim never uses Stdout except [save, cli.read, cli.report]
+// Nothing but the picture, its report or the help goes to standard output.
+claim never uses Stdout except [save, save_report, cli.read, cli.report]
 
 type FourPoints = (Point, Point, Point, Point)
 
 // Flattens a photographed specimen sheet to true scale. Marks go clockwise from the top left.
 data Options {
-  photo: cli.File,       // a binary PPM
-  out: cli.FileOrDash,   // where to save the picture
-  sheet: Dimensions,     // the sheet's size in millimetres
-  inset: Coordinate?,    // how far each printed mark is from the sheet's edges
+  photo: cli.File,  // a binary PPM
+  out: cli.FileOrDash,  // where to save the picture
+  report: cli.FileOrDash?,  // where to save the report, with the picture's scale
+  sheet: Dimensions,  // the sheet's size in millimetres
+  inset: Coordinate?,  // how far each printed mark is from the sheet's edges
   printed: FourPoints?,  // or else where the marks are printed, in millimetres
-  marks: FourPoints?,    // where the marks are in the photo, in pixels (searched for by default)
-  mark_size: Amount?,    // the diameter of the marks to search for, in millimetres
-  check: List<Check>,    // where a check mark is printed, and its place in the photo if you know it
-  tolerance: Amount?,    // how many millimetres a check mark may be off by (0.5 by default)
-  upright: Bool,         // the photo is upright, even if the sheet seems to lie on its side
-  dpi: Amount?,          // the picture's pixels per inch
-  px_per_mm: Amount?,    // or else its pixels per millimetre
+  marks: FourPoints?,  // where the marks are in the photo, in pixels (searched for by default)
+  mark_size: Amount?,  // the diameter of the marks to search for, in millimetres
+  check: List<Check>,  // where a check mark is printed, and its place in the photo if you know it
+  tolerance: Amount?,  // how many millimetres a check mark may be off by (0.5 by default)
+  upright: Bool,  // the photo is upright, even if the sheet seems to lie on its side
+  dpi: Amount?,  // the picture's pixels per inch
+  px_per_mm: Amount?,  // or else its pixels per millimetre
   grid: grids.Spacing?,  // draw a grid with lines this far apart
-  margin: Margin = 0,    // how far outside the photo the sheet may reach
-  maxval: ppm.Maxval?,   // the picture's largest sample, if not the photo's
+  margin: Margin = 0,  // how far outside the photo the sheet may reach
+  maxval: ppm.Maxval?,  // the picture's largest sample, if not the photo's
 }
   where (inset is none) != (printed is none), "give either --inset or --printed",
     (dpi is none) != (px_per_mm is none), "give either --dpi or --px-per-mm",
@@ -47,6 +48,7 @@ data Options {
 Options is cli.Cli {
   photo as "PHOTO",
   out as "-o --out FILE",
+  report as "--report FILE",
   sheet as "--sheet WIDTHxHEIGHT",
   inset as "--inset MM",
   printed as "--printed X,Y X,Y X,Y X,Y",
@@ -178,6 +180,14 @@ fn check_output(photo: Path, out: Path?) {
   }
 }
 
+// A place that can't be looked at is let through, since that mustn't cost the picture.
+// `save_report` looks again.
+fn check_report(photo: Path, report: Path?) {
+  if (io.is_same_file(photo, report else standard_output) catch _ { false }) {
+    fail Failure { cause: :bad_input, message: "--report is the photo itself" }
+  }
+}
+
 fn measure_checks(extras: Checks, marks: Quad, homography: Homography) -> List<Reading> {
   extras.measure(marks, homography) catch failed {
     reason = match failed.fault {
@@ -222,6 +232,37 @@ fn report(header: ppm.Header, choice: Choice, errors: [F64; 4], readings: [Readi
   }
 
   lines.join("\n")
+}
+
+fn full_report(size: Dimensions, resolution: Resolution, summary: Str) -> Text {
+  width = size.width.text().without_trailing_zeros()
+  height = size.height.text().without_trailing_zeros()
+  pixels = resolution.pixels.text().without_trailing_zeros()
+  unit = match resolution.per {
+    :inch => "dpi"
+    :millimetre => "px per mm"
+  }
+
+  "sheet {width} x {height} mm\nscale {pixels} {unit}\n{summary}\n"
+}
+
+fn report_not_written(reason: Str) -> Failure {
+  Failure { cause: :not_written, message: "the report wasn't written: {reason}" }
+}
+
+fn save_report(text: Str, to: Path?, photo: Path) {
+  claim never uses files except [files.read, io.save_or_print]
+
+  {
+    if io.is_same_file(photo, to else standard_output) {
+      fail report_not_written("--report is the photo itself")
+    }
+
+    // `save_or_print` would exit with 141 if a pipe's reader had gone.
+    if to is none { io.write_stdout(text) } else { io.save_or_print(to, add => add(text)) }
+  } catch io.Error(e) {
+    fail report_not_written("{e}")
+  }
 }
 
 spec fn is_given(points: FourPoints, quad: Quad) -> Bool {
@@ -336,6 +377,7 @@ fn run(options: Options) {
 
   sheet = options.layout() catch e { fail Failure { cause: :bad_input, message: e.message() } }
   check_layout(options, sheet)
+  if options.report is some(file) { check_report(options.photo.path(), file.path()) }
   photo = read_photo(options.photo.path())
   spots = if options.needs_spots() { targets.find(photo.image) } else { [] }
   extras = Checks.new(options.check, options.allowed_miss(), options.mark_size, spots)
@@ -365,7 +407,12 @@ fn run(options: Options) {
   }
 
   errors = homography.reprojection_errors(sheet.printed, marks, turns)
-  io.print_error(report(plan.header, choice, errors, readings))
+  summary = report(plan.header, choice, errors, readings)
+  io.print_error(summary)
+  if options.report is some(file) {
+    text = full_report(options.sheet, options.resolution(), summary)
+    save_report(text, file.path(), options.photo.path())
+  }
 }
 
 fn main() -> u8 {

@@ -1,8 +1,8 @@
 // These tests run the real main on a simulated machine.
 import random
 import server/scenarios {
-  CommandResult, check_all_or_nothing, check_concurrent, read_file, read_file_bytes, run_command,
-  write_file,
+  CommandResult, check_all_or_nothing, check_concurrent, main_host, read_file, read_file_bytes,
+  run_command, write_file,
 }
 import ./cameras
 import ./scenes { Scene }
@@ -28,9 +28,9 @@ fn with_tool(scene: fn()) {
   scenarios.run(main, autostart: false, files: files.map(x => (x.0, x.1.bytes)), scene)
 }
 
-// Expects the command to stop with this message, and to leave an earlier picture alone.
+// Expects the command to stop with this message, and to leave an earlier picture or report alone.
 fn expect_failure(arguments: Str, exit_code: Int, message: Str) {
-  for out in ["old", "-"] {
+  for out in ["old", "-", "old --report -", "- --report old"] {
     expect run_command("{arguments} -o {out}")
       == CommandResult { exit_code, stderr: "rectify: {message}\n" }
   }
@@ -679,4 +679,116 @@ test "whatever fails, the file holds the old picture or the new one" with scenar
 
 test "two runs that save to one file act as if one ran after the other" with scenarios {
   with_tool(() => check_concurrent("{flat} -o old", "{flat} --maxval 85 -o old"))
+}
+
+const flat_scale = "sheet 3 x 2 mm\nscale 1 px per mm\n"
+
+test "saves the report over any older file, or prints it" with scenarios {
+  with_tool(() => {
+    expect run_command("{flat} -o out --report old") == CommandResult { stderr: flat_report }
+    expect read_file("out") == photo and read_file("old") == flat_scale + flat_report
+    expect run_command("{flat} -o - --report new")
+      == CommandResult { stdout: photo, stderr: flat_report }
+    expect read_file("new") == flat_scale + flat_report
+    expect run_command("{flat} -o out --report -")
+      == CommandResult { stdout: flat_scale + flat_report, stderr: flat_report }
+  })
+}
+
+table Scales | arguments: Str                                 | sheet: Str          | scale: Str {
+  zeros      | "--sheet 1.20x0.8 --px-per-mm 2.50"            | "1.2 x 0.8"         | "2.5 px per mm"
+  tens       | "--sheet 300.0x200.00 --px-per-mm 0.010"       | "300 x 200"         | "0.01 px per mm"
+  inches     | "--sheet 0.8x0.60 --dpi 100.0"                 | "0.8 x 0.6"         | "100 dpi"
+  six_places | "--sheet 3.000001x2.05 --dpi 25.400001"        | "3.000001 x 2.05"   | "25.400001 dpi"
+  extremes   | "--sheet 3000000x2000000 --px-per-mm 0.000001" | "3000000 x 2000000" | "0.000001 px per mm"
+}
+
+test "the report has the numbers that were given, without trailing zeros" (given: Scales)
+    with scenarios {
+  with_tool(() => {
+    lines = "sheet {given.sheet} mm\nscale {given.scale}\n"
+    expect run_command("in {given.arguments} --inset 0 {marks} -o out --report -")
+      == CommandResult { stdout: lines + flat_report, stderr: flat_report }
+  })
+}
+
+test "the report has the check marks" with scenarios {
+  with_tool(() => {
+    command = "in --sheet 30x20 --inset 0 --dpi 10.0 {marks} --check 10,10@0.53,0.54"
+    summary =
+      flat_report.replace("3 x 2", "11 x 7") + "check mark 10,10 at 0.53,0.54: off by 0.500 mm\n"
+    expect run_command("{command} -o out --report -")
+      == CommandResult { stdout: "sheet 30 x 20 mm\nscale 10 dpi\n{summary}", stderr: summary }
+  })
+}
+
+test "the report of a turned sheet gives its size upright" with scenarios {
+  with_tool(() => {
+    write_file("discs", discs_photo(four_marks + [(21.5, 7.5, 8)], 1))
+    outcome = run_command("{lettered} --check 22,8 -o out --report -")
+    expect outcome.exit_code == 0 and read_file("out") == letters
+    expect outcome.stdout == """
+      sheet 100 x 130 mm
+      scale 0.04 px per mm
+      wrote 4 x 5 pixels
+      top left mark at 121.5,7.5: reprojection error 0.000000 px
+      top right mark at 121.5,91.5: reprojection error 0.000000 px
+      bottom right mark at 7.5,91.5: reprojection error 0.000000 px
+      bottom left mark at 7.5,7.5: reprojection error 0.000000 px
+      check mark 22,8 at 121.5,21.5: off by 0.000 mm
+      sheet turned 90 degrees clockwise in the photo
+
+      """
+  })
+}
+
+test "any run is the same with a report, which gives its picture's size" (seed: u32)
+    with scenarios {
+  var rng = random.new(seed)
+  scene = Scene.random(edit rng)
+  command = "in {scene.options()} --upright --margin 1e9 --grid {1 + rng.below(20)}"
+  with_tool(() => {
+    outcome = run_command("{command} -o reported --report report")
+    expect outcome == run_command("{command} -o alone")
+    expect read_file_bytes("reported") == read_file_bytes("alone")
+    if outcome.exit_code == 0 {
+      header = ppm.read(read_file_bytes("reported") else panic("it was saved")).header
+      lines = (read_file("report") else panic("it was saved")).lines()
+      expect lines[2] == "wrote {header.width} x {header.height} pixels"
+      expect lines[2..] == outcome.stderr.lines()
+    } else {
+      expect read_file("report") is none
+    }
+  })
+}
+
+test "never saves the report over the photo" with scenarios {
+  with_tool(() => {
+    expect run_command("{flat} -o out --report ./in")
+      == CommandResult { exit_code: 2, stderr: "rectify: --report is the photo itself\n" }
+    expect read_file("in") == photo and read_file("out") is none
+  })
+}
+
+test "there's no report if the picture can't be saved" with scenarios {
+  with_tool(() => {
+    outcome = run_command("{flat} -o nowhere/out --report {each("-", "new", "old")}")
+    expect outcome.exit_code == 3 and outcome.stdout == ""
+    expect outcome.stderr.starts_with("rectify: the picture wasn't written: ")
+    expect read_file("new") is none and read_file("old") == "an older picture"
+  })
+}
+
+test "the picture stays if the report can't be saved" with scenarios {
+  with_tool(() => {
+    write_file("locked/report", "an older report")
+    main_host().edit_disk(disk => disk.denied.push("locked/report"))
+    report = each("nowhere/report", "nowhere/../report", "old/report", "locked", "locked/report")
+    for out in ["out", "-"] {
+      outcome = run_command("{flat} -o {out} --report {report}")
+      expect outcome.exit_code == 3
+      expect outcome.stderr.starts_with("{flat_report}rectify: the report wasn't written: ")
+      expect (if out == "-" { outcome.stdout } else { read_file(out) else "" }) == photo
+    }
+  })
 }

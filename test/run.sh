@@ -40,6 +40,33 @@ expect_exit 2 print_onto_photo
 expect_text err 'is the photo itself'
 cmp photo.ppm flat.ppm
 
+expect_exit 0 flatten flat.ppm -o - --report flat.txt
+cmp photo.ppm out
+{ printf 'sheet 3 x 2 mm\nscale 1 px per mm\n'; cat err; } | cmp - flat.txt
+
+expect_exit 0 flatten photo.ppm -o flat.ppm --report -
+cmp flat.txt out
+
+report_onto_photo() { flatten photo.ppm -o flat.ppm --report - >> photo.ppm; }
+expect_exit 2 report_onto_photo
+expect_text err '--report is the photo itself'
+cmp photo.ppm flat.ppm
+
+to_full_disk() { flatten photo.ppm "$@" > /dev/full; }
+expect_exit 3 to_full_disk -o - --report lost.txt
+expect_text err "the picture wasn't written"
+test ! -e lost.txt
+
+expect_exit 3 to_full_disk -o kept.ppm --report -
+expect_text err "the report wasn't written"
+cmp photo.ppm kept.ppm
+
+# The pipe's only reader is closed before the program starts.
+mkfifo pipe
+to_closed_pipe() (exec 3<> pipe > pipe 3<&- && flatten photo.ppm "$@")
+expect_exit 3 to_closed_pipe -o flat.ppm --report -
+expect_text err "the report wasn't written"
+
 expect_exit 2 flatten missing.ppm -o flat.ppm
 expect_text err 'no such file or folder'
 
