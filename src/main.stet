@@ -1,5 +1,6 @@
 // The command: it reads the options and the photo, saves the picture, and reports on the marks.
 import cli
+import file_details
 import io
 import system
 import ./checks { Check, Checks, Reading }
@@ -180,11 +181,33 @@ fn check_output(photo: Path, out: Path?) {
   }
 }
 
-// A place that can't be looked at is let through, since that mustn't cost the picture.
-// `save_report` looks again.
-fn check_report(photo: Path, report: Path?) {
-  if (io.is_same_file(photo, report else standard_output) catch _ { false }) {
-    fail Failure { cause: :bad_input, message: "--report is the photo itself" }
+// Whether saving to these would make one new file. `is_within` compares paths that needn't exist,
+// but doesn't follow a link to a missing file, as a save does.
+fn is_same_name(first: Path, second: Path) -> Bool {
+  one = file_details.resolve_link(first)
+  other = file_details.resolve_link(second)
+  io.is_within(one, other) and io.is_within(other, one)
+}
+
+const report_on_photo = "--report is the photo itself"
+const report_on_picture = "--report and --out are the same place"
+
+// Returns what the report would spoil, among the files and streams that are there already.
+fn find_clash(options: Options, report: Path) -> Str? {
+  if io.is_same_file(options.photo.path(), report) { return report_on_photo }
+  if io.is_same_file(options.out.path() else standard_output, report) { return report_on_picture }
+  none
+}
+
+// A place that can't be looked at is let through, since a report that can't be written mustn't cost
+// the picture. `save_report` looks again.
+fn check_report(options: Options, report: Path) {
+  if (find_clash(options, report) catch _ { none }) is some(message) {
+    fail Failure { cause: :bad_input, message }
+  }
+
+  if (is_same_name(options.out.path() else standard_output, report) catch _ { false }) {
+    fail Failure { cause: :bad_input, message: report_on_picture }
   }
 }
 
@@ -250,12 +273,13 @@ fn report_not_written(reason: Str) -> Failure {
   Failure { cause: :not_written, message: "the report wasn't written: {reason}" }
 }
 
-fn save_report(text: Str, to: Path?, photo: Path) {
+fn save_report(options: Options, to: Path?, text: Str) {
   claim never uses files except [files.read, io.save_or_print]
 
   {
-    if io.is_same_file(photo, to else standard_output) {
-      fail report_not_written("--report is the photo itself")
+    // On a disk that ignores case, two names may only show as one file once the picture is there.
+    if find_clash(options, to else standard_output) is some(clash) {
+      fail report_not_written(clash)
     }
 
     // `save_or_print` would exit with 141 if a pipe's reader had gone.
@@ -377,7 +401,7 @@ fn run(options: Options) {
 
   sheet = options.layout() catch e { fail Failure { cause: :bad_input, message: e.message() } }
   check_layout(options, sheet)
-  if options.report is some(file) { check_report(options.photo.path(), file.path()) }
+  if options.report is some(file) { check_report(options, file.path() else standard_output) }
   photo = read_photo(options.photo.path())
   spots = if options.needs_spots() { targets.find(photo.image) } else { [] }
   extras = Checks.new(options.check, options.allowed_miss(), options.mark_size, spots)
@@ -411,7 +435,7 @@ fn run(options: Options) {
   io.print_error(summary)
   if options.report is some(file) {
     text = full_report(options.sheet, options.resolution(), summary)
-    save_report(text, file.path(), options.photo.path())
+    save_report(options, file.path(), text)
   }
 }
 

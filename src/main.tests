@@ -792,3 +792,47 @@ test "the picture stays if the report can't be saved" with scenarios {
     }
   })
 }
+
+const same_place = "--report and --out are the same place"
+
+test "the picture and the report can't go to the same place" with scenarios {
+  with_tool(() => {
+    write_file("folder/file", "")
+    (one, other) = each(
+      ("-", "-"),
+      ("-", "/dev/stdout"),
+      ("new", "new"),
+      ("new", "./new"),
+      ("new", "/here/new"),
+      ("new", "folder/../new"),
+      ("old", "./old"),
+      ("nowhere/new", "nowhere//new"),
+    )
+    for outputs in ["-o {one} --report {other}", "-o {other} --report {one}"] {
+      expect run_command("{flat} {outputs}")
+        == CommandResult { exit_code: 2, stderr: "rectify: {same_place}\n" }
+    }
+
+    expect read_file("new") is none and read_file("old") == "an older picture"
+  })
+}
+
+test "the same name in another folder is another place" with scenarios {
+  with_tool(() => {
+    write_file("folder/file", "")
+    expect run_command("{flat} -o new --report folder/new").exit_code == 0
+    expect read_file("new") == photo and read_file("folder/new") == flat_scale + flat_report
+  })
+}
+
+test "the report never replaces the picture on a disk that ignores case" with scenarios {
+  with_tool(() => {
+    main_host().edit_disk(disk => { disk.ignores_case = true })
+    message = "rectify: the report wasn't written: {same_place}\n"
+    expect run_command("{flat} -o new --report NEW")
+      == CommandResult { exit_code: 3, stderr: flat_report + message }
+    expect read_file("new") == photo
+    expect run_command("{flat} -o new --report NEW")
+      == CommandResult { exit_code: 2, stderr: "rectify: {same_place}\n" }
+  })
+}

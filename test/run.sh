@@ -67,6 +67,32 @@ to_closed_pipe() (exec 3<> pipe > pipe 3<&- && flatten photo.ppm "$@")
 expect_exit 3 to_closed_pipe -o flat.ppm --report -
 expect_text err "the report wasn't written"
 
+expect_same_place() {
+  expect_exit 2 flatten photo.ppm -o "$1" --report "$2"
+  expect_text err '--report and --out are the same place'
+  test ! -s out
+  test ! -e new.ppm
+  cmp photo.ppm flat.ppm
+}
+
+mkdir folder
+ln -s . here
+ln -s new.ppm dangling
+ln -s ../dangling folder/chain
+ln -s /dev/stdout printed
+ln -s flat.ppm soft.ppm
+ln flat.ppm hard.ppm
+for pair in 'new.ppm here/new.ppm' 'new.ppm dangling' 'dangling folder/chain' 'flat.ppm soft.ppm' \
+  'flat.ppm hard.ppm' '- out' '- /dev/stdout' '- /dev/fd/1' '- printed'; do
+  expect_same_place "${pair% *}" "${pair#* }"
+  expect_same_place "${pair#* }" "${pair% *}"
+done
+
+ln -s loop loop
+expect_exit 3 flatten photo.ppm -o new.ppm --report loop
+expect_text err "the report wasn't written"
+cmp photo.ppm new.ppm
+
 expect_exit 2 flatten missing.ppm -o flat.ppm
 expect_text err 'no such file or folder'
 
