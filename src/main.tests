@@ -836,3 +836,25 @@ test "the report never replaces the picture on a disk that ignores case" with sc
       == CommandResult { exit_code: 2, stderr: "rectify: {same_place}\n" }
   })
 }
+
+test "whatever fails, a report is whole, and is never there without its picture" with scenarios {
+  with_tool(() => {
+    write_file("report", "an older report")
+    var exit_code: Int? = none
+    simulate(() => {
+      exit_code = run_command("{flat} -o old --report report").exit_code
+    })
+
+    main_host().power_loss()
+    if exit_code == 0 or read_file("report") != "an older report" {
+      expect read_file("report") == flat_scale + flat_report and read_file("old") == photo
+    }
+  })
+}
+
+test "two runs that share a picture or a report act as if they took turns" with scenarios {
+  with_tool(() => {
+    outputs = each("-o old --report other", "-o other --report report")
+    check_concurrent("{flat} -o old --report report", "{flat} --px-per-mm 2 {outputs}")
+  })
+}
