@@ -273,8 +273,24 @@ fn report_not_written(reason: Str) -> Failure {
   Failure { cause: :not_written, message: "the report wasn't written: {reason}" }
 }
 
+spec fn spares_photo_and_picture(options: Options, report: Path) -> Bool {
+  io.is_same_file(options.photo.path(), report) returned false
+    and io.is_same_file(options.out.path() else standard_output, report) returned false
+}
+
 fn save_report(options: Options, to: Path?, text: Str) {
   claim never uses files except [files.read, io.save_or_print]
+  claim never uses Stdout except [io.save_or_print, io.write_stdout]
+
+  // It looks for itself, so this covers the picture that has just been saved.
+  claim before io.write_stdout(_) { spares_photo_and_picture(options, standard_output) }
+  claim before io.save_or_print(target, _) {
+    spares_photo_and_picture(options, target else standard_output)
+  }
+
+  claim if succeeds {
+    io.save_or_print(to) returned _ or io.write_stdout(text) returned _
+  }
 
   {
     // On a disk that ignores case, two names may only show as one file once the picture is there.
@@ -376,7 +392,7 @@ fn run(options: Options) {
 
   // A sheet is turned only if it was searched for, and its check marks pass no other way. Nor is
   // there otherwise a picture of one that seems to lie on its side, unless it's said to be upright.
-  claim before io.save_or_print(_, _) {
+  claim before save(_, _) {
     last homographies.fit(printed, seen, turns) returned _
       and last Checks.measure(measured, seen, _) returned _
       and if turns != 0 or (seen.looks_sideways(printed) and not options.upright) {
@@ -392,12 +408,30 @@ fn run(options: Options) {
       and io.is_same_file(options.photo.path(), target else standard_output) returned false
   }
 
-  // A run that's refused writes nothing, and one that succeeds has written the picture.
-  claim if fails failure {
-    failure.cause == :not_written or io.save_or_print never called
+  // A report comes only after its picture. It's made from that picture's header, and from the
+  // sheet's size and the resolution that the picture was planned with.
+  claim before save_report(_, _, text) {
+    io.save_or_print(options.out.path()) returned _
+      and last save(plan, _) returned _
+      and last Plan.new(_, size, _, settings) returned planned
+      and identical(planned, plan)
+      and last report(plan.header, _, _, _) returned summary
+      and last full_report(size, settings.resolution, summary) returned text
   }
 
-  claim if succeeds { io.save_or_print returned _ }
+  // It goes where it was asked for, and nowhere if it wasn't.
+  claim before save_report(given, to, _) {
+    identical(given, options) and options.report is some(file) and identical(to, file.path())
+  }
+
+  // A run that's refused writes nothing, and one that succeeds has written the picture, and any
+  // report.
+  claim if fails failure {
+    failure.cause == :not_written or (io.save_or_print never called and save_report never called)
+  }
+
+  claim if succeeds { io.save_or_print(options.out.path()) returned _ }
+  claim if succeeds and options.report is not none { save_report returned _ }
 
   sheet = options.layout() catch e { fail Failure { cause: :bad_input, message: e.message() } }
   check_layout(options, sheet)
@@ -440,7 +474,7 @@ fn run(options: Options) {
 }
 
 fn main() -> u8 {
-  claim if result is 1 | 2 { io.save_or_print never called }
+  claim if result is 1 | 2 { io.save_or_print never called and save_report never called }
 
   options = cli.read<Options>("rectify") catch e { return cli.report(e) }
   run(options) catch failure {
