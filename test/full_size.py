@@ -1,7 +1,7 @@
 #!/usr/bin/env python3
 # Photographs a herbarium sheet with a simulated 24-megapixel camera, has the built program find its
 # marks and flatten it, and then measures the ruler in the result. That's done with one byte to a
-# sample, with two, with the marks' size given, and upside down with twelve check marks.
+# sample, with two, with the marks' size given, and upside down with twelve check marks and a report.
 import math
 import os
 import re
@@ -122,6 +122,9 @@ photo.reverse()
 photo[0::3], photo[2::3] = photo[2::3], photo[0::3]
 save_photo(photo, 1)
 checks = " ".join(f"--check {x},{y}" for x, y in CHECKS)
-report = check_flattening(1, f"--mark-size 6 --tolerance 0.02 {checks}", see_upside_down)
+more_options = f"--mark-size 6 --tolerance 0.02 {checks} --report flat.txt"
+report = check_flattening(1, more_options, see_upside_down)
 assert re.findall(r"check mark (\d+),(\d+) at", report) == [(str(x), str(y)) for x, y in CHECKS]
 assert report.endswith("sheet turned 180 degrees clockwise in the photo\n"), report
+with open("flat.txt") as file:
+    assert file.read() == "sheet 290 x 420 mm\nscale 300 dpi\n" + report
