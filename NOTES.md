@@ -88,6 +88,8 @@ None.
 - If that only shows once the picture is saved, as with two new names on a disk that ignores case,
   the picture stays and the report isn't written, which exits with 3.
 - Once the picture is written, standard error gets the usual report, even if `--report` then fails.
+- If a pipe's reader has gone, `--report -` exits with 3, but `--report /dev/stdout` exits with 141,
+  as `-o -` does.
 - An older report stays until a new one replaces it whole. So it can be left beside a newer picture,
   if the report can't be written or the run is interrupted between the two.
 - Runs don't take turns, so two at once with the same `-o` and `--report` can leave one's picture
