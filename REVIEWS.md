@@ -1,5 +1,70 @@
 # Reviews
 
+## 2027-01-07, second review, at 86b3aae
+Two more bugs, both in the search, in sharp photos from a close camera. They may share a cause. The
+first gives a wrong scale with exit code 0. The code hasn't changed since the review below, so its
+bugs are still open.
+
+**Tried, with nothing wrong:**
+- 580 grids against an exact model, and all 65,536 sample values through a fit that moves nothing.
+- 10,000 runs with the thinnest marks that are allowed, at every size. None panicked.
+- About 70 spellings of options, numbers and file names, and reports appended to a stream.
+- A photo that's replaced or rewritten during the run, and a save that's interrupted or cut short.
+- A 100-megapixel photo with two bytes to a sample, which takes 4 seconds.
+
+**The search** got about 4,600 simulated photos, all sharp, with square marks, noise, dark tables,
+other sheets and `--printed` layouts, bunches of berries, and cameras at several distances. A few
+sheets with skewed `--printed` marks weren't found, which I didn't follow up. None was a real photo.
+
+`phone.py` is `photo.py`, from the end of this file, with this in place of its `see`. The camera is
+420 mm from the sheet's centre, about where a phone is when the sheet fills its frame, and `TURN` is
+now the direction of the tilt. Run each photo with
+`--sheet 290x420 --inset 10 --dpi 100 -o flat.ppm`.
+
+```python
+def see(x, y):
+    axis = cmath.rect(1, math.radians(turn))
+    p = complex(x - 145, y - 210) * axis
+    y = cmath.rect(p.imag, math.radians(tilt))
+    return 1200 + 1200j + complex(p.real, y.real) / axis * 1500 / (420 + y.imag)
+```
+
+### Bugs
+**1. At a tilt of 25 degrees, a berry in a bunch is taken for a mark that's in plain view.**
+- Input: `phone.py 25 35 0.3 30,40,5.5 {22..54..8},{50..82..8},4`. That's one 5.5 mm berry and 25
+  of 4 mm, all well inside the marks and clear of them.
+- Right: use the mark at 624,344, or list both sets and stop. README.md says that it takes the
+  outermost four of one size, and no nearby look-alike when it has found all four marks. It does
+  find that mark, since it lists it if the 4 mm berries are left out. NOTES.md's limit of 20 spots
+  is for rivals and for marks inside other spots, and these marks are the outermost four.
+- Seen: exit code 0, with `top left mark at 732.05303,505.679924`, so that corner is 36 mm out.
+- `--mark-size 6` doesn't prevent it. With that option,
+  `phone.py 25 35 0.3 25,30,6 {17..49..8},{40..72..8},5` exits with 0, and takes a 5 mm berry at
+  670,502, which is 31 mm out. Both photos come out right at a tilt of 20.
+
+**2. The search misses a clean, upright sheet that's tilted by 25 to 30 degrees.**
+- Input: `phone.py 25 35 0.3` or `phone.py 30 0 0.3`, which have nothing but the four marks.
+- Right: a picture. SPEC.md says that every photo is tilted, and neither README.md nor NOTES.md
+  limits the tilt. It finds the marks if it's given `--mark-size 6`, which is optional. Unlike bug 3
+  below, the sheet isn't turned.
+- Seen: exit code 1, with `four matching corner marks weren't found`. With tilts in random
+  directions, that happened in none of 45 photos at 20 degrees, 41 of 54 at 25, and 49 of 56 at 30.
+- With a bunch of berries, neither the size nor check marks help. Add `40,160,6 262,283,6` to bug
+  1's second photo, and give `--mark-size 6 --check 40,160 --check 262,283`. It says that no four
+  marks were found that every check mark passes by, though they pass with
+  `--marks 624,344 1746,444 1551,1721 741,1835`.
+
+### For the owner to decide
+- **A mark that's touched by a seed, or partly covered, is used off its centre,** with exit code 0.
+  `photo.py 0 0 0.3 13.6,10,3.5` moves that corner by 0.8 mm, and so does a label over a third of
+  the mark's width. Two check marks far from that corner passed the label. README.md only warns of
+  a mark that's missed.
+- **`--mark-size` also fails in sharp photos whose far marks are small,** much as in bug 2 below.
+  With `--mark-size 6`, the clean, sharp `phone.py 40 5 0.3` is refused. In 3-megapixel photos
+  tilted by 25 to 40 degrees, a check mark that's printed near a corner, but isn't given by
+  `--check`, was taken for that corner in 22 of 150, with exit code 0. At 12 megapixels, that
+  happened in none of 150.
+
 ## 2027-01-07, at 5f9096c
 Three bugs, all in the search. The first two give a wrong scale with exit code 0.
 
