@@ -4,8 +4,10 @@ import server/scenarios {
   CommandResult, check_all_or_nothing, check_concurrent, main_host, read_file, read_file_bytes,
   run_command, write_file,
 }
+import vectors { vec2 }
 import ./cameras
 import ./scenes { Scene }
+import ./shots { Shade, Shot, Spot, View, disc }
 
 // A photo of 3 by 2 pixels, whose samples are letters so that they're easy to compare.
 const photo = "P6\n3 2\n255\nabcdefghijklmnopqr"
@@ -254,6 +256,74 @@ test "given the marks' size, two sets that both have it are listed" with scenari
     outcome = run_command("{discs_sheet} --mark-size 8 -o -")
     expect outcome.exit_code == 1 and outcome.stdout == ""
     expect outcome.stderr.ends_with("give them with --marks (both sets fit --mark-size)\n")
+  })
+}
+
+const shot_sheet = "shot --sheet 100x140 --inset 10 --px-per-mm 0.5"
+
+fn write_shot(shot: Shot, spots: [Spot]) {
+  samples = shot.photo(spots).image.samples.map(sample => Int(sample))
+  write_file("shot", ppm_file(shot.width, shot.height, 255, samples))
+}
+
+// Whether these are the marks' places in the photo, to within a quarter of a pixel.
+fn are_marks(places: [Str], view: View) -> Bool {
+  places.size == 4 and [0, 1, 2, 3].all(i => {
+    place = Point.read(places[i]) else panic("it's a place")
+    (place.vector() - view.see(shots.corners[i])).length() < 0.25
+  })
+}
+
+fn expect_marks_used(view: View, options: Str = "") {
+  outcome = run_command("{shot_sheet} {options} -o out")
+  expect outcome.exit_code == 0 and outcome.stdout == ""
+  places = outcome.stderr.lines()[1..5].map(line => line.cut(':').0.cut_last(' ').1 else "")
+  expect are_marks(places, view)
+  picture = ppm.read(read_file_bytes("out") else panic("it was saved"))
+  expect picture.header == ppm.Header { width: 50, height: 70, maxval: 255 }
+}
+
+fn expect_marks_listed(view: View) {
+  outcome = run_command("{shot_sheet} -o out")
+  expect outcome.exit_code == 1 and outcome.stdout == "" and read_file("out") is none
+  sets = outcome.stderr.trim_prefix("rectify: the marks could be at ").cut_text(", so give").0
+  expect sets.split_text(" or at ").any(set => are_marks(set.words().list(), view))
+}
+
+const soft_shot = Shot {
+  view: View { scale: 1.35, middle: vec2(71.5, 98.5) },
+  width: 143,
+  height: 197,
+  blur: 1,
+}
+
+const larger_spots = [disc(12, 23, 8.6), disc(88, 23, 8.6), disc(88, 117, 8.6), disc(12, 117, 8.6)]
+
+test "in a soft photo, spots of the size that's given are used" with scenarios {
+  with_tool(() => {
+    write_shot(soft_shot, shots.marks(8) + larger_spots)
+    expect_marks_used(soft_shot.view, "--mark-size 8")
+  })
+}
+
+test "in a soft photo, spots that are larger than that are ruled out" with scenarios {
+  with_tool(() => {
+    write_shot(soft_shot, shots.marks(8) + larger_spots)
+    expect_failure(
+      "{shot_sheet} --mark-size 6.5",
+      1,
+      "four corner marks weren't found, so check --mark-size, or give their positions with --marks",
+    )
+  })
+}
+
+test "in a soft photo with uneven light, a berry beside a mark isn't taken for it" with scenarios {
+  view = View { tilt: 20, direction: 90, distance: 200, scale: 1.5, middle: vec2(80.99, 119.11) }
+  shade = Shade { to: vec2(153, 0), dimmest: each(0.6, 0.55) }
+  with_tool(() => {
+    spots = shots.marks(8) + [disc(95, 0, 8.8)]
+    write_shot(Shot { view, width: 154, height: 238, blur: 0.9, shade }, spots)
+    expect_marks_listed(view)
   })
 }
 
