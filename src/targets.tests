@@ -1,5 +1,6 @@
 import random
 import ./cameras { painted, rescaled }
+import ./shots { Shot, View }
 
 // Searches a photo of paper that's inked where `is_inked` says, given an offset from 30,25.
 fn find_in(is_inked: fn(Int, Int) -> Bool, paper: u8 = 230, ink: u8 = 30) -> List<Target> {
@@ -91,4 +92,24 @@ test "a spot counts by how dark it looks, and not by one of its colours" {
   (ink, count) = each(([u8(0), 0, 255], 1), ([u8(255), 0, 0], 1), ([u8(0), 255, 0], 0))
   photo = painted(60, 50, (x, y) => if in_disc(x - 30, y - 25) { ink } else { [230; 3] })
   expect find(photo.image).size == count
+}
+
+// A disc or a square at one of the sheet's corners.
+fn any_spot(edit rng: random.Rng) -> shots.Spot {
+  square_turn: F64? = if rng.below(2) == 0 { none } else { 90 * rng.float() }
+  shots.Spot { centre: shots.corners[rng.below(4)], size: 6, square_turn }
+}
+
+// Expects the size to within a twentieth, and the centre to within a twentieth of the width.
+fn expect_true(measured: Target, spot: shots.Spot, view: View) {
+  truth = view.target(spot)
+  expect 0.95 < (measured.area / truth.area).sqrt() < 1.05
+  expect (measured.centre - truth.centre).length() < view.width(spot) / 20
+}
+
+test "a spot measures true in any ordinary photo" (seed: u32) {
+  var rng = random.new(seed)
+  spot = any_spot(edit rng)
+  shot = Shot.random(edit rng, View.random(edit rng), [spot], shots.up_to_limits(edit rng, 8, 30))
+  for found in find(shot.photo([spot]).image) { expect_true(found, spot, shot.view) }
 }
