@@ -47,12 +47,10 @@ pub fn painted(width: ppm.Side, height: ppm.Side, paint: fn(Int, Int) -> [u8; 3]
 }
 
 // Makes a photo with another maxval, on whose scale 255 comes to `brightest`.
-pub fn rescaled(image: ppm.Image, brightest: Int, maxval: ppm.Maxval) -> ppm.Image {
-  samples = image.samples.map(sample => u16((Int(sample) * brightest + 127) / 255))
-  ppm.read(concat([
-    ppm.Header { ..image.header, maxval }.encode(),
-    ppm.encode_samples(samples, maxval),
-  ]))
+pub fn rescaled(photo: Photo, brightest: Int, maxval: ppm.Maxval) -> Photo {
+  samples = photo.image.samples.map(sample => u16((Int(sample) * brightest + 127) / 255))
+  header = ppm.Header { ..photo.image.header, maxval }
+  Photo.new(ppm.read(concat([header.encode(), ppm.encode_samples(samples, maxval)])))
 }
 
 // A photo of the sheet on a dark table, with a disc of ink at each of these centres and radii.

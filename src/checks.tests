@@ -106,7 +106,7 @@ test "given a size, only spots within a tenth of it count, unless a place is giv
 }
 
 test "given a size, finds a check mark in a photo from any angle" (camera: Camera) {
-  spots = targets.find(camera.shoot([(vec2(45, 60), 3), (vec2(15, 20), 4)]).image)
+  spots = targets.find(camera.shoot([(vec2(45, 60), 3), (vec2(15, 20), 4)]))
   homography = homographies.fit(sheet.printed, camera.marks())
   checks = Checks(parsed(["45,60"]), 0.5, 6, spots)
   expect checks.measure(camera.marks(), homography) succeeds

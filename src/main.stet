@@ -437,7 +437,7 @@ fn run(options: Options) {
   check_layout(options, sheet)
   if options.report is some(file) { check_report(options, file.path() else standard_output) }
   photo = read_photo(options.photo.path())
-  spots = if options.needs_spots() { targets.find(photo.image) } else { [] }
+  spots = if options.needs_spots() { targets.find(photo) } else { [] }
   extras = Checks.new(options.check, options.allowed_miss(), options.mark_size, spots)
   choice = if options.marks is some(given) {
     Choice { marks: check_marks(given) }

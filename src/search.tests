@@ -16,7 +16,7 @@ const clutter: List<(Vec2<F64>, F64)> = [
 ]
 
 fn search(camera: Camera, discs: [(Vec2<F64>, F64)]) -> Quad {
-  choose_marks(targets.find(camera.shoot(discs).image), sheet.printed).marks
+  choose_marks(targets.find(camera.shoot(discs)), sheet.printed).marks
 }
 
 test "finds the marks among other spots, to within a pixel, from any angle" (camera: Camera) {
@@ -25,10 +25,10 @@ test "finds the marks among other spots, to within a pixel, from any angle" (cam
 }
 
 test "finds the same marks in a photo with two bytes to a sample" {
-  image = Camera { pitch: 20, yaw: -12, roll: 8 }.shoot(marks + clutter).image
-  expected = choose_marks(targets.find(image), sheet.printed)
+  photo = Camera { pitch: 20, yaw: -12, roll: 8 }.shoot(marks + clutter)
+  expected = choose_marks(targets.find(photo), sheet.printed)
   for (brightest, maxval) in [(1023, 1023), (4095, 65535), (60_000, 65535)] {
-    deep = cameras.rescaled(image, brightest, maxval)
+    deep = cameras.rescaled(photo, brightest, maxval)
     expect choose_marks(targets.find(deep), sheet.printed) == expected
   }
 }
@@ -270,7 +270,7 @@ test "given a size, marks that lie behind look-alikes have to match well" {
 }
 
 test "given a size, finds discs in a photo from any angle" (camera: Camera) {
-  found = targets.find(camera.shoot(marks + clutter).image)
+  found = targets.find(camera.shoot(marks + clutter))
   expect choose_marks(found, sheet.printed, 5) == choose_marks(found, sheet.printed)
   expect choose_marks(found, sheet.printed, 6) fails :not_found
 }

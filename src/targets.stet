@@ -2,6 +2,7 @@
 import math { pi, tau }
 import vectors { Vec2, vec2 }
 import extra/space
+import ./photos { Photo }
 import ./ppm { Image }
 import ./sheets { Amount }
 
@@ -130,8 +131,8 @@ fn take_spot(grey: Grey, edit dark: [Bool], start: Int) -> Spot {
   spot
 }
 
-pub fn find(image: Image) -> List<Target> {
-  grey = Grey.new(image)
+pub fn find(photo: Photo) -> List<Target> {
+  grey = Grey.new(photo.image)
   paper = grey.paper_level()
   diameter = max(min_diameter, F64(min(grey.width, grey.height)) * min_diameter_share)
   min_area = pi / 4 * diameter * diameter

@@ -4,7 +4,7 @@ import ./shots { Shot, View }
 
 // Searches a photo of paper that's inked where `is_inked` says, given an offset from 30,25.
 fn find_in(is_inked: fn(Int, Int) -> Bool, paper: u8 = 230, ink: u8 = 30) -> List<Target> {
-  find(painted(60, 50, (x, y) => [if is_inked(x - 30, y - 25) { ink } else { paper }; 3]).image)
+  find(painted(60, 50, (x, y) => [if is_inked(x - 30, y - 25) { ink } else { paper }; 3]))
 }
 
 fn in_disc(x: Int, y: Int) -> Bool { x * x + y * y <= 36 }
@@ -18,8 +18,7 @@ test "finds the same disc at any maxval, however little of the scale is used" (m
   photo =
     painted(60, 50, (x, y) => if in_disc(x - 30, y - 25) { [20, 30, 60] } else { [255, 250, 220] })
   for (brightest, scale) in [(maxval, maxval), (maxval, 65535), (256, 256), (65535, 65535)] {
-    expect find(rescaled(photo.image, brightest, scale))
-      == [Target { centre: vec2(30, 25), area: 113 }]
+    expect find(rescaled(photo, brightest, scale)) == [Target { centre: vec2(30, 25), area: 113 }]
   }
 }
 
@@ -46,7 +45,7 @@ test "passes over a disc that's faint, crowded, or cut by the photo's edge" {
 test "a blank photo has no targets" {
   is_black = each(true, false)
   expect find_in((_, _) => is_black, ink: 0) == []
-  expect find(painted(1, 1, (_, _) => [0; 3]).image) == []
+  expect find(painted(1, 1, (_, _) => [0; 3])) == []
 }
 
 test "whatever the photo, a target is inside it" (seed: u32, darkness: u8) {
@@ -72,7 +71,7 @@ test "in a large photo, that disc is 1/200 of the shorter side" {
     [if in_box(x - 20, y - 20, 5, 5) or in_box(x - 60, y - 20, 6, 5) { 30 } else { 230 }; 3]
   })
 
-  expect find(photo.image) == [Target { centre: vec2(62.5, 22), area: 30 }]
+  expect find(photo) == [Target { centre: vec2(62.5, 22), area: 30 }]
 }
 
 test "a spot has to be darker than half the paper's level" {
@@ -85,13 +84,13 @@ test "a patch of glare isn't taken for the paper's level" {
     [if in_box(x, y, 12, 12) { 255 } else if in_disc(x - 30, y - 25) { 20 } else { 100 }; 3]
   })
 
-  expect find(photo.image) == [Target { centre: vec2(30, 25), area: 113 }]
+  expect find(photo) == [Target { centre: vec2(30, 25), area: 113 }]
 }
 
 test "a spot counts by how dark it looks, and not by one of its colours" {
   (ink, count) = each(([u8(0), 0, 255], 1), ([u8(255), 0, 0], 1), ([u8(0), 255, 0], 0))
   photo = painted(60, 50, (x, y) => if in_disc(x - 30, y - 25) { ink } else { [230; 3] })
-  expect find(photo.image).size == count
+  expect find(photo).size == count
 }
 
 // A disc or a square at one of the sheet's corners.
@@ -111,5 +110,5 @@ test "a spot measures true in any ordinary photo" (seed: u32) {
   var rng = random.new(seed)
   spot = any_spot(edit rng)
   shot = Shot.random(edit rng, View.random(edit rng), [spot], shots.up_to_limits(edit rng, 8, 30))
-  for found in find(shot.photo([spot]).image) { expect_true(found, spot, shot.view) }
+  for found in find(shot.photo([spot])) { expect_true(found, spot, shot.view) }
 }
