@@ -25,6 +25,14 @@ fn Photo.pixel(self, x: Int, y: Int) -> Rgb {
   rgb(@light[samples[0]], @light[samples[1]], @light[samples[2]])
 }
 
+// Returns a pixel's light, with each colour counted by how bright it looks. Past the photo's edge,
+// the nearest pixels go on.
+pub fn Photo.brightness(self, x: Int, y: Int) -> F64 {
+  ppm.Header { width, height, .. } = @image.header
+  Rgb { r, g, b } = @pixel(x.clamp(0, width - 1), y.clamp(0, height - 1))
+  F64(2 * r + 5 * g + b) / 8
+}
+
 // Returns the pixels on either side of a position, and how far it is from the first to the second.
 // Past the centre of an edge's pixel, there's only that pixel.
 fn neighbours(position: F64, size: ppm.Side) -> (Int, Int, F32) {

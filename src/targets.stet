@@ -2,11 +2,12 @@
 import math { pi, tau }
 import vectors { Vec2, vec2 }
 import extra/space
+import ./ovals { Oval }
 import ./photos { Photo }
 import ./ppm { Image }
 import ./sheets { Amount }
 
-// Both are in pixels.
+// Both are in pixels, and are as they would be in a sharp, evenly lit photo.
 pub data Target { centre: Vec2<F64>, area: F64 }
 
 // Whether a disc with this area is within a tenth of this size across.
@@ -24,9 +25,6 @@ const min_fill = 0.9
 
 // A mark that's seen at 70 degrees looks this many times as long as it's wide.
 const max_elongation = 3.0
-
-// How far out the paper is looked at, in the spot's radii. A square's corners are at 1.41.
-const surround_radii = 1.6
 
 // A photo's brightness, on the scale of its samples.
 data Grey { width: ppm.Side, height: ppm.Side, levels: List<u16> }
@@ -85,9 +83,11 @@ fn Spot.variance(self) -> Vec2<F64> {
   (@square_sum / @area - @mean_offset().times(@mean_offset())).map(it => it + 1.0 / 12)
 }
 
+fn Spot.covariance(self) -> F64 { @product_sum / @area - @mean_offset().x * @mean_offset().y }
+
 fn Spot.is_solid_and_compact(self) -> Bool {
   variance = @variance()
-  covariance = @product_sum / @area - @mean_offset().x * @mean_offset().y
+  covariance = @covariance()
 
   // The ellipse's radii are twice the standard deviations along its axes.
   radii_product = 4 * (variance.x * variance.y - covariance * covariance).sqrt()
@@ -99,7 +99,7 @@ fn Spot.is_solid_and_compact(self) -> Bool {
 // Whether a ring around the spot is all in the photo, and at least twice as bright as the spot.
 // That rules out letters in a word, a berry on its stalk and the grain of a dark table.
 fn Spot.is_on_clear_paper(self, grey: Grey) -> Bool {
-  radii = @variance().map(variance => 2 * variance.sqrt() * surround_radii)
+  radii = @variance().map(variance => 2 * variance.sqrt() * ovals.paper_radii)
   steps = (tau * radii.max_abs_component()).ceil().to_int() else panic("a spot fits in its photo")
   for step in 0..steps {
     at = @centre() + space.direction(tau * F64(step) / F64(steps)).times(radii)
@@ -110,6 +110,12 @@ fn Spot.is_on_clear_paper(self, grey: Grey) -> Bool {
   }
 
   true
+}
+
+fn Spot.as_target(self, photo: Photo, grey: Grey) -> Target? {
+  if not @is_on_clear_paper(grey) { return none }
+  ink = try Oval(@centre(), @variance(), @covariance()).measure(photo)
+  Target { centre: ink.centre, area: ink.area }
 }
 
 // Removes from `dark` the pixel at `start` and all that are joined to it, and returns their sums.
@@ -139,14 +145,14 @@ pub fn find(photo: Photo) -> List<Target> {
 
   // Half of the paper's level is about a fifth of its light, which is darker than most shadows.
   var dark = grey.levels.map(level => 2 * Int(level) < paper)
-  var targets = List<Target>()
+  var spots = List<Spot>()
   for start in 0..dark.size {
     if not dark[start] { continue }
     spot = take_spot(grey, edit dark, start)
-    if spot.area >= min_area and spot.is_solid_and_compact() and spot.is_on_clear_paper(grey) {
-      targets.push(Target { centre: spot.centre(), area: spot.area })
-    }
+    if spot.area >= min_area and spot.is_solid_and_compact() { spots.push(spot) }
   }
 
-  targets
+  var targets = List<Target?>.filled(spots.size, none)
+  targets.parallel_each((i, edit target) => { target = spots[i].as_target(photo, grey) })
+  targets.filter_map(it => it)
 }
