@@ -112,3 +112,27 @@ test "a spot measures true in any ordinary photo" (seed: u32) {
   shot = Shot.random(edit rng, View.random(edit rng), [spot], shots.up_to_limits(edit rng, 8, 30))
   for found in find(shot.photo([spot])) { expect_true(found, spot, shot.view) }
 }
+
+fn count_in(shot: Shot, spots: [shots.Spot]) -> Int { find(shot.photo(spots)).size }
+
+const close_up = Shot { view: View { scale: 2, middle: vec2(30, 30) }, width: 60, height: 60 }
+
+test "a grey disc is found in a soft photo, and at the edge of a shadow" {
+  shadow = shots.Shade { from: vec2(35, 0), to: vec2(38, 0), dimmest: 0.4 }
+  shot = each(
+    Shot { ..close_up, blur: 1.2, ink: [56; 3] },
+    Shot { ..close_up, shade: shadow, ink: [48; 3] },
+  )
+  expect count_in(shot, [shots.disc(50, 70, 6)]) == 1
+}
+
+test "a mark that's squashed along a diagonal is found, though a berry is a radius from it" {
+  view = View { tilt: 40, turn: 45, scale: 4, middle: vec2(130, -70) }
+  spots = [shots.disc(50, 130, 6), shots.disc(50, 121, 6)]
+  expect count_in(Shot { ..close_up, view }, spots) == 2
+}
+
+test "a square that's 8 pixels across is found, however its edges round to pixels" {
+  square = shots.Spot { centre: vec2(50, 70), size: 4.53, square_turn: F64(each(0..45)) }
+  expect count_in(close_up, [square]) == 1
+}
