@@ -1,4 +1,6 @@
+import math { tau }
 import random
+import extra/space
 import ./cameras { painted, rescaled }
 import ./shots { Shot, View }
 
@@ -106,11 +108,24 @@ fn expect_true(measured: Target, spot: shots.Spot, view: View) {
   expect (measured.centre - truth.centre).length() < view.width(spot) / 20
 }
 
-test "a spot measures true in any ordinary photo" (seed: u32) {
+test "a spot is found and measures true in any ordinary photo" (seed: u32, has_neighbour: Bool) {
   var rng = random.new(seed)
   spot = any_spot(edit rng)
-  shot = Shot.random(edit rng, View.random(edit rng), [spot], shots.up_to_limits(edit rng, 8, 30))
-  for found in find(shot.photo([spot])) { expect_true(found, spot, shot.view) }
+  var spots: List<shots.Spot> = [spot]
+  if has_neighbour {
+    // That leaves a radius of clear paper, even at a square's corner.
+    apart = spot.size * if spot.square_turn is none { 1.5 } else { 1.63 }
+    centre = spot.centre + space.direction(tau * rng.float()) * apart
+    spots.push(shots.Spot { centre, size: spot.size })
+  }
+
+  shot = Shot.random(edit rng, View.random(edit rng), spots, shots.up_to_limits(edit rng, 8, 30))
+  found = find(shot.photo(spots))
+  expect found.size == spots.size
+  for drawn in spots {
+    nearest = found.min_by(it => (it.centre - shot.view.see(drawn.centre)).length())
+    expect_true(nearest else panic("it was found"), drawn, shot.view)
+  }
 }
 
 fn count_in(shot: Shot, spots: [shots.Spot]) -> Int { find(shot.photo(spots)).size }
