@@ -9,7 +9,7 @@ import ./photos { Photo }
 pub const paper_radii = 1.6
 
 // How far out the ink is looked at. Blur doesn't reach this far in.
-const ink_radii = 0.3
+pub const ink_radii = 0.3
 
 // A pixel that's within this share of the paper's light or the ink's counts as all one or the
 // other, so that grain and noise don't add up.
@@ -32,7 +32,7 @@ fn Oval.area(self) -> F64 { pi * @radii.x * @radii.y }
 fn Oval.reach(self) -> Vec2<F64> { vec2(@radii.x, @radii.y.hypot(@slope * @radii.x)) }
 
 // A pixel, and its offset from an oval's centre in that oval's radii.
-data Pixel { x: Int, y: Int, offset: Vec2<F64> }
+pub data Pixel { x: Int, y: Int, offset: Vec2<F64> }
 
 fn Oval.pixel(self, x: Int, y: Int) -> Pixel {
   across = F64(x) - @centre.x
@@ -44,7 +44,7 @@ fn nearest(position: F64) -> Int {
 }
 
 // Returns the pixels of a ring that's this many radii from the centre. Some may be off the photo.
-fn Oval.ring(self, radii: F64) -> List<Pixel> {
+pub fn Oval.ring(self, radii: F64) -> List<Pixel> {
   steps = nearest((tau * radii * @reach().length()).ceil())
   List.filled_by(steps, step => {
     Vec2 { x, y } = space.direction(tau * F64(step) / F64(steps)).times(@radii) * radii
@@ -54,7 +54,7 @@ fn Oval.ring(self, radii: F64) -> List<Pixel> {
 
 fn Pixel.light(self, photo: Photo) -> F64 { photo.brightness(@x, @y) }
 
-fn median(values: [F64]) -> F64 { values.sorted_by(it => it)[values.size / 2] }
+pub fn median(values: [F64]) -> F64 { values.sorted_by(it => it)[values.size / 2] }
 
 // The light on the paper around a spot, from its dimmest to its brightest, and which way it rises.
 type Lighting { levels: List<F64>, rise: Vec2<F64> }
@@ -78,7 +78,7 @@ fn Lighting.reflectance(self, photo: Photo, pixel: Pixel) -> F64 {
 pub data Ink { centre: Vec2<F64>, area: F64 }
 
 // Returns an oval of the same shape that has the ink's centre and area.
-fn Oval.fitted_to(self, ink: Ink) -> Oval {
+pub fn Oval.fitted_to(self, ink: Ink) -> Oval {
   Oval { ..self, centre: ink.centre, radii: @radii * (ink.area / @area()).sqrt() }
 }
 

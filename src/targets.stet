@@ -1,7 +1,6 @@
 // Finds the spots in a photo that could be corner marks: dark, solid, compact and on clear paper.
-import math { pi, tau }
+import math { pi }
 import vectors { Vec2, vec2 }
-import extra/space
 import ./ovals { Oval }
 import ./photos { Photo }
 import ./ppm { Image }
@@ -23,8 +22,14 @@ const min_diameter_share = 1.0 / 200
 // all of it, a square 0.95 and a triangle 0.83.
 const min_fill = 0.9
 
+// Rounding to pixels can leave a small square this many short of that.
+const fill_slack = 1.5
+
 // A mark that's seen at 70 degrees looks this many times as long as it's wide.
 const max_elongation = 3.0
+
+// Paper in a shadow has at least this share of the level that it has in the light.
+const shadow_share = 0.6
 
 // A photo's brightness, on the scale of its samples.
 data Grey { width: ppm.Side, height: ppm.Side, levels: List<u16> }
@@ -60,16 +65,14 @@ fn Grey.paper_level(self) -> Int {
 data Spot {
   origin: Vec2<F64>,
   area: F64 = 0,
-  level_sum: F64 = 0,
   sum: Vec2<F64> = Vec2.zero(),
   square_sum: Vec2<F64> = Vec2.zero(),
   product_sum: F64 = 0,
 }
 
-fn Spot.add(edit self, at: Vec2<F64>, level: u16) {
+fn Spot.add(edit self, at: Vec2<F64>) {
   offset = at - @origin
   @area += 1
-  @level_sum += F64(level)
   @sum += offset
   @square_sum += offset.times(offset)
   @product_sum += offset.x * offset.y
@@ -92,29 +95,33 @@ fn Spot.is_solid_and_compact(self) -> Bool {
   // The ellipse's radii are twice the standard deviations along its axes.
   radii_product = 4 * (variance.x * variance.y - covariance * covariance).sqrt()
   radii_squares = 4 * (variance.x + variance.y)
-  @area >= min_fill * pi * radii_product
+  @area + fill_slack >= min_fill * pi * radii_product
     and radii_squares / radii_product <= max_elongation + 1 / max_elongation
 }
 
-// Whether a ring around the spot is all in the photo, and at least twice as bright as the spot.
-// That rules out letters in a word, a berry on its stalk and the grain of a dark table.
-fn Spot.is_on_clear_paper(self, grey: Grey) -> Bool {
-  radii = @variance().map(variance => 2 * variance.sqrt() * ovals.paper_radii)
-  steps = (tau * radii.max_abs_component()).ceil().to_int() else panic("a spot fits in its photo")
-  for step in 0..steps {
-    at = @centre() + space.direction(tau * F64(step) / F64(steps)).times(radii)
-    x = at.x.round().to_int() else panic("a spot fits in its photo")
-    y = at.y.round().to_int() else panic("a spot fits in its photo")
-    index = grey.index(x, y) else return false
-    if F64(grey.levels[index]) < 2 * @level_sum / @area { return false }
-  }
+// Returns the levels on a ring, or none if some of it is off the photo.
+fn Grey.ring(self, oval: Oval, radii: F64) -> List<F64>? {
+  var levels = List<F64>()
+  for pixel in oval.ring(radii) { levels.push(F64(@levels[try @index(pixel.x, pixel.y)])) }
+  levels
+}
 
-  true
+// Whether a ring around the oval is all in the photo, and at least twice as bright as its middle,
+// but for a shadow. That rules out letters in a word, a berry on its stalk and the grain of a dark
+// table.
+fn Grey.is_clear_around(self, oval: Oval) -> Bool {
+  paper = @ring(oval, ovals.paper_radii) else return false
+  ink = ovals.median(@ring(oval, ovals.ink_radii) else panic("it's inside the other ring"))
+  lit = paper.max_by(it => it) else panic("a ring has pixels")
+  lit >= 2 * ink and paper.all(level => level >= min(2 * ink, shadow_share * lit))
 }
 
 fn Spot.as_target(self, photo: Photo, grey: Grey) -> Target? {
-  if not @is_on_clear_paper(grey) { return none }
-  ink = try Oval(@centre(), @variance(), @covariance()).measure(photo)
+  dark = Oval(@centre(), @variance(), @covariance())
+  ink = try dark.measure(photo)
+
+  // In a soft photo, the ring around just the dark pixels may be on the spot's own edge.
+  if not (grey.is_clear_around(dark) or grey.is_clear_around(dark.fitted_to(ink))) { return none }
   Target { centre: ink.centre, area: ink.area }
 }
 
@@ -125,7 +132,7 @@ fn take_spot(grey: Grey, edit dark: [Bool], start: Int) -> Spot {
   frontier.push_back((start % grey.width, start / grey.width))
   dark[start] = false
   while frontier.pop_front() is some((x, y)) {
-    spot.add(vec2(F64(x), F64(y)), grey.levels[y * grey.width + x])
+    spot.add(vec2(F64(x), F64(y)))
     for (next_x, next_y) in [(x - 1, y), (x + 1, y), (x, y - 1), (x, y + 1)] {
       if grey.index(next_x, next_y) is some(next) and dark[next] {
         dark[next] = false

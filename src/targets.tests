@@ -108,7 +108,7 @@ fn expect_true(measured: Target, spot: shots.Spot, view: View) {
   expect (measured.centre - truth.centre).length() < view.width(spot) / 20
 }
 
-test "a spot is found and measures true in any ordinary photo" (seed: u32, has_neighbour: Bool) {
+fn check_ordinary_spot(seed: u32, has_neighbour: Bool) {
   var rng = random.new(seed)
   spot = any_spot(edit rng)
   var spots: List<shots.Spot> = [spot]
@@ -126,6 +126,14 @@ test "a spot is found and measures true in any ordinary photo" (seed: u32, has_n
     nearest = found.min_by(it => (it.centre - shot.view.see(drawn.centre)).length())
     expect_true(nearest else panic("it was found"), drawn, shot.view)
   }
+}
+
+test "a spot is found and measures true in any ordinary photo" (seed: u32, has_neighbour: Bool) {
+  check_ordinary_spot(seed, has_neighbour)
+}
+
+test "that holds for a small grey square that a shadow's edge cuts across" {
+  check_ordinary_spot(256949, false)
 }
 
 fn count_in(shot: Shot, spots: [shots.Spot]) -> Int { find(shot.photo(spots)).size }
