@@ -327,6 +327,26 @@ test "in a soft photo with uneven light, a berry beside a mark isn't taken for i
   })
 }
 
+test "a clean sheet that's tilted and turned by 40 degrees is found" with scenarios {
+  view = View { tilt: 25, turn: 40, distance: 200, scale: 1.2, middle: vec2(86.6, 118) }
+  with_tool(() => {
+    write_shot(Shot { view, width: 202, height: 207 }, shots.marks(10))
+    expect_marks_used(view)
+  })
+}
+
+test "so is one that's full of berries, by its marks' size and its check marks" with scenarios {
+  view = View { tilt: 20, turn: 44, distance: 200, scale: 1.35, middle: vec2(102.9, 130.3) }
+  checks = [disc(22, 52, 8), disc(78, 100, 8)]
+  berries = List
+    .filled_by(45, i => disc(F64(24 + i % 5 * 12), F64(22 + i / 5 * 12), 6))
+    .filter(berry => checks.all(check => (check.centre - berry.centre).length() > 9))
+  with_tool(() => {
+    write_shot(Shot { view, width: 233, height: 234 }, shots.marks(8) + checks + berries)
+    expect_marks_used(view, "--mark-size 8 --check 22,52 --check 78,100")
+  })
+}
+
 test "the marks' size has no effect on marks that are given" with scenarios {
   with_tool(() => {
     expect run_command("{flat} --mark-size 6 -o -")
