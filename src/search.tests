@@ -2,6 +2,7 @@ import random
 import vectors { Vec2 }
 import ./cameras { Camera, sheet }
 import ./checks { Check }
+import ./shots { Spot, View, between }
 
 const marks: List<(Vec2<F64>, F64)> = sheet.printed.marks.map(mark => (mark.vector(), 2.5))
 
@@ -426,4 +427,75 @@ test "a chart that a check mark passes by doesn't stand in when a mark is hidden
   chart = corners_of(18, 23, 42, 57, 20) + [target(22, 37, 20)]
   expect choose_by_check(chart) succeeds
   expect choose_by_check(corners + chart) fails :not_found
+}
+
+// A sheet in an ordinary photo, with the options that truly describe it. Its marks are 2 mm across.
+data Layout { view: View, places: [Vec2<F64>; 4], size: Amount?, check_places: List<Vec2<F64>> }
+
+// The place that's these shares of the way across and down, between four others.
+fn inside(places: [Vec2<F64>; 4], across: F64, down: F64) -> Vec2<F64> {
+  places[0].mix(places[1], across).mix(places[3].mix(places[2], across), down)
+}
+
+// The marks are tall, square or skewed, and `--marks` accepts them as they're seen.
+fn Layout.random(edit rng: random.Rng) -> Layout {
+  (half_width, skew) = [(40.0, 0.0), (70.0, 0.0), (50.0, 25.0)][rng.below(3)]
+  places = per_corner(i => {
+    inset = vec2(rng.float(), rng.float()) * skew
+    vec2(50.0, 70.0) + (vec2(half_width, 70) - inset).times(diagonals[i])
+  })
+
+  size: Amount? = if rng.below(2) == 0 { 2 } else { none }
+  check_places = [inside(places, 0.11, 0.37), inside(places, 0.93, 0.68)].first_items(rng.below(3))
+  loop {
+    view = View { ..View.random(edit rng), scale: 20, distance: 400 }
+    layout = Layout { view, places, size, check_places }
+    _ = layout.seen() catch _ { continue }
+    return layout
+  }
+}
+
+fn Layout.seen(self) -> Quad { cameras.quad_of(per_corner(i => @view.see(@places[i]))) }
+
+// Returns the four that the search uses, or the two sets that it lists, given these other spots.
+// Each spot is measured to within 4% of its area.
+fn Layout.offers(self, others: [Spot], edit rng: random.Rng) -> List<Quad> {
+  printed = @check_places + @places
+  var found = (printed.map(centre => Spot { centre, size: 2 }) + others).map(spot => {
+    truth = @view.target(spot)
+    Target { ..truth, area: truth.area * between(edit rng, 0.96, 1.04) }
+  })
+
+  rng.shuffle(edit found)
+  checks = searched(@check_places, found, @size)
+  choice = choose_marks(found, cameras.quad_of(@places), @size, checks) catch doubt {
+    return if doubt is :either(one, other) { [one, other] } else { [] }
+  }
+
+  expect choice.turns == 0 or choice.marks != @seen()
+  [choice.marks]
+}
+
+// Spots of any size, which are spread between the marks or bunched by one of them.
+fn Layout.berries(self, count: Int, edit rng: random.Rng) -> List<Spot> {
+  reach = between(edit rng, 0.15, 1)
+  first = rng.below(4)
+  from_corner = per_corner(i => @places[(first + i) % 4])
+  List.filled_by(count, _ => {
+    centre = inside(from_corner, reach * rng.float(), reach * rng.float())
+    Spot { centre, size: [2, between(edit rng, 1.5, 2.5), between(edit rng, 0.5, 8)][rng.below(3)] }
+  })
+}
+
+test "in an ordinary photo, the marks are used if nothing else is there" (seed: u32) {
+  var rng = random.new(seed)
+  layout = Layout.random(edit rng)
+  expect layout.offers([], edit rng) == [layout.seen()]
+}
+
+test "in an ordinary photo, the marks are used or listed if all else is inside them" (seed: u32) {
+  var rng = random.new(seed)
+  layout = Layout.random(edit rng)
+  berries = layout.berries([1, 6, 30, 200][rng.below(4)], edit rng)
+  expect layout.offers(berries, edit rng).has(layout.seen())
 }
