@@ -124,6 +124,10 @@ fn turn(a: Point, b: Point, c: Point) -> Turn {
 // The top left mark is the one for which this is least.
 fn Point.top_left_rank(self) -> (Int, Int) { (@x.units + @y.units, @y.units) }
 
+pub fn find_top_left(marks: [Point; 4]) -> Int {
+  marks.find_min_by(mark => mark.top_left_rank()) else panic("there are four")
+}
+
 pub fn Quad.new(marks: [Point; 4]) -> Quad {
   claim succeeds == is_acceptable(marks[0], marks[1], marks[2], marks[3])
   claim if succeeds { result.marks == marks }

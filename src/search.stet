@@ -6,6 +6,7 @@ import math { pi }
 import vectors { vec2 }
 import ./checks { Checks }
 import ./homographies
+import ./hulls
 import ./quads { Point, Quad, Turns, per_corner }
 import ./sheets { Amount }
 import ./targets { Target, has_size }
@@ -36,7 +37,7 @@ const targets_per_corner = 20
 // Toward each corner, clockwise from the top left.
 const diagonals = [vec2(-1.0, -1.0), vec2(1.0, -1.0), vec2(1.0, 1.0), vec2(-1.0, 1.0)]
 
-// The outermost target toward each corner. One target may be that for two corners.
+// The outermost four of a group, clockwise. One target may be at two corners.
 data Outline { corners: [Target; 4] }
 
 spec fn Outline.is_among(self, found: [Target]) -> Bool {
@@ -45,7 +46,9 @@ spec fn Outline.is_among(self, found: [Target]) -> Bool {
   }
 }
 
-fn Outline.around(group: [Target]) -> Outline {
+// The furthest toward each corner of the photo. This passes over strays beside the sheet's edges,
+// but only suits a sheet that's nearly upright.
+fn Outline.toward_corners(group: [Target]) -> Outline {
   require not group.is_empty()
   claim result.is_among(group)
 
@@ -56,10 +59,20 @@ fn Outline.around(group: [Target]) -> Outline {
   Outline { corners }
 }
 
-fn Outline.enclosed_area(self) -> F64 {
-  [a, b, c, d] = @corners
-  (c.centre - a.centre).cross(d.centre - b.centre) / 2
+// The four that enclose the most. If all the others lie inside the marks, these are the marks.
+fn Outline.around(group: [Target]) -> Outline {
+  require not group.is_empty()
+  claim result.is_among(group)
+
+  places = hulls.outermost_four(group.map(target => target.centre))
+  corners = per_corner(i => {
+    group.first_where(target => target.centre == places[i]) else panic("it's one of the group")
+  })
+
+  Outline { corners }
 }
+
+fn Outline.enclosed_area(self) -> F64 { hulls.enclosed_area(per_corner(i => @corners[i].centre)) }
 
 // What's known of the marks, and whether the photo is said to be upright.
 data Wanted { printed: Quad, size: Amount?, checks: Checks, upright: Bool }
@@ -83,18 +96,22 @@ data Candidate {
 
 fn Outline.as_candidate(self, wanted: Wanted) -> Candidate? {
   claim if result is some(candidate) {
-    identical(candidate.outline, self) and wanted.suits(candidate)
+    candidate.outline.is_among(@corners) and wanted.suits(candidate)
   }
 
+  // Any corner may be the top left one, since near a turn of 45 degrees a small step changes which.
   points = per_corner(i => Point.near(@corners[i].centre) else panic("it's in the photo"))
-  marks = Quad.new(points) catch _ { return none }
+  first = quads.find_top_left(points)
+  outline = Outline { corners: per_corner(i => @corners[(first + i) % 4]) }
+  marks = Quad.new(per_corner(i => points[(first + i) % 4])) catch _ { return none }
   for turns in 0..wanted.way_count() {
     homography = homographies.fit(wanted.printed, marks, turns)
 
     // If a mark is hidden, some other spot takes its place. Unless it's near the mark, that
     // suggests a tilt which the sizes of the four don't bear out.
     true_areas = per_corner(i => {
-      @corners[(i + turns) % 4].area / homography.area_scale(wanted.printed.marks[i].vector())
+      scale = homography.area_scale(wanted.printed.marks[i].vector())
+      outline.corners[(i + turns) % 4].area / scale
     })
 
     [a, b, c, d] = true_areas
@@ -107,7 +124,7 @@ fn Outline.as_candidate(self, wanted: Wanted) -> Candidate? {
 
     // A sheet whose check marks pass as it lies is never turned, even if its sizes were wrong then.
     if turns != 0 and wanted.checks.accept(marks, homographies.fit(wanted.printed, marks)) { break }
-    return Candidate { outline: self, marks, turns, true_areas, true_ratio }
+    return Candidate { outline, marks, turns, true_areas, true_ratio }
   }
 
   none
@@ -121,7 +138,10 @@ fn outlines_by_size(found: [Target]) -> List<Outline> {
   var outlines = List<Outline>(), least = 1.0
   while found.any(target => target.area >= least) {
     similar = found.filter(target => least <= target.area <= least * max_seen_ratio)
-    if not similar.is_empty() { outlines.push(Outline.around(similar)) }
+    if not similar.is_empty() {
+      outlines += [Outline.toward_corners(similar), Outline.around(similar)]
+    }
+
     least *= area_step
   }
 

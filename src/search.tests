@@ -499,3 +499,8 @@ test "in an ordinary photo, the marks are used or listed if all else is inside t
   berries = layout.berries([1, 6, 30, 200][rng.below(4)], edit rng)
   expect layout.offers(berries, edit rng).has(layout.seen())
 }
+
+test "a stray beside an edge doesn't hide the marks, though it would enclose more" {
+  found = corners_of(6, 6, 54, 74, 20) + [target(-12, 28, 20)]
+  expect choose_marks(found, sheet.printed).marks == sheet.printed
+}
