@@ -347,6 +347,35 @@ test "so is one that's full of berries, by its marks' size and its check marks" 
   })
 }
 
+test "a clean sheet that's tilted by 30 or 40 degrees is found from close by" with scenarios {
+  view = View { tilt: each(30.0, 40.0), scale: 1.4, middle: vec2(97.8, 117) }
+  with_tool(() => {
+    write_shot(Shot { view, width: 196, height: 189 }, shots.marks(10))
+    expect_marks_used(view)
+  })
+}
+
+test "a berry in a bunch isn't taken for the nearest mark" with scenarios {
+  view = View { tilt: 26, direction: 35, scale: 1.7, middle: vec2(109.1, 150) }
+  rows: List<List<F64>> = [
+    [22, 26],
+    [20, 24, 28],
+    [26, 30],
+    [24, 28, 32],
+    [26, 30],
+    [12, 20, 24, 28],
+    [14, 18, 22, 26],
+    [12, 16, 20, 24],
+  ]
+
+  var bunch: List<Spot> = [disc(16, 23, 7)]
+  for row, xs in rows { bunch += xs.map(x => disc(x, 12.2 + 3.6 * F64(row), 2.8)) }
+  with_tool(() => {
+    write_shot(Shot { view, width: 210, height: 260 }, shots.marks(8) + bunch)
+    expect_marks_used(view, each("", "--mark-size 8"))
+  })
+}
+
 test "the marks' size has no effect on marks that are given" with scenarios {
   with_tool(() => {
     expect run_command("{flat} --mark-size 6 -o -")
