@@ -448,7 +448,7 @@ fn Layout.random(edit rng: random.Rng) -> Layout {
   size: Amount? = if rng.below(2) == 0 { 2 } else { none }
   check_places = [inside(places, 0.11, 0.37), inside(places, 0.93, 0.68)].first_items(rng.below(3))
   loop {
-    view = View { ..View.random(edit rng), scale: 20, distance: 400 }
+    view = View { ..View.random(edit rng), scale: 20 }
     layout = Layout { view, places, size, check_places }
     _ = layout.seen() catch _ { continue }
     return layout
@@ -498,6 +498,16 @@ test "in an ordinary photo, the marks are used or listed if all else is inside t
   layout = Layout.random(edit rng)
   berries = layout.berries([1, 6, 30, 200][rng.below(4)], edit rng)
   expect layout.offers(berries, edit rng).has(layout.seen())
+}
+
+test "given a size, that holds with a spot of another just outside a mark" (seed: u32) {
+  var rng = random.new(seed)
+  layout = Layout { ..Layout.random(edit rng), size: 2 }
+  corner = rng.below(4)
+  centre = layout.places[corner] + diagonals[corner] * between(edit rng, 3, 6)
+  stray = Spot { centre, size: [1.2, 3.2][rng.below(2)] }
+  berries = layout.berries(60, edit rng).map(berry => Spot { ..berry, size: 1.5 })
+  expect layout.offers(berries + [stray], edit rng).has(layout.seen())
 }
 
 test "a stray beside an edge doesn't hide the marks, though it would enclose more" {
