@@ -266,11 +266,12 @@ fn write_shot(shot: Shot, spots: [Spot]) {
   write_file("shot", ppm_file(shot.width, shot.height, 255, samples))
 }
 
-// Whether these are the marks' places in the photo, to within a quarter of a pixel.
+// Whether these are the marks' places in the photo, to within half a pixel. From close by, the
+// middle of a mark's image is up to a third of one from the image of its middle.
 fn are_marks(places: [Str], view: View) -> Bool {
   places.size == 4 and [0, 1, 2, 3].all(i => {
     place = Point.read(places[i]) else panic("it's a place")
-    (place.vector() - view.see(shots.corners[i])).length() < 0.25
+    (place.vector() - view.see(shots.corners[i])).length() < 0.5
   })
 }
 
@@ -348,7 +349,8 @@ test "so is one that's full of berries, by its marks' size and its check marks" 
 }
 
 test "a clean sheet that's tilted by 30 or 40 degrees is found from close by" with scenarios {
-  view = View { tilt: each(30.0, 40.0), scale: 1.4, middle: vec2(97.8, 117) }
+  (tilt, scale) = each((30.0, 1.4), (40.0, 1.3))
+  view = View { tilt, scale, middle: vec2(97.8, 117) }
   with_tool(() => {
     write_shot(Shot { view, width: 196, height: 189 }, shots.marks(10))
     expect_marks_used(view)

@@ -11,8 +11,12 @@ import ./quads { Point, Quad, Turns, per_corner }
 import ./sheets { Amount }
 import ./targets { Target, has_size }
 
-// In the photo, a near mark may have this many times the area of a far one.
-const max_seen_ratio = 4.0
+// Targets are of a like size if their areas in the photo are within this ratio.
+const like_ratio = 4.0
+
+// From a close camera, a near mark can have twenty times the area of a far one. So ranges of areas
+// are tried at each of these widths, and the widest starts by leaving nothing out.
+const seen_ratios = [like_ratio, 8.0, 16.0, F64.infinity()]
 
 // With the tilt undone, marks differ only by blur and by rounding to pixels.
 const max_true_ratio = 1.5
@@ -132,28 +136,34 @@ fn Outline.as_candidate(self, wanted: Wanted) -> Candidate? {
 
 // Outlines the targets of each range of sizes by themselves, so that a speck or a weight beside the
 // sheet doesn't hide a mark.
-fn outlines_by_size(found: [Target]) -> List<Outline> {
+fn outlines_by_size(found: [Target], ratio: F64) -> List<Outline> {
   claim every outline in result { outline.is_among(found) }
 
-  var outlines = List<Outline>(), least = 1.0
+  var outlines = List<Outline>(), previous = List<Target>(), least = 1.0
   while found.any(target => target.area >= least) {
-    similar = found.filter(target => least <= target.area <= least * max_seen_ratio)
-    if not similar.is_empty() {
+    similar = found.filter(target => least <= target.area <= least * ratio)
+    if not similar.is_empty() and similar != previous {
       outlines += [Outline.toward_corners(similar), Outline.around(similar)]
     }
 
+    previous = similar
     least *= area_step
   }
 
   outlines
 }
 
+// The outline that encloses the most, of any targets of a like size.
+fn largest_alike(found: [Target]) -> Outline? {
+  outlines_by_size(found, like_ratio).max_by(outline => outline.enclosed_area())
+}
+
 fn outermost(found: [Target], wanted: Wanted) -> Candidate? {
   claim if result is some(candidate) { wanted.is_met(candidate, found) }
 
-  outlines = outlines_by_size(found).sorted_by(outline => -outline.enclosed_area())
-  largest = try outlines.first()
-  for outline in outlines {
+  largest = try largest_alike(found)
+  outlines = seen_ratios.flat_map(ratio => outlines_by_size(found, ratio))
+  for outline in outlines.sorted_by(it => -it.enclosed_area()) {
     if outline.enclosed_area() < largest.enclosed_area() * min_enclosed_share { break }
     if outline.as_candidate(wanted) is some(candidate) { return candidate }
   }
@@ -161,13 +171,13 @@ fn outermost(found: [Target], wanted: Wanted) -> Candidate? {
   none
 }
 
-// Tries every four of the targets nearest the corners. Returns those that enclose this share of the
-// outline, and whose sizes match to within this ratio.
+// Tries every four of the targets nearest the corners. Returns those that enclose this much, and
+// whose sizes match to within this ratio.
 fn Outline.candidates_near(
   self,
   found: [Target],
   wanted: Wanted,
-  min_share: F64,
+  min_area: F64,
   max_ratio: F64,
 ) -> List<Candidate> {
   claim every candidate in result { wanted.is_met(candidate, found) }
@@ -199,7 +209,7 @@ fn Outline.candidates_near(
 
           outline = Outline { corners: [a, b, c, d] }
           prove outline.is_among(found)
-          if outline.enclosed_area() < @enclosed_area() * min_share { continue }
+          if outline.enclosed_area() < min_area { continue }
           candidate = outline.as_candidate(wanted) else continue
           if candidate.true_ratio <= max_ratio { candidates.push(candidate) }
         }
@@ -208,6 +218,25 @@ fn Outline.candidates_near(
   }
 
   candidates
+}
+
+// Looks for the marks behind this outline, which is the group's largest of a like size. From close
+// by, the marks aren't of a like size, so it also looks behind the whole group's.
+fn Outline.candidates_behind(
+  self,
+  group: [Target],
+  found: [Target],
+  wanted: Wanted,
+  max_ratio: F64,
+) -> List<Candidate> {
+  require not group.is_empty()
+  claim every candidate in result { wanted.is_met(candidate, found) }
+
+  min_area = @enclosed_area() * min_enclosed_share
+  candidates = @candidates_near(found, wanted, min_area, max_ratio)
+  whole = Outline.around(group)
+  if whole.enclosed_area() <= @enclosed_area() { return candidates }
+  candidates + whole.candidates_near(found, wanted, min_area, max_ratio)
 }
 
 // The outermost four that would be chosen if nothing were known but where the marks are printed.
@@ -236,8 +265,8 @@ fn behind_look_alikes(found: [Target], wanted: Wanted) -> Candidate? {
   if outermost(others, wanted) is some(candidate) { return candidate }
 
   // This tries so many fours that one could have the size by chance, so they have to match well.
-  largest = try outlines_by_size(others).max_by(outline => outline.enclosed_area())
-  candidates = largest.candidates_near(found, wanted, min_enclosed_share, good_true_ratio)
+  largest = try largest_alike(others)
+  candidates = largest.candidates_behind(others, found, wanted, good_true_ratio)
   candidates.max_by(candidate => candidate.outline.enclosed_area())
 }
 
@@ -245,8 +274,8 @@ fn behind_look_alikes(found: [Target], wanted: Wanted) -> Candidate? {
 fn behind_strays(group: [Target], found: [Target], wanted: Wanted, max_ratio: F64) -> Candidate? {
   claim if result is some(candidate) { wanted.is_met(candidate, found) }
 
-  largest = try outlines_by_size(group).max_by(outline => outline.enclosed_area())
-  var candidates = largest.candidates_near(found, wanted, min_enclosed_share, max_true_ratio)
+  largest = try largest_alike(group)
+  var candidates = largest.candidates_behind(group, found, wanted, max_true_ratio)
 
   // Of so many fours, one could pass by chance, so they have to match as a rival would. The few
   // that only replace one of the outline's spots needn't.
@@ -289,7 +318,8 @@ fn Candidate.rival(self, found: [Target], wanted: Wanted) -> Candidate? {
   claim if result is some(candidate) { wanted.is_met(candidate, found) }
 
   max_ratio = max(@true_ratio, good_true_ratio)
-  var rivals = @outline.candidates_near(found, wanted, min_rival_share, max_ratio)
+  min_area = @outline.enclosed_area() * min_rival_share
+  var rivals = @outline.candidates_near(found, wanted, min_area, max_ratio)
   rivals.retain(other => other.marks != @marks)
   rivals.min_by(other => other.true_ratio)
 }

@@ -514,3 +514,10 @@ test "a stray beside an edge doesn't hide the marks, though it would enclose mor
   found = corners_of(6, 6, 54, 74, 20) + [target(-12, 28, 20)]
   expect choose_marks(found, sheet.printed).marks == sheet.printed
 }
+
+test "from close by, a speck and a weight outside the marks don't hide them" {
+  view = View { tilt: 40, direction: each(0.0, 35.0), scale: 20 }
+  spots = shots.marks(2) + [shots.disc(95, 135, 1.4), shots.disc(0, 0, 3)]
+  expect choose_marks(spots.map(spot => view.target(spot)), cameras.quad_of(shots.corners)).marks
+    == cameras.quad_of(per_corner(i => view.see(shots.corners[i])))
+}
