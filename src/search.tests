@@ -521,3 +521,9 @@ test "from close by, a speck and a weight outside the marks don't hide them" {
   expect choose_marks(spots.map(spot => view.target(spot)), cameras.quad_of(shots.corners)).marks
     == cameras.quad_of(per_corner(i => view.see(shots.corners[i])))
 }
+
+test "a berry beside a mark isn't taken for it, though twenty seeds are nearer to the berry" {
+  seeds = List.filled_by(20, i => target(F64(i % 5) * 0.4 + 3, F64(i / 5) * 0.4 + 2, 2))
+  found = corners_of(6, 6, 54, 74, 20) + [target(4, 4, 23)] + seeds
+  expect choose_marks(found, sheet.printed) fails :either(_, sheet.printed)
+}
