@@ -1,5 +1,7 @@
+import math { tau }
 import random
 import vectors { Vec2 }
+import extra/space
 import ./cameras { Camera, sheet }
 import ./checks { Check }
 import ./shots { Spot, View, between }
@@ -508,6 +510,73 @@ test "given a size, that holds with a spot of another just outside a mark" (seed
   stray = Spot { centre, size: [1.2, 3.2][rng.below(2)] }
   berries = layout.berries(60, edit rng).map(berry => Spot { ..berry, size: 1.5 })
   expect layout.offers(berries + [stray], edit rng).has(layout.seen())
+}
+
+// Expects the search to use the marks, or else to stop.
+fn Layout.expect_no_impostor(self, others: [Spot], edit rng: random.Rng) {
+  offers = @offers(others, edit rng)
+  expect offers.size != 1 or offers == [@seen()]
+}
+
+fn beside(place: Vec2<F64>, distance: F64, edit rng: random.Rng) -> Vec2<F64> {
+  place + space.direction(tau * rng.float()) * distance
+}
+
+test "in an ordinary photo, look-alikes are never used, whatever seeds are near them" (seed: u32) {
+  var rng = random.new(seed)
+  layout = Layout.random(edit rng)
+  var others = List<Spot>()
+  for place in layout.places {
+    if rng.below(3) == 0 { continue }
+    centre = beside(place, between(edit rng, 3, 8), edit rng)
+    others.push(Spot { centre, size: between(edit rng, 1.8, 2.3) })
+    for _ in 0..[0, 25][rng.below(2)] {
+      others.push(Spot { centre: beside(centre, 2, edit rng), size: between(edit rng, 0.2, 1) })
+    }
+  }
+
+  layout.expect_no_impostor(others, edit rng)
+}
+
+fn check_bunch_behind_stray(seed: u32) {
+  var rng = random.new(seed)
+  layout = Layout.random(edit rng)
+  corner = rng.below(4)
+  inward = vec2(50.0, 70.0) - layout.places[corner]
+  centre = layout.places[corner] + inward * between(edit rng, 0.1, 0.25)
+  var others: List<Spot> = [
+    Spot { centre: layout.places[corner] - inward * 0.1, size: between(edit rng, 1.2, 2) },
+    Spot { centre, size: between(edit rng, 1.3, 2) },
+  ]
+
+  size = between(edit rng, 0.6, 1.4)
+  for _ in 0..25 {
+    others.push(Spot { centre: beside(centre + inward * 0.04, 2, edit rng), size })
+  }
+
+  layout.expect_no_impostor(others, edit rng)
+}
+
+test "nor is a berry in a bunch, when a stray outside that mark hides it" (seed: u32) {
+  check_bunch_behind_stray(seed)
+}
+
+test "that holds for the few berries that pass for the mark" {
+  check_bunch_behind_stray(each(37, 192, 896, 1210))
+}
+
+test "a look-alike beside a mark is never used, in a photo that's soft or shaded" (seed: u32) {
+  var rng = random.new(seed)
+  centre = beside(shots.corners[rng.below(4)], between(edit rng, 13, 16), edit rng)
+  spots = [Spot { centre, size: between(edit rng, 7.5, 9) }] + shots.marks(8)
+  shot = shots.Shot.random(edit rng, View.random(edit rng), spots, 8)
+  choice = choose_marks(targets.find(shot.photo(spots)), cameras.quad_of(shots.corners)) catch _ {
+    return
+  }
+
+  expect choice.marks.marks.all(mark => {
+    shots.corners.any(corner => (shot.view.see(corner) - mark.vector()).length() < 1)
+  })
 }
 
 test "a stray beside an edge doesn't hide the marks, though it would enclose more" {
