@@ -38,6 +38,11 @@ const min_rival_share = 0.5
 // Other fours are made from this many of the targets nearest each corner, which bounds the work.
 const targets_per_corner = 20
 
+// So that seeds can't crowd a mark out, this many of the nearest look-alikes are always tried.
+// Those are within this ratio of the corner's own area.
+const look_alikes_per_corner = 4
+const look_alike_ratio = 2.0
+
 // Toward each corner, clockwise from the top left.
 const diagonals = [vec2(-1.0, -1.0), vec2(1.0, -1.0), vec2(1.0, 1.0), vec2(-1.0, 1.0)]
 
@@ -171,6 +176,24 @@ fn outermost(found: [Target], wanted: Wanted) -> Candidate? {
   none
 }
 
+// Returns the targets that are tried in a corner's place, from the nearest.
+fn neighbours(corner: Target, found: [Target]) -> List<Target> {
+  claim every target in result {
+    any spot in found { identical(spot, target) }
+  }
+
+  var chosen = List<Target>(), look_alikes = 0
+  for target in found.sorted_by(it => (it.centre - corner.centre).length()) {
+    is_alike = max(target.area / corner.area, corner.area / target.area) <= look_alike_ratio
+    if chosen.size < targets_per_corner or (is_alike and look_alikes < look_alikes_per_corner) {
+      chosen.push(target)
+      if is_alike { look_alikes += 1 }
+    }
+  }
+
+  chosen
+}
+
 // Tries every four of the targets nearest the corners. Returns those that enclose this much, and
 // whose sizes match to within this ratio.
 fn Outline.candidates_near(
@@ -182,11 +205,7 @@ fn Outline.candidates_near(
 ) -> List<Candidate> {
   claim every candidate in result { wanted.is_met(candidate, found) }
 
-  [top_left, top_right, bottom_right, bottom_left] = per_corner(i => {
-    var nearest = found.sorted_by(target => (target.centre - @corners[i].centre).length())
-    nearest.truncate(targets_per_corner)
-    nearest
-  })
+  [top_left, top_right, bottom_right, bottom_left] = per_corner(i => neighbours(@corners[i], found))
 
   prove every corner in [top_left, top_right, bottom_right, bottom_left] {
     every target in corner {
@@ -313,14 +332,36 @@ fn best_four(found: [Target], wanted: Wanted) -> Candidate? {
   behind_failures(found, wanted)
 }
 
+// Returns the fours that differ from this one in a single corner, wherever that spot is.
+fn Candidate.swaps(self, found: [Target], wanted: Wanted, min_area: F64) -> List<Candidate> {
+  claim if @outline.is_among(found) {
+    every candidate in result { wanted.is_met(candidate, found) }
+  }
+
+  var candidates = List<Candidate>()
+  for spot in found {
+    for swapped in 0..4 {
+      corners = per_corner(i => if i == swapped { spot } else { @outline.corners[i] })
+      outline = Outline { corners }
+      if outline.enclosed_area() < min_area { continue }
+      if outline.as_candidate(wanted) is some(candidate) { candidates.push(candidate) }
+    }
+  }
+
+  candidates
+}
+
 // Returns the best other four, if their sizes match well, or at least as well as this one's do.
 fn Candidate.rival(self, found: [Target], wanted: Wanted) -> Candidate? {
-  claim if result is some(candidate) { wanted.is_met(candidate, found) }
+  claim if @outline.is_among(found) and result is some(candidate) {
+    wanted.is_met(candidate, found)
+  }
 
   max_ratio = max(@true_ratio, good_true_ratio)
   min_area = @outline.enclosed_area() * min_rival_share
   var rivals = @outline.candidates_near(found, wanted, min_area, max_ratio)
-  rivals.retain(other => other.marks != @marks)
+  rivals += @swaps(found, wanted, min_area)
+  rivals.retain(other => other.marks != @marks and other.true_ratio <= max_ratio)
   rivals.min_by(other => other.true_ratio)
 }
 
