@@ -159,3 +159,11 @@ test "a square that's 8 pixels across is found, however its edges round to pixel
   square = shots.Spot { centre: vec2(50, 70), size: 4.53, square_turn: F64(each(0..45)) }
   expect count_in(close_up, [square]) == 1
 }
+
+test "a far mark that's just over 1/200 of the shorter side isn't dust" {
+  set_time_limit(120s)
+
+  // It has the area of a disc that's 6.2 pixels across.
+  view = View { tilt: 40, distance: 1e6, scale: 1.18, middle: vec2(20.5, 20.5) }
+  expect count_in(Shot { view, width: 1200, height: 1200 }, [shots.disc(50, 70, 6)]) == 1
+}
