@@ -167,3 +167,11 @@ test "a far mark that's just over 1/200 of the shorter side isn't dust" {
   view = View { tilt: 40, distance: 1e6, scale: 1.18, middle: vec2(20.5, 20.5) }
   expect count_in(Shot { view, width: 1200, height: 1200 }, [shots.disc(50, 70, 6)]) == 1
 }
+
+test "a spot's true size decides whether it's dust" (seed: u32, is_dust: Bool) {
+  var rng = random.new(seed)
+  spot = shots.disc(50, 70, 6)
+  width = if is_dust { shots.between(edit rng, 2, 4.5) } else { shots.between(edit rng, 5.25, 8) }
+  shot = Shot.random(edit rng, View {}, [spot], width)
+  expect count_in(shot, [spot]) == if is_dust { 0 } else { 1 }
+}
