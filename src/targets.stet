@@ -116,9 +116,12 @@ fn Grey.is_clear_around(self, oval: Oval) -> Bool {
   lit >= 2 * ink and paper.all(level => level >= min(2 * ink, shadow_share * lit))
 }
 
-fn Spot.as_target(self, photo: Photo, grey: Grey) -> Target? {
+fn Spot.as_target(self, photo: Photo, grey: Grey, min_area: F64) -> Target? {
   dark = Oval(@centre(), @variance(), @covariance())
   ink = try dark.measure(photo)
+
+  // It's dust only if it's too small by both counts, since the ink is measured a little short.
+  if max(@area, ink.area) < min_area { return none }
 
   // In a soft photo, the ring around just the dark pixels may be on the spot's own edge.
   if not (grey.is_clear_around(dark) or grey.is_clear_around(dark.fitted_to(ink))) { return none }
@@ -156,10 +159,12 @@ pub fn find(photo: Photo) -> List<Target> {
   for start in 0..dark.size {
     if not dark[start] { continue }
     spot = take_spot(grey, edit dark, start)
-    if spot.area >= min_area and spot.is_solid_and_compact() { spots.push(spot) }
+
+    // Blur can leave just the middle half of a spot's width dark.
+    if 4 * spot.area >= min_area and spot.is_solid_and_compact() { spots.push(spot) }
   }
 
   var targets = List<Target?>.filled(spots.size, none)
-  targets.parallel_each((i, edit target) => { target = spots[i].as_target(photo, grey) })
+  targets.parallel_each((i, edit target) => { target = spots[i].as_target(photo, grey, min_area) })
   targets.filter_map(it => it)
 }

@@ -58,6 +58,19 @@ test "whatever the photo, a target is inside it" (seed: u32, darkness: u8) {
   }
 }
 
+test "that holds for specks of any colour, too" (seed: u32, darkness: u8) {
+  var rng = random.new(seed)
+  side = 1 + rng.below(4)
+  blocks = List.filled_by(60 * 50, _ => {
+    limit = if rng.below(512) < darkness { 100 } else { 256 }
+    [u8(limit - 1 - rng.below(100)), u8(limit - 1 - rng.below(100)), u8(rng.below(256))]
+  })
+
+  for target in find(painted(60, 50, (x, y) => blocks[y / side * 60 + x / side])) {
+    expect 0 < target.centre.x < 59 and 0 < target.centre.y < 49 and target.area >= 1
+  }
+}
+
 fn in_box(x: Int, y: Int, width: Int, height: Int) -> Bool { 0 <= x < width and 0 <= y < height }
 
 test "a spot needs the area of a disc 5 pixels across" {
