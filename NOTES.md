@@ -1,7 +1,9 @@
 # Notes
 
 ## Open questions about the spec
-None.
+- What does it take for a mark to be in plain view, in an ordinary photo? I took it to be a solid
+  disc or square, darker than half the paper's level, with its own radius of clear paper around it.
+  A berry that's closer can still hide a mark, and may then be used in its place.
 
 ## Rules that must always hold
 1. The picture is true to scale: each pixel shows the spot of the sheet that its position says.
@@ -28,6 +30,11 @@ None.
 14. Each check mark is on the sheet, and over twice the tolerance from every other printed mark.
 15. A report is written only after its picture, and gives that picture's size and scale.
 16. The picture is the same, byte for byte, with or without `--report`.
+17. In an ordinary photo, as README.md describes it, the search uses my four marks or lists them as
+    one of its two sets, if every other spot lies inside them, however many there are.
+18. In an ordinary photo, a look-alike beside a mark is never used in its place.
+19. In an ordinary photo, any spot within the limits of width and blur measures within a twentieth
+    of its true size. Rule 8 goes by that measure.
 
 ## Other rules that a user would notice
 - A run is refused if a side rounds down to no pixels, since padding it wouldn't be true to scale.
@@ -57,17 +64,23 @@ None.
   save of that name.
 - A grid line is one pixel wide, in the pixel that its millimetre falls in.
 - The search passes over spots that are under 5 pixels across, or under 1/200 of the photo's shorter
-  side, and those that aren't darker than half the paper's level.
+  side, and those that aren't darker than half the paper's level. A spot is that small only if both
+  its measured area and its count of dark pixels are.
+- A spot's area and centre go by the light that it takes from the paper around it, so a pixel that's
+  partly inked counts in part.
+- The paper around a spot has to have twice the level of its middle. Part of it may have less, if
+  that's at least 0.6 of its brightest level, since that may be a shadow.
 - The search refuses to choose if another four spots enclose at least half as much as the outermost
   four, and match in size to within a tenth or as well as those do. It looks for them among the 20
-  spots nearest each corner.
+  spots nearest each corner, and the 4 nearest that have half to twice that corner's area. If they
+  differ in just one corner, it looks at every spot.
 - The marks have to enclose two thirds as much as any spots of a like size do, so that a colour
-  chart can't stand in for them. With `--mark-size`, one outer set of four that are all of another
-  size is left out of that. With `--check`, so is one outer set that the check marks or the size
-  rule out.
+  chart can't stand in for them. Spots are of a like size if their areas in the photo are within a
+  ratio of 4. With `--mark-size`, one outer set of four that are all of another size is left out of
+  that. With `--check`, so is one outer set that the check marks or the size rule out.
 - With `--mark-size`, marks that lie inside other spots of nearly their size are looked for among
-  the 20 spots nearest each corner. Their areas then have to match each other to within a tenth.
-- With `--check`, marks that lie inside other spots are looked for among those 20 too. Their areas
+  those same spots near each corner. Their areas then have to match each other to within a tenth.
+- With `--check`, marks that lie inside other spots are looked for among those too. Their areas
   then have to match as a rival's would, unless just one of them is behind another spot.
 - The search looks just as hard with one check mark as with several.
 - A sheet seems to lie on its side if the marks look wide where the printed ones are tall, or the

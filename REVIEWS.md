@@ -1,4 +1,6 @@
 # Reviews
+The five bugs below have been fixed, and so has `--mark-size` with small far marks. The other gaps
+are still there.
 
 ## 2027-01-07, second review, at 86b3aae
 Two more bugs, both in the search, in sharp photos from a close camera. They may share a cause. The
