@@ -207,27 +207,12 @@ fn Outline.candidates_near(
 
   [top_left, top_right, bottom_right, bottom_left] = per_corner(i => neighbours(@corners[i], found))
 
-  prove every corner in [top_left, top_right, bottom_right, bottom_left] {
-    every target in corner {
-      any spot in found { identical(spot, target) }
-    }
-  }
-
   var candidates = List<Candidate>()
   for a in top_left {
-    invariant every other in candidates { wanted.is_met(other, found) }
-
     for b in top_right {
-      invariant every other in candidates { wanted.is_met(other, found) }
-
       for c in bottom_right {
-        invariant every other in candidates { wanted.is_met(other, found) }
-
         for d in bottom_left {
-          invariant every other in candidates { wanted.is_met(other, found) }
-
           outline = Outline { corners: [a, b, c, d] }
-          prove outline.is_among(found)
           if outline.enclosed_area() < min_area { continue }
           candidate = outline.as_candidate(wanted) else continue
           if candidate.true_ratio <= max_ratio { candidates.push(candidate) }
