@@ -1,6 +1,5 @@
 // Simulates hand-held photos of a sheet of 100 by 140 mm: close, tilted, soft and unevenly lit.
 // Blur and shadows act on the light, as they do in a real camera.
-import arrays
 import colors
 import math { pi, tau }
 import random
@@ -154,10 +153,13 @@ pub fn Shot.photo(self, spots: [Spot]) -> Photo {
   cameras.painted(@width, @height, (x, y) => {
     share = inked[y * @width + x]
     light = @shade.light(vec2(F64(x), F64(y)))
-    arrays.map([0, 1, 2], i => {
+    var pixel = [u8(0); 3]
+    for i in 0..3 {
       level = colors.linear_to_srgb(light * (paper[i] + (ink[i] - paper[i]) * share))
-      u8(whole(255 * level + between(edit rng, -@noise, @noise)))
-    })
+      pixel[i] = u8(whole(255 * level + between(edit rng, -@noise, @noise)))
+    }
+
+    pixel
   })
 }
 
