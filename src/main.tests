@@ -69,6 +69,27 @@ test "takes a resolution in dpi, marks printed anywhere, and another maxval" wit
   })
 }
 
+test "flattens a photo with comments in its header, by marks that aren't a rectangle"
+    with scenarios {
+  with_tool(() => {
+    write_file("in", "P6 # scanner 2\n4 3\n# rows\n255\n!!!~~~!A~~A!~~~!!!~A!!A~000ppp@@@zzz")
+    places = "0,0 2,0 3,2 0,2"
+    outcome = run_command("in --sheet 3x2 --printed {places} --marks {places} --px-per-mm 1 -o -")
+    expect outcome.exit_code == 0 and outcome.stdout == "P6\n3 2\n255\n^^^^Q^^A^[[[]KF`T`"
+    expect outcome.stderr.contains("bottom right mark at 3,2: reprojection error 0.000000 px")
+  })
+}
+
+test "the picture's size is rounded down exactly, where floats would lose a pixel" with scenarios {
+  with_tool(() => {
+    outcome = run_command("{flat} --sheet 4.1x2.73 --px-per-mm 30 -o out")
+    expect outcome.exit_code == 0 and outcome.stdout == ""
+    expect outcome.stderr.starts_with("wrote 123 x 81 pixels\n")
+    picture = ppm.read(read_file_bytes("out") else panic("it was saved"))
+    expect picture.header == ppm.Header { width: 123, height: 81, maxval: 255 }
+  })
+}
+
 // Spells out a PPM without the program's own writer.
 fn ppm_file(width: Int, height: Int, maxval: Int, samples: [Int]) -> List<u8> {
   var file = "P6\n{width} {height}\n{maxval}\n".into_bytes()
@@ -142,6 +163,14 @@ test "draws a grid if it's asked to" with scenarios {
     original = ppm.read(photo).samples
     changed = List.filled_by(6, pixel => samples[pixel * 3] != original[pixel * 3])
     expect changed == [true, true, true, true, false, true]
+  })
+}
+
+test "the grid is blue, is bold at the top left, and is written at the maxval" with scenarios {
+  with_tool(() => {
+    write_file("in", "P6\n3 2\n126\nzzzzzzzzzzzzzzzzzz")
+    outcome = run_command("{flat} --grid 2 --maxval 120 -o -")
+    expect outcome.exit_code == 0 and outcome.stdout == "P6\n3 2\n120\n(;m(;m(;m(;mtttY]q"
   })
 }
 
@@ -289,6 +318,21 @@ fn expect_marks_listed(view: View) {
   expect outcome.exit_code == 1 and outcome.stdout == "" and read_file("out") is none
   sets = outcome.stderr.trim_prefix("rectify: the marks could be at ").cut_text(", so give").0
   expect sets.split_text(" or at ").any(set => are_marks(set.words().list(), view))
+}
+
+test "given the marks' size, four larger weights outside them are passed over" with scenarios {
+  // The sheet is 70 by 100 mm, and is in the middle of the one that the camera looks at.
+  shot = Shot { view: View { middle: vec2(54.5, 69.5) }, width: 110, height: 140 }
+  corners = [disc(20, 25, 8), disc(80, 25, 8), disc(80, 115, 8), disc(20, 115, 8)]
+  weights = [disc(8, 13, 12), disc(92, 13, 12), disc(92, 127, 12), disc(8, 127, 12)]
+  with_tool(() => {
+    write_shot(shot, weights[..] + corners)
+    outcome = run_command("shot --sheet 70x100 --inset 5 --px-per-mm 0.5 --mark-size 8 -o out")
+    expect outcome.exit_code == 0 and outcome.stdout == ""
+    expect outcome.stderr.contains("top left mark at 24.5,24.5:")
+    picture = ppm.read(read_file_bytes("out") else panic("it was saved"))
+    expect picture.header == ppm.Header { width: 35, height: 50, maxval: 255 }
+  })
 }
 
 const soft_shot = Shot {
@@ -694,6 +738,23 @@ test "refuses bad marks" (bad: BadMarks) with scenarios {
   })
 }
 
+test "marks that start at the photo's top right are refused, and aren't reordered" with scenarios {
+  with_tool(() => {
+    expect_failure(
+      "{flat} --marks 2.5,-0.5 2.5,1.5 -0.5,1.5 -0.5,-0.5",
+      1,
+      "the marks are refused: the first of them isn't the top left one",
+    )
+  })
+}
+
+test "a wide margin doesn't let through a sheet that reaches infinity" with scenarios {
+  with_tool(() => {
+    steep = "--sheet 30x30 --inset 10 --px-per-mm 1 --marks 0,0 2,0 1.2,1 0.8,1 --margin 1000000"
+    expect_failure("in {steep}", 1, "the marks would send part of the sheet to infinity")
+  })
+}
+
 test "refuses a sheet that reaches infinity, or past the margin" with scenarios {
   with_tool(() => {
     steep = "--sheet 30x30 --inset 10 --px-per-mm 1 --marks 0,0 4,0 2.2,1 1.8,1 --margin 1e300"
@@ -748,6 +809,13 @@ test "refuses a photo that it can't read" with scenarios {
       2,
       "the photo can't be read: it isn't a binary PPM, which starts with P6",
     )
+  })
+}
+
+test "refuses a photo that has a line break after its last sample" with scenarios {
+  with_tool(() => {
+    write_file("in", "{photo}\n")
+    expect_failure(flat, 2, "the photo can't be read: it goes on after its last sample")
   })
 }
 
