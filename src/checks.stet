@@ -1,4 +1,8 @@
 // Check marks: extra printed marks that take no part in the fit, and so can show that it's wrong.
+//
+// Whether they pass by a fit can be asked in two ways. `verify_thoroughly` looks at every spot, and
+// says by how much each mark misses. `verify_quickly` looks only near where each should be, and
+// gives just the answer. The search asks it of a great many fits.
 import math { pi }
 import vectors { Vec2, vec2 }
 import ./homographies { Homography }
@@ -25,6 +29,9 @@ pub Check is FromText {
     Check { printed, seen: try Point.read(place) }
   }
 }
+
+// How many millimetres a check mark may miss by, unless the user says otherwise.
+pub const default_tolerance: Amount = 0.5
 
 // `too_near` holds the check mark, and then the other mark.
 pub type LayoutError = off_sheet(Point) | too_near(Point, Point)
@@ -53,7 +60,7 @@ pub spec fn is_well_laid_out(marks: [Check], tolerance: Amount, sheet: Sheet) ->
   }
 }
 
-pub fn check_layout(marks: [Check], tolerance: Amount, sheet: Sheet) {
+pub fn validate_layout(marks: [Check], tolerance: Amount, sheet: Sheet) {
   claim succeeds == is_well_laid_out(marks, tolerance, sheet)
 
   places = marks.map(mark => mark.printed)
@@ -73,12 +80,15 @@ pub type Checks {
   spots: List<Target>,
 }
 
-pub fn Checks.new(marks: [Check], tolerance: Amount, size: Amount?, found: [Target]) -> Checks {
-  Checks { marks, tolerance, size, spots: found.sorted_by(spot => spot.centre.y) }
+pub fn Checks.new(marks: [Check], tolerance: Amount, size: Amount?, spots: [Target]) -> Checks {
+  Checks { marks, tolerance, size, spots: spots.sorted_by(spot => spot.centre.y) }
 }
 
+// With no marks to judge, the tolerance is never used.
+pub const no_checks = Checks.new([], default_tolerance, none, [])
+
 // A check mark, where it's seen in the photo, and how many millimetres it misses by.
-pub data Reading { printed: Point, seen: Point, miss: F64 }
+pub data Measurement { printed: Point, seen: Point, miss: F64 }
 
 pub type Fault = off_by(F64) | on_horizon | no_spot
 pub data Failed { printed: Point, fault: Fault }
@@ -86,6 +96,8 @@ pub data Failed { printed: Point, fault: Fault }
 fn miss_of(printed: Point, flattened: Vec2<F64>) -> F64 {
   ((flattened - printed.vector()).length() * 1000).round() / 1000
 }
+
+fn Checks.tolerates(self, miss: F64) -> Bool { miss <= F64(@tolerance) }
 
 // A corner that's given by hand is somewhere on its spot, and seldom at the very centre.
 fn is_corner(spot: Target, corners: Quad) -> Bool {
@@ -130,13 +142,19 @@ pub spec fn Checks.all_pass(self, corners: Quad, homography: Homography) -> Bool
   every mark in @marks { @passes(mark, corners, homography) }
 }
 
-fn Checks.read(self, mark: Check, corners: Quad, homography: Homography) -> Reading {
+// Measures the mark by its place, if that's given, and otherwise by the spot that misses least.
+fn Checks.measure_one_thoroughly(
+  self,
+  mark: Check,
+  corners: Quad,
+  homography: Homography,
+) -> Measurement {
   claim (succeeds and result.miss <= F64(@tolerance)) == @passes(mark, corners, homography)
 
   printed = mark.printed
   if mark.seen is some(seen) {
     flattened = homography.to_sheet(seen.vector()) else fail Fault.on_horizon
-    return Reading { printed, seen, miss: miss_of(printed, flattened) }
+    return Measurement { printed, seen, miss: miss_of(printed, flattened) }
   }
 
   misses = @spots.filter_map(spot => {
@@ -144,25 +162,25 @@ fn Checks.read(self, mark: Check, corners: Quad, homography: Homography) -> Read
   })
 
   (centre, miss) = misses.min_by(it => it.1) else fail Fault.no_spot
-  Reading { printed, seen: Point.near(centre) else panic("it's in the photo"), miss }
+  Measurement { printed, seen: Point.near(centre) else panic("it's in the photo"), miss }
 }
 
 // Measures each check mark by the fit to these corners, and fails at the first that doesn't pass.
-pub fn Checks.measure(self, corners: Quad, homography: Homography) -> List<Reading> {
+pub fn Checks.verify_thoroughly(self, corners: Quad, homography: Homography) -> List<Measurement> {
   claim succeeds == @all_pass(corners, homography)
 
-  var readings = List<Reading>()
+  var measurements = List<Measurement>()
   for mark in @marks {
     printed = mark.printed
-    reading = @read(mark, corners, homography) catch fault { fail Failed { printed, fault } }
-    if not (reading.miss <= F64(@tolerance)) {
-      fail Failed { printed, fault: :off_by(reading.miss) }
+    measured = @measure_one_thoroughly(mark, corners, homography) catch fault {
+      fail Failed { printed, fault }
     }
 
-    readings.push(reading)
+    if not @tolerates(measured.miss) { fail Failed { printed, fault: :off_by(measured.miss) } }
+    measurements.push(measured)
   }
 
-  readings
+  measurements
 }
 
 // Returns the corners of an upright box in the photo that holds every place that could pass.
@@ -181,31 +199,28 @@ fn Checks.box_around(self, printed: Point, homography: Homography) -> (Vec2<F64>
   (low, high)
 }
 
-fn Checks.passes_nearby(self, mark: Check, corners: Quad, homography: Homography) -> Bool {
+fn Checks.verify_one_quickly(self, mark: Check, corners: Quad, homography: Homography) -> Bool {
   claim if result { @passes(mark, corners, homography) }
 
   if mark.seen is some(seen) {
-    return @allows(mark.printed, homography.to_sheet(seen.vector()))
+    flattened = homography.to_sheet(seen.vector()) else return false
+    return @tolerates(miss_of(mark.printed, flattened))
   }
 
   (low, high) = @box_around(mark.printed, homography)
   for spot in @spots[@spots.partition_point(it => it.centre.y < low.y)..] {
     if spot.centre.y > high.y { break }
     if not (low.x <= spot.centre.x <= high.x) { continue }
-    if @allows(mark.printed, @flatten(spot, corners, homography)) { return true }
+    flattened = @flatten(spot, corners, homography) else continue
+    if @tolerates(miss_of(mark.printed, flattened)) { return true }
   }
 
   false
 }
 
-fn Checks.allows(self, printed: Point, flattened: Vec2<F64>?) -> Bool {
-  flattened is some(place) and miss_of(printed, place) <= F64(@tolerance)
-}
-
-// Whether `measure` would succeed. The search asks this of a great many fits, so it only looks at
-// the spots near where each check mark should be.
-pub fn Checks.accept(self, corners: Quad, homography: Homography) -> Bool {
+// Whether `verify_thoroughly` would succeed.
+pub fn Checks.verify_quickly(self, corners: Quad, homography: Homography) -> Bool {
   claim if result { @all_pass(corners, homography) }
 
-  @marks.all(mark => @passes_nearby(mark, corners, homography))
+  @marks.all(mark => @verify_one_quickly(mark, corners, homography))
 }

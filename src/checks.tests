@@ -7,7 +7,7 @@ fn parsed(texts: [Str]) -> List<Check> {
   texts.map(text => Check.read(text) else panic("it's a check mark"))
 }
 
-fn lay_out(places: [Str], tolerance: Amount) { check_layout(parsed(places), tolerance, sheet) }
+fn lay_out(places: [Str], tolerance: Amount) { validate_layout(parsed(places), tolerance, sheet) }
 
 test "a check mark may be on any edge of the sheet, and not a millionth past it" {
   expect lay_out(["0,40", "60,40", "30,0", "30,80"], 0.5) succeeds
@@ -31,9 +31,9 @@ fn measure_flat(
   tolerance: Amount,
   spots: List<Target> = [],
   size: Amount? = none,
-) -> List<Reading> {
+) -> List<Measurement> {
   checks = Checks(parsed(marks), tolerance, size, spots)
-  checks.measure(sheet.printed, homographies.fit(sheet.printed, sheet.printed))
+  checks.verify_thoroughly(sheet.printed, homographies.fit(sheet.printed, sheet.printed))
 }
 
 fn failure_flat(
@@ -69,12 +69,12 @@ test "a miss is in millimetres on the sheet, from any angle" (camera: Camera, se
   spots = [Target { centre: place, area: 1e-9 }]
   checks = Checks([mark], 0.5, none, spots)
   homography = homographies.fit(sheet.printed, camera.marks())
-  readings = checks.measure(camera.marks(), homography) catch Failed(failed) {
+  measurements = checks.verify_thoroughly(camera.marks(), homography) catch Failed(failed) {
     expect miss > 0.5 and failed == Failed { printed, fault: :off_by(miss) }
     return
   }
 
-  expect miss <= 0.5 and readings == [Reading { printed, seen, miss }]
+  expect miss <= 0.5 and measurements == [Measurement { printed, seen, miss }]
 }
 
 fn disc(x: F64, y: F64, across: F64) -> Target {
@@ -109,13 +109,16 @@ test "given a size, finds a check mark in a photo from any angle" (camera: Camer
   spots = targets.find(camera.shoot([(vec2(45, 60), 3), (vec2(15, 20), 4)]))
   homography = homographies.fit(sheet.printed, camera.marks())
   checks = Checks(parsed(["45,60"]), 0.5, 6, spots)
-  expect checks.measure(camera.marks(), homography) succeeds
-  expect Checks { ..checks, marks: parsed(["15,20"]) }.measure(camera.marks(), homography) fails _
+  expect checks.verify_thoroughly(camera.marks(), homography) succeeds
+  expect Checks { ..checks, marks: parsed(["15,20"]) }.verify_thoroughly(
+    camera.marks(),
+    homography,
+  ) fails _
 }
 
 // Tries a check mark on a random fit, which may have its horizon on the sheet, among spots that
 // miss by about the tolerance. Returns whether it passes.
-fn check_agreement(edit rng: random.Rng) -> Bool {
+fn expect_agreement(edit rng: random.Rng) -> Bool {
   scene = Scene.random(edit rng)
   corners = quad_at(scene.seen)
   homography = homographies.fit(quad_at(scene.printed), corners)
@@ -131,19 +134,19 @@ fn check_agreement(edit rng: random.Rng) -> Bool {
   }
 
   checks = Checks([Check { printed, seen: none }], tolerance, none, spots)
-  _ = checks.measure(corners, homography) catch _ {
-    expect not checks.accept(corners, homography)
+  _ = checks.verify_thoroughly(corners, homography) catch _ {
+    expect not checks.verify_quickly(corners, homography)
     return false
   }
 
-  expect checks.accept(corners, homography)
+  expect checks.verify_quickly(corners, homography)
   true
 }
 
 test "a look at the nearby spots accepts just what a look at all of them does" {
   var rng = random.new(4), passed = 0
   for _ in 0..20_000 {
-    if check_agreement(edit rng) { passed += 1 }
+    if expect_agreement(edit rng) { passed += 1 }
   }
 
   expect 2000 < passed < 18_000

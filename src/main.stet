@@ -3,7 +3,7 @@ import cli
 import file_details
 import io
 import system
-import ./checks { Check, Checks, Reading }
+import ./checks { Check, Checks, Measurement }
 import ./flattening { Margin, Plan, Refusal, Settings }
 import ./grids
 import ./homographies { Homography }
@@ -81,10 +81,10 @@ fn Options.layout(self) -> Sheet {
   Sheet.with_inset(@sheet, @inset else panic("one layout is given"))
 }
 
-fn Options.allowed_miss(self) -> Amount { @tolerance else 0.5 }
+fn Options.allowed_miss(self) -> Amount { @tolerance else checks.default_tolerance }
 
-fn check_layout(options: Options, sheet: Sheet) {
-  checks.check_layout(options.check, options.allowed_miss(), sheet) catch e {
+fn validate_check_marks(options: Options, sheet: Sheet) {
+  checks.validate_layout(options.check, options.allowed_miss(), sheet) catch e {
     message = match e {
       :off_sheet(mark) => "--check {mark} is off the sheet"
       :too_near(mark, other) => {
@@ -107,22 +107,22 @@ fn read_photo(path: Path) -> Photo {
   Photo.new(image)
 }
 
-fn check_marks(points: FourPoints) -> Quad {
+fn given_corners(points: FourPoints) -> Quad {
   Quad.new(as_array(points)) catch problem {
     fail Failure { cause: :refused, message: "the marks are refused: {problem.message}" }
   }
 }
 
-fn find_marks(options: Options, spots: [Target], sheet: Sheet, extras: Checks) -> Choice {
+fn find_marks(options: Options, spots: [Target], sheet: Sheet, check_marks: Checks) -> Choice {
   claim if succeeds and (result.turns != 0 or result.is_only_way) {
     not options.upright
-      and search.pass_no_other_way(extras, sheet.printed, result.marks, result.turns)
+      and search.pass_no_other_way(check_marks, sheet.printed, result.marks, result.turns)
   }
 
   size = options.mark_size
-  search.choose_marks(spots, sheet.printed, size, extras, options.upright) catch doubt {
+  search.choose_marks(spots, sheet.printed, size, check_marks, options.upright) catch doubt {
     message = match doubt {
-      :not_found if not extras.marks.is_empty() => {
+      :not_found if not check_marks.marks.is_empty() => {
         suspects = if size is none { "--check" } else { "--mark-size, --check" }
         "no four corner marks were found that every check mark passes by, "
           + "so look at {suspects} and --tolerance, or give their positions with --marks"
@@ -175,7 +175,7 @@ fn explain(refusal: Refusal) -> Text {
 
 const standard_output: Path = "/dev/stdout"
 
-fn check_output(photo: Path, out: Path?) {
+fn guard_picture(photo: Path, out: Path?) {
   if io.is_same_file(photo, out else standard_output) {
     fail Failure { cause: :bad_input, message: "--out is the photo itself" }
   }
@@ -201,7 +201,7 @@ fn find_clash(options: Options, report: Path) -> Str? {
 
 // A place that can't be looked at is let through, since a report that can't be written mustn't cost
 // the picture. `save_report` looks again.
-fn check_report(options: Options, report: Path) {
+fn guard_report(options: Options, report: Path) {
   if (find_clash(options, report) catch _ { none }) is some(message) {
     fail Failure { cause: :bad_input, message }
   }
@@ -211,12 +211,16 @@ fn check_report(options: Options, report: Path) {
   }
 }
 
-fn measure_checks(extras: Checks, marks: Quad, homography: Homography) -> List<Reading> {
-  extras.measure(marks, homography) catch failed {
+fn verify_check_marks(
+  check_marks: Checks,
+  marks: Quad,
+  homography: Homography,
+) -> List<Measurement> {
+  check_marks.verify_thoroughly(marks, homography) catch failed {
     reason = match failed.fault {
       :off_by(miss) => "is off by {miss.to_fixed(3)} mm, which is more than --tolerance allows"
       :on_horizon => "can't be measured, since its place in the photo is on or beyond the horizon"
-      :no_spot if extras.size is none => "can't be measured, since no spot was found for it"
+      :no_spot if check_marks.size is none => "can't be measured, since no spot was found for it"
       :no_spot => "can't be measured, since no spot of --mark-size was found for it"
     }
 
@@ -224,7 +228,7 @@ fn measure_checks(extras: Checks, marks: Quad, homography: Homography) -> List<R
   }
 }
 
-fn check_upright(marks: Quad, printed: Quad) {
+fn refuse_sideways(marks: Quad, printed: Quad) {
   if marks.looks_sideways(printed) {
     advice = "turn the photo upright, or give --upright if it's only steeply tilted"
     fail Failure { cause: :refused, message: "the sheet seems to lie on its side, so {advice}" }
@@ -239,14 +243,19 @@ fn save(plan: Plan, out: Path?) {
 
 const corner_names: [Str; 4] = ["top left", "top right", "bottom right", "bottom left"]
 
-fn report(header: ppm.Header, choice: Choice, errors: [F64; 4], readings: [Reading]) -> Text {
+fn report(
+  header: ppm.Header,
+  choice: Choice,
+  errors: [F64; 4],
+  measurements: [Measurement],
+) -> Text {
   var lines: List<Text> = ["wrote {header.width} x {header.height} pixels"]
   for i, mark in choice.marks.turned(choice.turns) {
     lines.push("{corner_names[i]} mark at {mark}: reprojection error {errors[i].to_fixed(6)} px")
   }
 
-  for reading in readings {
-    Reading { printed, seen, miss } = reading
+  for measurement in measurements {
+    Measurement { printed, seen, miss } = measurement
     lines.push("check mark {printed} at {seen}: off by {miss.to_fixed(3)} mm")
   }
 
@@ -385,7 +394,7 @@ fn run(options: Options) {
   claim before save(plan, _) {
     last Plan.new(_, _, homography, _) returned planned
       and identical(planned, plan)
-      and last Checks.measure(measured, corners, _) returned _
+      and last Checks.verify_thoroughly(measured, corners, _) returned _
       and options.are_checks(measured)
       and measured.all_pass(corners, homography)
   }
@@ -394,7 +403,7 @@ fn run(options: Options) {
   // there otherwise a picture of one that seems to lie on its side, unless it's said to be upright.
   claim before save(_, _) {
     last homographies.fit(printed, seen, turns) returned _
-      and last Checks.measure(measured, seen, _) returned _
+      and last Checks.verify_thoroughly(measured, seen, _) returned _
       and if turns != 0 or (seen.looks_sideways(printed) and not options.upright) {
         options.marks is none
           and not options.upright
@@ -434,30 +443,30 @@ fn run(options: Options) {
   claim if succeeds and options.report is not none { save_report returned _ }
 
   sheet = options.layout() catch e { fail Failure { cause: :bad_input, message: e.message() } }
-  check_layout(options, sheet)
-  if options.report is some(file) { check_report(options, file.path() else standard_output) }
+  validate_check_marks(options, sheet)
+  if options.report is some(file) { guard_report(options, file.path() else standard_output) }
   photo = read_photo(options.photo.path())
   spots = if options.needs_spots() { targets.find(photo) } else { [] }
-  extras = Checks.new(options.check, options.allowed_miss(), options.mark_size, spots)
+  check_marks = Checks.new(options.check, options.allowed_miss(), options.mark_size, spots)
   choice = if options.marks is some(given) {
-    Choice { marks: check_marks(given) }
+    Choice { marks: given_corners(given) }
   } else {
-    find_marks(options, spots, sheet, extras)
+    find_marks(options, spots, sheet, check_marks)
   }
 
   Choice { marks, turns, is_only_way } = choice
   prove if turns != 0 or is_only_way {
-    search.pass_no_other_way(extras, sheet.printed, marks, turns)
+    search.pass_no_other_way(check_marks, sheet.printed, marks, turns)
   }
 
   homography = homographies.fit(sheet.printed, marks, turns)
   plan = make_plan(options, photo, homography)
-  readings = {
-    check_output(options.photo.path(), options.out.path())
-    passed = measure_checks(extras, marks, homography)
+  measurements = {
+    guard_picture(options.photo.path(), options.out.path())
+    passed = verify_check_marks(check_marks, marks, homography)
 
     // This comes last, so that --upright is only suggested when nothing else is wrong.
-    if not (options.upright or is_only_way) { check_upright(marks, sheet.printed) }
+    if not (options.upright or is_only_way) { refuse_sideways(marks, sheet.printed) }
     save(plan, options.out.path())
     passed
   } catch io.Error(e) {
@@ -465,7 +474,7 @@ fn run(options: Options) {
   }
 
   errors = homography.reprojection_errors(sheet.printed, marks, turns)
-  summary = report(plan.header, choice, errors, readings)
+  summary = report(plan.header, choice, errors, measurements)
   io.print_error(summary)
   if options.report is some(file) {
     text = full_report(options.sheet, options.resolution(), summary)

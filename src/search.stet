@@ -4,7 +4,7 @@
 // by.
 import math { pi }
 import vectors { vec2 }
-import ./checks { Checks }
+import ./checks { Checks, no_checks }
 import ./homographies
 import ./hulls
 import ./quads { Point, Quad, Turns, per_corner }
@@ -91,8 +91,6 @@ fn Wanted.way_count(self) -> Int {
   if @upright or @checks.marks.is_empty() { 1 } else { 4 }
 }
 
-const no_checks = Checks.new([], 1, none, [])
-
 // Four targets that could be the marks of a sheet that has made these turns. `true_areas` are their
 // areas on the sheet, in square millimetres, and `true_ratio` is the largest over the smallest.
 data Candidate {
@@ -129,10 +127,13 @@ fn Outline.as_candidate(self, wanted: Wanted) -> Candidate? {
     if wanted.size is some(size) and not true_areas.all(area => has_size(area, size)) { continue }
 
     // This comes after the sizes, since it can take far longer.
-    if not wanted.checks.accept(marks, homography) { continue }
+    if not wanted.checks.verify_quickly(marks, homography) { continue }
 
     // A sheet whose check marks pass as it lies is never turned, even if its sizes were wrong then.
-    if turns != 0 and wanted.checks.accept(marks, homographies.fit(wanted.printed, marks)) { break }
+    if turns != 0 and wanted.checks.verify_quickly(marks, homographies.fit(wanted.printed, marks)) {
+      break
+    }
+
     return Candidate { outline, marks, turns, true_areas, true_ratio }
   }
 
@@ -433,7 +434,7 @@ fn Candidate.is_only_way(self, wanted: Wanted) -> Bool {
   for other in 0..4 {
     if other == @turns { continue }
     homography = homographies.fit(wanted.printed, @marks, other)
-    _ = wanted.checks.measure(@marks, homography) catch _ { continue }
+    _ = wanted.checks.verify_thoroughly(@marks, homography) catch _ { continue }
     return false
   }
 
