@@ -25,12 +25,17 @@ fn Photo.pixel(self, x: Int, y: Int) -> Rgb {
   rgb(@light[samples[0]], @light[samples[1]], @light[samples[2]])
 }
 
-// Returns a pixel's light, with each colour counted by how bright it looks. Past the photo's edge,
-// the nearest pixels go on.
+// How much each colour counts toward how bright a pixel looks.
+pub const red_weight = 2
+pub const green_weight = 5
+pub const blue_weight = 1
+pub const total_weight = red_weight + green_weight + blue_weight
+
+// Returns a pixel's brightness in linear light. Past the photo's edge, the nearest pixels go on.
 pub fn Photo.brightness(self, x: Int, y: Int) -> F64 {
   ppm.Header { width, height, .. } = @image.header
   Rgb { r, g, b } = @pixel(x.clamp(0, width - 1), y.clamp(0, height - 1))
-  F64(2 * r + 5 * g + b) / 8
+  F64(F32(red_weight) * r + F32(green_weight) * g + F32(blue_weight) * b) / F64(total_weight)
 }
 
 // Returns the pixels on either side of a position, and how far it is from the first to the second.

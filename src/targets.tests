@@ -1,6 +1,4 @@
-import math { tau }
 import random
-import extra/space
 import ./cameras { painted, rescaled }
 import ./shots { Shot, View }
 
