@@ -3,28 +3,17 @@
 // is given, only four of that size count, and if there are check marks, only four that they pass
 // by.
 import math { pi }
-import vectors { vec2 }
 import ./checks { Checks, no_checks }
 import ./homographies
-import ./hulls
+import ./outlines { Outline }
 import ./quads { Point, Quad, Turns, per_corner }
 import ./sheets { Amount }
 import ./targets { Target, has_size }
 
-// Targets are of a like size if their areas in the photo are within this ratio.
-const like_ratio = 4.0
-
-// From a close camera, a near mark can have twenty times the area of a far one. So ranges of areas
-// are tried at each of these widths, and the widest starts by leaving nothing out.
-const seen_ratios = [like_ratio, 8.0, 16.0, F64.infinity()]
-
 // With the tilt undone, marks differ only by blur and by rounding to pixels.
 const max_true_ratio = 1.5
 
-// Each range of areas that's tried starts this many times higher than the last.
-const area_step = 1.1
-
-// The marks have to enclose this share of the most that any targets of a like size do. Otherwise
+// The marks have to enclose this share of the most that any narrow band of spots does. Otherwise
 // they're some pattern on a sheet whose real marks weren't all found.
 const min_enclosed_share = 2.0 / 3
 
@@ -34,54 +23,6 @@ const good_true_ratio = 1.1
 // A rival has to enclose this share of what the outermost four do. Any smaller, and it's some
 // pattern on the sheet, such as a colour chart.
 const min_rival_share = 0.5
-
-// Other fours are made from this many of the targets nearest each corner, which bounds the work.
-const targets_per_corner = 20
-
-// So that seeds can't crowd a mark out, this many of the nearest look-alikes are always tried.
-// Those are within this ratio of the corner's own area.
-const look_alikes_per_corner = 4
-const look_alike_ratio = 2.0
-
-// Toward each corner, clockwise from the top left.
-const diagonals = [vec2(-1.0, -1.0), vec2(1.0, -1.0), vec2(1.0, 1.0), vec2(-1.0, 1.0)]
-
-// The outermost four of a group, clockwise. One target may be at two corners.
-data Outline { corners: [Target; 4] }
-
-spec fn Outline.is_among(self, found: [Target]) -> Bool {
-  every corner in @corners {
-    any spot in found { identical(spot, corner) }
-  }
-}
-
-// The furthest toward each corner of the photo. This passes over strays beside the sheet's edges,
-// but only suits a sheet that's nearly upright.
-fn Outline.toward_corners(group: [Target]) -> Outline {
-  require not group.is_empty()
-  claim result.is_among(group)
-
-  corners = per_corner(i => {
-    group.max_by(target => target.centre.dot(diagonals[i])) else panic("the group isn't empty")
-  })
-
-  Outline { corners }
-}
-
-// The four that enclose the most. If all the others lie inside the marks, these are the marks.
-fn Outline.around(group: [Target]) -> Outline {
-  require not group.is_empty()
-  claim result.is_among(group)
-
-  places = hulls.outermost_four(group.map(target => target.centre))
-  corners = per_corner(i => {
-    group.first_where(target => target.centre == places[i]) else panic("it's one of the group")
-  })
-
-  Outline { corners }
-}
-
-fn Outline.enclosed_area(self) -> F64 { hulls.enclosed_area(per_corner(i => @corners[i].centre)) }
 
 // What's known of the marks, and whether the photo is said to be upright.
 data Wanted { printed: Quad, size: Amount?, checks: Checks, upright: Bool }
@@ -101,15 +42,15 @@ data Candidate {
   true_ratio: F64,
 }
 
-fn Outline.as_candidate(self, wanted: Wanted) -> Candidate? {
+fn as_candidate(given: Outline, wanted: Wanted) -> Candidate? {
   claim if result is some(candidate) {
-    candidate.outline.is_among(@corners) and wanted.suits(candidate)
+    candidate.outline.is_among(given.corners) and wanted.suits(candidate)
   }
 
   // Any corner may be the top left one, since near a turn of 45 degrees a small step changes which.
-  points = per_corner(i => Point.near(@corners[i].centre) else panic("it's in the photo"))
+  points = per_corner(i => Point.near(given.corners[i].centre) else panic("it's in the photo"))
   first = quads.find_top_left(points)
-  outline = Outline { corners: per_corner(i => @corners[(first + i) % 4]) }
+  outline = Outline { corners: per_corner(i => given.corners[(first + i) % 4]) }
   marks = Quad.new(per_corner(i => points[(first + i) % 4])) catch _ { return none }
   for turns in 0..wanted.way_count() {
     homography = homographies.fit(wanted.printed, marks, turns)
@@ -140,65 +81,22 @@ fn Outline.as_candidate(self, wanted: Wanted) -> Candidate? {
   none
 }
 
-// Outlines the targets of each range of sizes by themselves, so that a speck or a weight beside the
-// sheet doesn't hide a mark.
-fn outlines_by_size(found: [Target], ratio: F64) -> List<Outline> {
-  claim every outline in result { outline.is_among(found) }
-
-  var outlines = List<Outline>(), previous = List<Target>(), least = 1.0
-  while found.any(target => target.area >= least) {
-    similar = found.filter(target => least <= target.area <= least * ratio)
-    if not similar.is_empty() and similar != previous {
-      outlines += [Outline.toward_corners(similar), Outline.around(similar)]
-    }
-
-    previous = similar
-    least *= area_step
-  }
-
-  outlines
-}
-
-// The outline that encloses the most, of any targets of a like size.
-fn largest_alike(found: [Target]) -> Outline? {
-  outlines_by_size(found, like_ratio).max_by(outline => outline.enclosed_area())
-}
-
 fn outermost(found: [Target], wanted: Wanted) -> Candidate? {
   claim if result is some(candidate) { wanted.is_met(candidate, found) }
 
-  largest = try largest_alike(found)
-  outlines = seen_ratios.flat_map(ratio => outlines_by_size(found, ratio))
-  for outline in outlines.sorted_by(it => -it.enclosed_area()) {
+  largest = try outlines.largest_of_narrow_bands(found)
+  for outline in outlines.of_all_bands(found) {
     if outline.enclosed_area() < largest.enclosed_area() * min_enclosed_share { break }
-    if outline.as_candidate(wanted) is some(candidate) { return candidate }
+    if as_candidate(outline, wanted) is some(candidate) { return candidate }
   }
 
   none
 }
 
-// Returns the targets that are tried in a corner's place, from the nearest.
-fn neighbours(corner: Target, found: [Target]) -> List<Target> {
-  claim every target in result {
-    any spot in found { identical(spot, target) }
-  }
-
-  var chosen = List<Target>(), look_alikes = 0
-  for target in found.sorted_by(it => (it.centre - corner.centre).length()) {
-    is_alike = max(target.area / corner.area, corner.area / target.area) <= look_alike_ratio
-    if chosen.size < targets_per_corner or (is_alike and look_alikes < look_alikes_per_corner) {
-      chosen.push(target)
-      if is_alike { look_alikes += 1 }
-    }
-  }
-
-  chosen
-}
-
 // Tries every four of the targets nearest the corners. Returns those that enclose this much, and
 // whose sizes match to within this ratio.
-fn Outline.candidates_near(
-  self,
+fn candidates_near(
+  given: Outline,
   found: [Target],
   wanted: Wanted,
   min_area: F64,
@@ -206,7 +104,8 @@ fn Outline.candidates_near(
 ) -> List<Candidate> {
   claim every candidate in result { wanted.is_met(candidate, found) }
 
-  [top_left, top_right, bottom_right, bottom_left] = per_corner(i => neighbours(@corners[i], found))
+  [top_left, top_right, bottom_right, bottom_left] =
+    per_corner(i => outlines.neighbours(given.corners[i], found))
 
   var candidates = List<Candidate>()
   for a in top_left {
@@ -215,7 +114,7 @@ fn Outline.candidates_near(
         for d in bottom_left {
           outline = Outline { corners: [a, b, c, d] }
           if outline.enclosed_area() < min_area { continue }
-          candidate = outline.as_candidate(wanted) else continue
+          candidate = as_candidate(outline, wanted) else continue
           if candidate.true_ratio <= max_ratio { candidates.push(candidate) }
         }
       }
@@ -225,10 +124,10 @@ fn Outline.candidates_near(
   candidates
 }
 
-// Looks for the marks behind this outline, which is the group's largest of a like size. From close
-// by, the marks aren't of a like size, so it also looks behind the whole group's.
-fn Outline.candidates_behind(
-  self,
+// Looks for the marks behind this outline, which is the largest of the group's narrow bands. From
+// close by, the marks aren't in one, so it also looks behind the whole group's.
+fn candidates_behind(
+  given: Outline,
   group: [Target],
   found: [Target],
   wanted: Wanted,
@@ -237,11 +136,11 @@ fn Outline.candidates_behind(
   require not group.is_empty()
   claim every candidate in result { wanted.is_met(candidate, found) }
 
-  min_area = @enclosed_area() * min_enclosed_share
-  candidates = @candidates_near(found, wanted, min_area, max_ratio)
+  min_area = given.enclosed_area() * min_enclosed_share
+  candidates = candidates_near(given, found, wanted, min_area, max_ratio)
   whole = Outline.around(group)
-  if whole.enclosed_area() <= @enclosed_area() { return candidates }
-  candidates + whole.candidates_near(found, wanted, min_area, max_ratio)
+  if whole.enclosed_area() <= given.enclosed_area() { return candidates }
+  candidates + candidates_near(whole, found, wanted, min_area, max_ratio)
 }
 
 // The outermost four that would be chosen if nothing were known but where the marks are printed.
@@ -270,8 +169,8 @@ fn behind_look_alikes(found: [Target], wanted: Wanted) -> Candidate? {
   if outermost(others, wanted) is some(candidate) { return candidate }
 
   // This tries so many fours that one could have the size by chance, so they have to match well.
-  largest = try largest_alike(others)
-  candidates = largest.candidates_behind(others, found, wanted, good_true_ratio)
+  largest = try outlines.largest_of_narrow_bands(others)
+  candidates = candidates_behind(largest, others, found, wanted, good_true_ratio)
   candidates.max_by(candidate => candidate.outline.enclosed_area())
 }
 
@@ -279,8 +178,8 @@ fn behind_look_alikes(found: [Target], wanted: Wanted) -> Candidate? {
 fn behind_strays(group: [Target], found: [Target], wanted: Wanted, max_ratio: F64) -> Candidate? {
   claim if result is some(candidate) { wanted.is_met(candidate, found) }
 
-  largest = try largest_alike(group)
-  var candidates = largest.candidates_behind(group, found, wanted, max_true_ratio)
+  largest = try outlines.largest_of_narrow_bands(group)
+  var candidates = candidates_behind(largest, group, found, wanted, max_true_ratio)
 
   // Of so many fours, one could pass by chance, so they have to match as a rival would. The few
   // that only replace one of the outline's spots needn't.
@@ -330,7 +229,7 @@ fn Candidate.swaps(self, found: [Target], wanted: Wanted, min_area: F64) -> List
       corners = per_corner(i => if i == swapped { spot } else { @outline.corners[i] })
       outline = Outline { corners }
       if outline.enclosed_area() < min_area { continue }
-      if outline.as_candidate(wanted) is some(candidate) { candidates.push(candidate) }
+      if as_candidate(outline, wanted) is some(candidate) { candidates.push(candidate) }
     }
   }
 
@@ -345,7 +244,7 @@ fn Candidate.rival(self, found: [Target], wanted: Wanted) -> Candidate? {
 
   max_ratio = max(@true_ratio, good_true_ratio)
   min_area = @outline.enclosed_area() * min_rival_share
-  var rivals = @outline.candidates_near(found, wanted, min_area, max_ratio)
+  var rivals = candidates_near(@outline, found, wanted, min_area, max_ratio)
   rivals += @swaps(found, wanted, min_area)
   rivals.retain(other => other.marks != @marks and other.true_ratio <= max_ratio)
   rivals.min_by(other => other.true_ratio)

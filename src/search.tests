@@ -1,9 +1,10 @@
 import math { tau }
 import random
-import vectors { Vec2 }
+import vectors { Vec2, vec2 }
 import extra/space
 import ./cameras { Camera, sheet }
 import ./checks { Check }
+import ./outlines { diagonals }
 import ./shots { Spot, View, between }
 
 const marks: List<(Vec2<F64>, F64)> = sheet.printed.marks.map(mark => (mark.vector(), 2.5))
