@@ -2,16 +2,13 @@
 // same size on the sheet, unless another four could just as well be the marks. If the marks' size
 // is given, only four of that size count, and if there are check marks, only four that they pass
 // by.
-import math { pi }
+import ./candidates { Candidate, Wanted, max_true_ratio, valid_may_be_offered }
 import ./checks { Checks, no_checks }
 import ./homographies
 import ./outlines { Outline }
-import ./quads { Point, Quad, Turns, per_corner }
+import ./quads { Quad, Turns, per_corner }
 import ./sheets { Amount }
 import ./targets { Target, has_size }
-
-// With the tilt undone, marks differ only by blur and by rounding to pixels.
-const max_true_ratio = 1.5
 
 // The marks have to enclose this share of the most that any narrow band of spots does. Otherwise
 // they're some pattern on a sheet whose real marks weren't all found.
@@ -24,70 +21,13 @@ const good_true_ratio = 1.1
 // pattern on the sheet, such as a colour chart.
 const min_rival_share = 0.5
 
-// What's known of the marks, and whether the photo is said to be upright.
-data Wanted { printed: Quad, size: Amount?, checks: Checks, upright: Bool }
-
-// How many ways round the sheet is tried.
-fn Wanted.way_count(self) -> Int {
-  if @upright or @checks.marks.is_empty() { 1 } else { 4 }
-}
-
-// Four targets that could be the marks of a sheet that has made these turns. `true_areas` are their
-// areas on the sheet, in square millimetres, and `true_ratio` is the largest over the smallest.
-data Candidate {
-  outline: Outline,
-  marks: Quad,
-  turns: Turns,
-  true_areas: [F64; 4],
-  true_ratio: F64,
-}
-
-fn as_candidate(given: Outline, wanted: Wanted) -> Candidate? {
-  claim if result is some(candidate) {
-    candidate.outline.is_among(given.corners) and wanted.suits(candidate)
-  }
-
-  // Any corner may be the top left one, since near a turn of 45 degrees a small step changes which.
-  points = per_corner(i => Point.near(given.corners[i].centre) else panic("it's in the photo"))
-  first = quads.find_top_left(points)
-  outline = Outline { corners: per_corner(i => given.corners[(first + i) % 4]) }
-  marks = Quad.new(per_corner(i => points[(first + i) % 4])) catch _ { return none }
-  for turns in 0..wanted.way_count() {
-    homography = homographies.fit(wanted.printed, marks, turns)
-
-    // If a mark is hidden, some other spot takes its place. Unless it's near the mark, that
-    // suggests a tilt which the sizes of the four don't bear out.
-    true_areas = per_corner(i => {
-      scale = homography.area_scale(wanted.printed.marks[i].vector())
-      outline.corners[(i + turns) % 4].area / scale
-    })
-
-    [a, b, c, d] = true_areas
-    true_ratio = max(max(a, b), max(c, d)) / min(min(a, b), min(c, d))
-    if true_ratio > max_true_ratio { continue }
-    if wanted.size is some(size) and not true_areas.all(area => has_size(area, size)) { continue }
-
-    // This comes after the sizes, since it can take far longer.
-    if not wanted.checks.verify_quickly(marks, homography) { continue }
-
-    // A sheet whose check marks pass as it lies is never turned, even if its sizes were wrong then.
-    if turns != 0 and wanted.checks.verify_quickly(marks, homographies.fit(wanted.printed, marks)) {
-      break
-    }
-
-    return Candidate { outline, marks, turns, true_areas, true_ratio }
-  }
-
-  none
-}
-
 fn outermost(found: [Target], wanted: Wanted) -> Candidate? {
-  claim if result is some(candidate) { wanted.is_met(candidate, found) }
+  claim if result is some(candidate) { candidate.is_valid(wanted, found) }
 
   largest = try outlines.largest_of_narrow_bands(found)
   for outline in outlines.of_all_bands(found) {
     if outline.enclosed_area() < largest.enclosed_area() * min_enclosed_share { break }
-    if as_candidate(outline, wanted) is some(candidate) { return candidate }
+    if wanted.try_four(outline) is some(candidate) { return candidate }
   }
 
   none
@@ -102,7 +42,7 @@ fn candidates_near(
   min_area: F64,
   max_ratio: F64,
 ) -> List<Candidate> {
-  claim every candidate in result { wanted.is_met(candidate, found) }
+  claim every candidate in result { candidate.is_valid(wanted, found) }
 
   [top_left, top_right, bottom_right, bottom_left] =
     per_corner(i => outlines.neighbours(given.corners[i], found))
@@ -114,7 +54,7 @@ fn candidates_near(
         for d in bottom_left {
           outline = Outline { corners: [a, b, c, d] }
           if outline.enclosed_area() < min_area { continue }
-          candidate = as_candidate(outline, wanted) else continue
+          candidate = wanted.try_four(outline) else continue
           if candidate.true_ratio <= max_ratio { candidates.push(candidate) }
         }
       }
@@ -134,7 +74,7 @@ fn candidates_behind(
   max_ratio: F64,
 ) -> List<Candidate> {
   require not group.is_empty()
-  claim every candidate in result { wanted.is_met(candidate, found) }
+  claim every candidate in result { candidate.is_valid(wanted, found) }
 
   min_area = given.enclosed_area() * min_enclosed_share
   candidates = candidates_near(given, found, wanted, min_area, max_ratio)
@@ -163,7 +103,7 @@ fn without_weights(found: [Target], printed: Quad, size: Amount) -> List<Target>
 // Spots of nearly the marks' size keep them out of every outline, if they lie further out. Only the
 // size can tell them apart, so this finds nothing without it.
 fn behind_look_alikes(found: [Target], wanted: Wanted) -> Candidate? {
-  claim if result is some(candidate) { wanted.is_met(candidate, found) }
+  claim if result is some(candidate) { candidate.is_valid(wanted, found) }
 
   others = without_weights(found, wanted.printed, try wanted.size)
   if outermost(others, wanted) is some(candidate) { return candidate }
@@ -176,7 +116,7 @@ fn behind_look_alikes(found: [Target], wanted: Wanted) -> Candidate? {
 
 // Returns the outermost four that pass, of those near the corners of this group's outline.
 fn behind_strays(group: [Target], found: [Target], wanted: Wanted, max_ratio: F64) -> Candidate? {
-  claim if result is some(candidate) { wanted.is_met(candidate, found) }
+  claim if result is some(candidate) { candidate.is_valid(wanted, found) }
 
   largest = try outlines.largest_of_narrow_bands(group)
   var candidates = candidates_behind(largest, group, found, wanted, max_true_ratio)
@@ -194,7 +134,7 @@ fn behind_strays(group: [Target], found: [Target], wanted: Wanted, max_ratio: F6
 // weights, which say nothing of how much the marks should enclose, or a berry and three of the
 // marks. So this looks both with them and without them.
 fn behind_failures(found: [Target], wanted: Wanted) -> Candidate? {
-  claim if result is some(candidate) { wanted.is_met(candidate, found) }
+  claim if result is some(candidate) { candidate.is_valid(wanted, found) }
 
   four = likeliest(found, wanted.printed)
     else return behind_strays(found, found, wanted, good_true_ratio)
@@ -210,7 +150,7 @@ fn behind_failures(found: [Target], wanted: Wanted) -> Candidate? {
 }
 
 fn best_four(found: [Target], wanted: Wanted) -> Candidate? {
-  claim if result is some(candidate) { wanted.is_met(candidate, found) }
+  claim if result is some(candidate) { candidate.is_valid(wanted, found) }
 
   if outermost(found, wanted) is some(candidate) { return candidate }
   if wanted.checks.marks.is_empty() { return behind_look_alikes(found, wanted) }
@@ -218,18 +158,18 @@ fn best_four(found: [Target], wanted: Wanted) -> Candidate? {
 }
 
 // Returns the fours that differ from this one in a single corner, wherever that spot is.
-fn Candidate.swaps(self, found: [Target], wanted: Wanted, min_area: F64) -> List<Candidate> {
-  claim if @outline.is_among(found) {
-    every candidate in result { wanted.is_met(candidate, found) }
+fn swaps(chosen: Candidate, found: [Target], wanted: Wanted, min_area: F64) -> List<Candidate> {
+  claim if chosen.outline.is_among(found) {
+    every candidate in result { candidate.is_valid(wanted, found) }
   }
 
   var candidates = List<Candidate>()
   for spot in found {
     for swapped in 0..4 {
-      corners = per_corner(i => if i == swapped { spot } else { @outline.corners[i] })
+      corners = per_corner(i => if i == swapped { spot } else { chosen.outline.corners[i] })
       outline = Outline { corners }
       if outline.enclosed_area() < min_area { continue }
-      if as_candidate(outline, wanted) is some(candidate) { candidates.push(candidate) }
+      if wanted.try_four(outline) is some(candidate) { candidates.push(candidate) }
     }
   }
 
@@ -237,16 +177,16 @@ fn Candidate.swaps(self, found: [Target], wanted: Wanted, min_area: F64) -> List
 }
 
 // Returns the best other four, if their sizes match well, or at least as well as this one's do.
-fn Candidate.rival(self, found: [Target], wanted: Wanted) -> Candidate? {
-  claim if @outline.is_among(found) and result is some(candidate) {
-    wanted.is_met(candidate, found)
+fn find_rival(chosen: Candidate, found: [Target], wanted: Wanted) -> Candidate? {
+  claim if chosen.outline.is_among(found) and result is some(candidate) {
+    candidate.is_valid(wanted, found)
   }
 
-  max_ratio = max(@true_ratio, good_true_ratio)
-  min_area = @outline.enclosed_area() * min_rival_share
-  var rivals = candidates_near(@outline, found, wanted, min_area, max_ratio)
-  rivals += @swaps(found, wanted, min_area)
-  rivals.retain(other => other.marks != @marks and other.true_ratio <= max_ratio)
+  max_ratio = max(chosen.true_ratio, good_true_ratio)
+  min_area = chosen.outline.enclosed_area() * min_rival_share
+  var rivals = candidates_near(chosen.outline, found, wanted, min_area, max_ratio)
+  rivals += swaps(chosen, found, wanted, min_area)
+  rivals.retain(other => other.marks != chosen.marks and other.true_ratio <= max_ratio)
   rivals.min_by(other => other.true_ratio)
 }
 
@@ -256,70 +196,6 @@ pub type Doubt = not_found | either(Quad, Quad) | which_way_up
 // four ways were tried, and the check marks passed in no other.
 pub data Choice { marks: Quad, turns: Turns = 0, is_only_way: Bool = false }
 
-// Whether the spot is the mark in that corner of the sheet, and has the area of a disc that's
-// within a tenth of this many millimetres across, once these marks have flattened it.
-spec fn is_mark_of_size(
-  spot: Target,
-  corner: Int,
-  marks: Quad,
-  turns: Turns,
-  printed: Quad,
-  size: Amount,
-) -> Bool {
-  scale = homographies.fit(printed, marks, turns).area_scale(printed.marks[corner].vector())
-  Point.near(spot.centre) == marks.marks[(corner + turns) % 4]
-    and 0.9 * F64(size) <= 2 * (spot.area / scale / pi).sqrt() <= 1.1 * F64(size)
-}
-
-spec fn are_of_size(
-  marks: Quad,
-  turns: Turns,
-  found: [Target],
-  printed: Quad,
-  size: Amount?,
-) -> Bool {
-  if size is some(given) {
-    every corner in 0..4 {
-      any spot in found { is_mark_of_size(spot, corner, marks, turns, printed, given) }
-    }
-  }
-}
-
-spec fn Wanted.allows(self, marks: Quad, turns: Turns, found: [Target]) -> Bool {
-  (turns == 0 or not (@upright or @checks.marks.is_empty()))
-    and are_of_size(marks, turns, found, @printed, @size)
-    and @checks.all_pass(marks, homographies.fit(@printed, marks, turns))
-}
-
-// The same, of the candidate's own four spots.
-spec fn Wanted.suits(self, candidate: Candidate) -> Bool {
-  Candidate { outline, marks, turns, .. } = candidate
-  (turns == 0 or not (@upright or @checks.marks.is_empty()))
-    and homographies.fit(@printed, marks, turns) returns _
-    and @checks.all_pass(marks, homographies.fit(@printed, marks, turns))
-    and if @size is some(given) {
-      every corner in 0..4 {
-        is_mark_of_size(
-          outline.corners[(corner + turns) % 4],
-          corner,
-          marks,
-          turns,
-          @printed,
-          given,
-        )
-      }
-    }
-}
-
-spec fn Wanted.is_met(self, candidate: Candidate, found: [Target]) -> Bool {
-  candidate.outline.is_among(found) and @suits(candidate)
-}
-
-proof fn met_is_allowed(wanted: Wanted, candidate: Candidate, found: [Target]) {
-  require wanted.is_met(candidate, found)
-  claim wanted.allows(candidate.marks, candidate.turns, found)
-}
-
 pub spec fn pass_no_other_way(checks: Checks, printed: Quad, marks: Quad, turns: Turns) -> Bool {
   every other in 0..4 {
     other == turns or not checks.all_pass(marks, homographies.fit(printed, marks, other))
@@ -327,13 +203,13 @@ pub spec fn pass_no_other_way(checks: Checks, printed: Quad, marks: Quad, turns:
 }
 
 // This measures every spot, so that no shortcut has a say in whether a sheet is turned.
-fn Candidate.is_only_way(self, wanted: Wanted) -> Bool {
-  claim result == pass_no_other_way(wanted.checks, wanted.printed, @marks, @turns)
+fn has_one_way_round(chosen: Candidate, wanted: Wanted) -> Bool {
+  claim result == pass_no_other_way(wanted.checks, wanted.printed, chosen.marks, chosen.turns)
 
   for other in 0..4 {
-    if other == @turns { continue }
-    homography = homographies.fit(wanted.printed, @marks, other)
-    _ = wanted.checks.verify_thoroughly(@marks, homography) catch _ { continue }
+    if other == chosen.turns { continue }
+    homography = homographies.fit(wanted.printed, chosen.marks, other)
+    _ = wanted.checks.verify_thoroughly(chosen.marks, homography) catch _ { continue }
     return false
   }
 
@@ -350,10 +226,10 @@ pub fn choose_marks(
 ) -> Choice {
   // Spots of another size, or that a check mark fails by, are never chosen, and are never a rival.
   spec asked = Wanted { printed, size, checks, upright }
-  claim if succeeds { asked.allows(result.marks, result.turns, found) }
+  claim if succeeds { asked.may_offer(result.marks, result.turns, found) }
   claim if fails Doubt.either(one, other) {
     every marks in [one, other] {
-      any turns in 0..4 { asked.allows(marks, turns, found) }
+      any turns in 0..4 { asked.may_offer(marks, turns, found) }
     }
   }
 
@@ -366,13 +242,13 @@ pub fn choose_marks(
 
   wanted = Wanted { printed, size, checks, upright }
   chosen = best_four(found, wanted) else fail Doubt.not_found
-  proof met_is_allowed(wanted, chosen, found)
-  if chosen.rival(found, wanted) is some(rival) {
-    proof met_is_allowed(wanted, rival, found)
+  proof valid_may_be_offered(chosen, wanted, found)
+  if find_rival(chosen, found, wanted) is some(rival) {
+    proof valid_may_be_offered(rival, wanted, found)
     fail Doubt.either(chosen.marks, rival.marks)
   }
 
-  is_only_way = not upright and chosen.is_only_way(wanted)
+  is_only_way = not upright and has_one_way_round(chosen, wanted)
   if chosen.turns != 0 and not is_only_way { fail Doubt.which_way_up }
   Choice { marks: chosen.marks, turns: chosen.turns, is_only_way }
 }

@@ -1,10 +1,11 @@
-import math { tau }
+import math { pi, tau }
 import random
 import vectors { Vec2, vec2 }
 import extra/space
 import ./cameras { Camera, sheet }
 import ./checks { Check }
 import ./outlines { diagonals }
+import ./quads { Point }
 import ./shots { Spot, View, between }
 
 const marks: List<(Vec2<F64>, F64)> = sheet.printed.marks.map(mark => (mark.vector(), 2.5))
