@@ -8,7 +8,7 @@ import ./sheets { Amount }
 import ./targets { Target, has_size }
 
 // With the tilt undone, marks differ only by blur and by rounding to pixels.
-pub const max_true_ratio = 1.5
+const max_true_ratio = 1.5
 
 // What's known of the marks, and whether the photo is said to be upright.
 pub data Wanted { printed: Quad, size: Amount?, checks: Checks, upright: Bool }

@@ -1,8 +1,7 @@
-// Chooses the corner marks from a photo's dark targets. They're the outermost four that are all the
-// same size on the sheet, unless another four could just as well be the marks. If the marks' size
-// is given, only four of that size count, and if there are check marks, only four that they pass
-// by.
-import ./candidates { Candidate, Wanted, max_true_ratio, valid_may_be_offered }
+// Chooses the corner marks from a photo's spots. They're the outermost four that are all the same
+// size on the sheet, unless another four could just as well be the marks. If the marks' size is
+// given, only four of that size count, and if there are check marks, only four that they pass by.
+import ./candidates { Candidate, Wanted, valid_may_be_offered }
 import ./checks { Checks, no_checks }
 import ./homographies
 import ./outlines { Outline }
@@ -17,178 +16,9 @@ const min_enclosed_share = 2.0 / 3
 // Sizes on the sheet that are within this ratio are a good match, and none is better than another.
 const good_true_ratio = 1.1
 
-// A rival has to enclose this share of what the outermost four do. Any smaller, and it's some
-// pattern on the sheet, such as a colour chart.
+// A rival has to enclose this share of what the chosen four do. Any smaller, and it's some pattern
+// on the sheet, such as a colour chart.
 const min_rival_share = 0.5
-
-fn outermost(found: [Target], wanted: Wanted) -> Candidate? {
-  claim if result is some(candidate) { candidate.is_valid(wanted, found) }
-
-  largest = try outlines.largest_of_narrow_bands(found)
-  for outline in outlines.of_all_bands(found) {
-    if outline.enclosed_area() < largest.enclosed_area() * min_enclosed_share { break }
-    if wanted.try_four(outline) is some(candidate) { return candidate }
-  }
-
-  none
-}
-
-// Tries every four of the targets nearest the corners. Returns those that enclose this much, and
-// whose sizes match to within this ratio.
-fn candidates_near(
-  given: Outline,
-  found: [Target],
-  wanted: Wanted,
-  min_area: F64,
-  max_ratio: F64,
-) -> List<Candidate> {
-  claim every candidate in result { candidate.is_valid(wanted, found) }
-
-  [top_left, top_right, bottom_right, bottom_left] =
-    per_corner(i => outlines.neighbours(given.corners[i], found))
-
-  var candidates = List<Candidate>()
-  for a in top_left {
-    for b in top_right {
-      for c in bottom_right {
-        for d in bottom_left {
-          outline = Outline { corners: [a, b, c, d] }
-          if outline.enclosed_area() < min_area { continue }
-          candidate = wanted.try_four(outline) else continue
-          if candidate.true_ratio <= max_ratio { candidates.push(candidate) }
-        }
-      }
-    }
-  }
-
-  candidates
-}
-
-// Looks for the marks behind this outline, which is the largest of the group's narrow bands. From
-// close by, the marks aren't in one, so it also looks behind the whole group's.
-fn candidates_behind(
-  given: Outline,
-  group: [Target],
-  found: [Target],
-  wanted: Wanted,
-  max_ratio: F64,
-) -> List<Candidate> {
-  require not group.is_empty()
-  claim every candidate in result { candidate.is_valid(wanted, found) }
-
-  min_area = given.enclosed_area() * min_enclosed_share
-  candidates = candidates_near(given, found, wanted, min_area, max_ratio)
-  whole = Outline.around(group)
-  if whole.enclosed_area() <= given.enclosed_area() { return candidates }
-  candidates + candidates_near(whole, found, wanted, min_area, max_ratio)
-}
-
-// The outermost four that would be chosen if nothing were known but where the marks are printed.
-fn likeliest(found: [Target], printed: Quad) -> Candidate? {
-  outermost(found, Wanted { printed, size: none, checks: no_checks, upright: true })
-}
-
-// Leaves out the outermost four if none of them has the marks' size. They're weights or the like,
-// which say nothing of how much the marks should enclose.
-fn without_weights(found: [Target], printed: Quad, size: Amount) -> List<Target> {
-  claim every target in result {
-    any spot in found { identical(spot, target) }
-  }
-
-  four = likeliest(found, printed) else return found
-  if four.true_areas.any(area => has_size(area, size)) { return found }
-  found.filter(target => not four.outline.corners.has(target))
-}
-
-// Spots of nearly the marks' size keep them out of every outline, if they lie further out. Only the
-// size can tell them apart, so this finds nothing without it.
-fn behind_look_alikes(found: [Target], wanted: Wanted) -> Candidate? {
-  claim if result is some(candidate) { candidate.is_valid(wanted, found) }
-
-  others = without_weights(found, wanted.printed, try wanted.size)
-  if outermost(others, wanted) is some(candidate) { return candidate }
-
-  // This tries so many fours that one could have the size by chance, so they have to match well.
-  largest = try outlines.largest_of_narrow_bands(others)
-  candidates = candidates_behind(largest, others, found, wanted, good_true_ratio)
-  candidates.max_by(candidate => candidate.outline.enclosed_area())
-}
-
-// Returns the outermost four that pass, of those near the corners of this group's outline.
-fn behind_strays(group: [Target], found: [Target], wanted: Wanted, max_ratio: F64) -> Candidate? {
-  claim if result is some(candidate) { candidate.is_valid(wanted, found) }
-
-  largest = try outlines.largest_of_narrow_bands(group)
-  var candidates = candidates_behind(largest, group, found, wanted, max_true_ratio)
-
-  // Of so many fours, one could pass by chance, so they have to match as a rival would. The few
-  // that only replace one of the outline's spots needn't.
-  candidates.retain(it => {
-    it.true_ratio <= max_ratio or it.outline.corners.count(spot => largest.corners.has(spot)) >= 3
-  })
-
-  candidates.max_by(candidate => candidate.outline.enclosed_area())
-}
-
-// Looks further in, when there are check marks and the outermost four won't do. Those may be
-// weights, which say nothing of how much the marks should enclose, or a berry and three of the
-// marks. So this looks both with them and without them.
-fn behind_failures(found: [Target], wanted: Wanted) -> Candidate? {
-  claim if result is some(candidate) { candidate.is_valid(wanted, found) }
-
-  four = likeliest(found, wanted.printed)
-    else return behind_strays(found, found, wanted, good_true_ratio)
-  others = found.filter(target => not four.outline.corners.has(target))
-  max_ratio = max(four.true_ratio, good_true_ratio)
-  tries = [
-    behind_strays(found, found, wanted, max_ratio),
-    behind_strays(others, found, wanted, max_ratio),
-    outermost(others, wanted),
-  ]
-
-  tries.filter_map(it => it).max_by(candidate => candidate.outline.enclosed_area())
-}
-
-fn best_four(found: [Target], wanted: Wanted) -> Candidate? {
-  claim if result is some(candidate) { candidate.is_valid(wanted, found) }
-
-  if outermost(found, wanted) is some(candidate) { return candidate }
-  if wanted.checks.marks.is_empty() { return behind_look_alikes(found, wanted) }
-  behind_failures(found, wanted)
-}
-
-// Returns the fours that differ from this one in a single corner, wherever that spot is.
-fn swaps(chosen: Candidate, found: [Target], wanted: Wanted, min_area: F64) -> List<Candidate> {
-  claim if chosen.outline.is_among(found) {
-    every candidate in result { candidate.is_valid(wanted, found) }
-  }
-
-  var candidates = List<Candidate>()
-  for spot in found {
-    for swapped in 0..4 {
-      corners = per_corner(i => if i == swapped { spot } else { chosen.outline.corners[i] })
-      outline = Outline { corners }
-      if outline.enclosed_area() < min_area { continue }
-      if wanted.try_four(outline) is some(candidate) { candidates.push(candidate) }
-    }
-  }
-
-  candidates
-}
-
-// Returns the best other four, if their sizes match well, or at least as well as this one's do.
-fn find_rival(chosen: Candidate, found: [Target], wanted: Wanted) -> Candidate? {
-  claim if chosen.outline.is_among(found) and result is some(candidate) {
-    candidate.is_valid(wanted, found)
-  }
-
-  max_ratio = max(chosen.true_ratio, good_true_ratio)
-  min_area = chosen.outline.enclosed_area() * min_rival_share
-  var rivals = candidates_near(chosen.outline, found, wanted, min_area, max_ratio)
-  rivals += swaps(chosen, found, wanted, min_area)
-  rivals.retain(other => other.marks != chosen.marks and other.true_ratio <= max_ratio)
-  rivals.min_by(other => other.true_ratio)
-}
 
 pub type Doubt = not_found | either(Quad, Quad) | which_way_up
 
@@ -202,23 +32,9 @@ pub spec fn pass_no_other_way(checks: Checks, printed: Quad, marks: Quad, turns:
   }
 }
 
-// This measures every spot, so that no shortcut has a say in whether a sheet is turned.
-fn has_one_way_round(chosen: Candidate, wanted: Wanted) -> Bool {
-  claim result == pass_no_other_way(wanted.checks, wanted.printed, chosen.marks, chosen.turns)
-
-  for other in 0..4 {
-    if other == chosen.turns { continue }
-    homography = homographies.fit(wanted.printed, chosen.marks, other)
-    _ = wanted.checks.verify_thoroughly(chosen.marks, homography) catch _ { continue }
-    return false
-  }
-
-  true
-}
-
 // `size` is the marks' diameter in millimetres, if it's known.
 pub fn choose_marks(
-  found: [Target],
+  spots: [Target],
   printed: Quad,
   size: Amount? = none,
   checks: Checks = no_checks,
@@ -226,10 +42,10 @@ pub fn choose_marks(
 ) -> Choice {
   // Spots of another size, or that a check mark fails by, are never chosen, and are never a rival.
   spec asked = Wanted { printed, size, checks, upright }
-  claim if succeeds { asked.may_offer(result.marks, result.turns, found) }
+  claim if succeeds { asked.may_offer(result.marks, result.turns, spots) }
   claim if fails Doubt.either(one, other) {
     every marks in [one, other] {
-      any turns in 0..4 { asked.may_offer(marks, turns, found) }
+      any turns in 0..4 { asked.may_offer(marks, turns, spots) }
     }
   }
 
@@ -241,14 +57,191 @@ pub fn choose_marks(
   }
 
   wanted = Wanted { printed, size, checks, upright }
-  chosen = best_four(found, wanted) else fail Doubt.not_found
-  proof valid_may_be_offered(chosen, wanted, found)
-  if find_rival(chosen, found, wanted) is some(rival) {
-    proof valid_may_be_offered(rival, wanted, found)
+  chosen = best_candidate(spots, wanted) else fail Doubt.not_found
+  proof valid_may_be_offered(chosen, wanted, spots)
+  if find_rival(chosen, spots, wanted) is some(rival) {
+    proof valid_may_be_offered(rival, wanted, spots)
     fail Doubt.either(chosen.marks, rival.marks)
   }
 
   is_only_way = not upright and has_one_way_round(chosen, wanted)
   if chosen.turns != 0 and not is_only_way { fail Doubt.which_way_up }
   Choice { marks: chosen.marks, turns: chosen.turns, is_only_way }
+}
+
+// This has all that's tried, in order.
+fn best_candidate(spots: [Target], wanted: Wanted) -> Candidate? {
+  claim if result is some(candidate) { candidate.is_valid(wanted, spots) }
+
+  if outermost(spots, wanted) is some(candidate) { return candidate }
+
+  // The marks may lie inside other spots, but only a size or check marks can tell them from those.
+  if wanted.size is none and not wanted.has_checks() { return none }
+
+  // Weights say nothing of how much the marks should enclose, so the search goes on without them.
+  weights = find_weights(spots, wanted)
+  unweighted = without(weights, spots)
+  if not wanted.has_checks() {
+    if outermost(unweighted, wanted) is some(candidate) { return candidate }
+    return near_corners_of(unweighted, spots, wanted, good_true_ratio)
+  }
+
+  // Four that a check mark fails by may also be a berry and three of the marks, so this looks both
+  // with them and without them.
+  failed = weights else return near_corners_of(spots, spots, wanted, good_true_ratio)
+  tries = [
+    near_corners_of(spots, spots, wanted, ratio_to_rival(failed)),
+    near_corners_of(unweighted, spots, wanted, ratio_to_rival(failed)),
+    outermost(unweighted, wanted),
+  ]
+
+  tries.filter_map(it => it).max_by(candidate => candidate.outline.enclosed_area())
+}
+
+// Tries the outline of each band, and returns the largest that will do.
+fn outermost(spots: [Target], wanted: Wanted) -> Candidate? {
+  claim if result is some(candidate) { candidate.is_valid(wanted, spots) }
+
+  largest = try outlines.largest_of_narrow_bands(spots)
+  for outline in outlines.of_all_bands(spots) {
+    if outline.enclosed_area() < largest.enclosed_area() * min_enclosed_share { break }
+    if wanted.try_four(outline) is some(candidate) { return candidate }
+  }
+
+  none
+}
+
+// Returns the four that would be chosen if nothing were known but where the marks are printed.
+// Without check marks, they're only taken for weights if none of them has the marks' size.
+fn find_weights(spots: [Target], wanted: Wanted) -> Candidate? {
+  any_four = Wanted { printed: wanted.printed, size: none, checks: no_checks, upright: true }
+  four = try outermost(spots, any_four)
+  if wanted.has_checks() { return four }
+  size = try wanted.size
+  if four.true_areas.any(area => has_size(area, size)) { none } else { four }
+}
+
+fn without(four: Candidate?, spots: [Target]) -> List<Target> {
+  claim every kept in result {
+    any spot in spots { identical(spot, kept) }
+  }
+
+  spots.filter(spot => not (four is some(left_out) and left_out.outline.corners.has(spot)))
+}
+
+// Outlines the `outlined` spots, and tries fours of all the `spots` that are near that outline's
+// corners. Returns the largest that will do.
+fn near_corners_of(
+  outlined: [Target],
+  spots: [Target],
+  wanted: Wanted,
+  max_ratio: F64,
+) -> Candidate? {
+  claim if result is some(candidate) { candidate.is_valid(wanted, spots) }
+
+  outline = try outlines.largest_of_narrow_bands(outlined)
+  min_area = outline.enclosed_area() * min_enclosed_share
+
+  // From close by, the marks aren't in one narrow band, so the outline of them all is tried too.
+  whole = Outline.around(outlined)
+  var starts: List<Outline> = [outline]
+  if whole.enclosed_area() > outline.enclosed_area() { starts.push(whole) }
+
+  // Of so many fours, one could pass by chance, so their sizes have to match to within `max_ratio`.
+  // With check marks, the few that replace only one of the outline's spots needn't.
+  var passed = List<Candidate>()
+  for start in starts {
+    passed += fours_of_neighbours(start, spots, wanted, min_area, four => {
+      four.true_ratio <= max_ratio
+        or (wanted.has_checks() and four.outline.corners.count(it => outline.corners.has(it)) >= 3)
+    })
+  }
+
+  passed.max_by(candidate => candidate.outline.enclosed_area())
+}
+
+// Tries every four that has a neighbour of each corner, and encloses this much.
+fn fours_of_neighbours(
+  outline: Outline,
+  spots: [Target],
+  wanted: Wanted,
+  min_area: F64,
+  is_kept: fn(Candidate) -> Bool,
+) -> List<Candidate> {
+  claim every candidate in result { candidate.is_valid(wanted, spots) }
+
+  [top_left, top_right, bottom_right, bottom_left] =
+    per_corner(i => outlines.neighbours(outline.corners[i], spots))
+
+  var kept = List<Candidate>()
+  for a in top_left {
+    for b in top_right {
+      for c in bottom_right {
+        for d in bottom_left {
+          four = Outline { corners: [a, b, c, d] }
+          if four.enclosed_area() < min_area { continue }
+          candidate = wanted.try_four(four) else continue
+          if is_kept(candidate) { kept.push(candidate) }
+        }
+      }
+    }
+  }
+
+  kept
+}
+
+// Tries every four that has any spot in place of one corner, and encloses this much.
+fn fours_with_one_swap(
+  outline: Outline,
+  spots: [Target],
+  wanted: Wanted,
+  min_area: F64,
+) -> List<Candidate> {
+  claim if outline.is_among(spots) {
+    every candidate in result { candidate.is_valid(wanted, spots) }
+  }
+
+  var kept = List<Candidate>()
+  for spot in spots {
+    for swapped in 0..4 {
+      corners = per_corner(i => if i == swapped { spot } else { outline.corners[i] })
+      four = Outline { corners }
+      if four.enclosed_area() < min_area { continue }
+      if wanted.try_four(four) is some(candidate) { kept.push(candidate) }
+    }
+  }
+
+  kept
+}
+
+// To rival this four, another's sizes have to match well, or at least as well as its own do.
+fn ratio_to_rival(four: Candidate) -> F64 { max(four.true_ratio, good_true_ratio) }
+
+// Returns the other four whose sizes match best, if they could just as well be the marks.
+fn find_rival(chosen: Candidate, spots: [Target], wanted: Wanted) -> Candidate? {
+  claim if chosen.outline.is_among(spots) and result is some(candidate) {
+    candidate.is_valid(wanted, spots)
+  }
+
+  max_ratio = ratio_to_rival(chosen)
+  min_area = chosen.outline.enclosed_area() * min_rival_share
+  var rivals =
+    fours_of_neighbours(chosen.outline, spots, wanted, min_area, it => it.true_ratio <= max_ratio)
+  rivals += fours_with_one_swap(chosen.outline, spots, wanted, min_area)
+  rivals.retain(other => other.marks != chosen.marks and other.true_ratio <= max_ratio)
+  rivals.min_by(other => other.true_ratio)
+}
+
+// This goes the thorough way, so that no shortcut has a say in whether a sheet is turned.
+fn has_one_way_round(chosen: Candidate, wanted: Wanted) -> Bool {
+  claim result == pass_no_other_way(wanted.checks, wanted.printed, chosen.marks, chosen.turns)
+
+  for other in 0..4 {
+    if other == chosen.turns { continue }
+    homography = homographies.fit(wanted.printed, chosen.marks, other)
+    _ = wanted.checks.verify_thoroughly(chosen.marks, homography) catch _ { continue }
+    return false
+  }
+
+  true
 }
