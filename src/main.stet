@@ -4,6 +4,7 @@ import file_details
 import io
 import system
 import ./checks { Check, Checks, Measurement }
+import ./failures
 import ./flattening { Margin, Plan, Refusal, Settings }
 import ./grids
 import ./homographies { Homography }
@@ -21,43 +22,25 @@ claim never uses files except [files.read, save, save_report]
 // Nothing but the picture, its report or the help goes to standard output.
 claim never uses Stdout except [save, save_report, cli.read, cli.report]
 
-table Cause   | exit_code: u8 {
-  refused     | 1
-  bad_input   | 2
-  not_written | 3
-}
-
-data Failure { cause: Cause, message: Text }
-
-fn validate_check_marks(options: Options, sheet: Sheet) {
+fn lay_out_sheet(options: Options) -> Sheet {
+  sheet = options.layout() catch e { fail failures.bad_input(e.message()) }
   checks.validate_layout(options.check, options.allowed_miss(), sheet) catch e {
-    message = match e {
-      :off_sheet(mark) => "--check {mark} is off the sheet"
-      :too_near(mark, other) => {
-        "--check {mark} has to be over twice the --tolerance from the mark at {other}"
-      }
-    }
-
-    fail Failure { cause: :bad_input, message }
+    fail failures.misplaced_check_mark(e)
   }
+
+  sheet
 }
 
 fn read_photo(path: Path) -> Photo {
-  file = io.read(path) catch e { fail Failure { cause: :bad_input, message: "{e}" } }
-  image = ppm.read(file) catch e {
-    fail Failure { cause: :bad_input, message: "the photo can't be read: {e.message}" }
-  }
-
-  Photo.new(image)
+  file = io.read(path) catch e { fail failures.bad_input("{e}") }
+  Photo.new(ppm.read(file) catch e { fail failures.bad_photo(e) })
 }
 
 fn given_corners(points: FourPoints) -> Quad {
-  Quad.new(as_array(points)) catch problem {
-    fail Failure { cause: :refused, message: "the marks are refused: {problem.message}" }
-  }
+  Quad.new(as_array(points)) catch problem { fail failures.bad_corners(problem) }
 }
 
-fn find_marks(options: Options, spots: [Target], sheet: Sheet, check_marks: Checks) -> Choice {
+fn find_corners(options: Options, spots: [Target], sheet: Sheet, check_marks: Checks) -> Choice {
   claim if succeeds and (result.turns != 0 or result.is_only_way) {
     not options.upright
       and search.pass_no_other_way(check_marks, sheet.printed, result.marks, result.turns)
@@ -65,30 +48,9 @@ fn find_marks(options: Options, spots: [Target], sheet: Sheet, check_marks: Chec
 
   size = options.mark_size
   search.choose_marks(spots, sheet.printed, size, check_marks, options.upright) catch doubt {
-    message = match doubt {
-      :not_found if not check_marks.marks.is_empty() => {
-        suspects = if size is none { "--check" } else { "--mark-size, --check" }
-        "no four corner marks were found that every check mark passes by, "
-          + "so look at {suspects} and --tolerance, or give their positions with --marks"
-      }
-      :not_found if size is not none => {
-        "four corner marks weren't found, so check --mark-size, "
-          + "or give their positions with --marks"
-      }
-      :not_found => "four matching corner marks weren't found, so give their positions with --marks"
-      :either(one, other) => {
-        "the marks could be at {listed(one)} or at {listed(other)}, so give them with --marks"
-          + if size is none { "" } else { " (both sets fit --mark-size)" }
-      }
-      :which_way_up =>
-        "the check marks can't tell which way up the sheet is, so turn the photo upright"
-    }
-
-    fail Failure { cause: :refused, message }
+    fail failures.corners_in_doubt(doubt, options)
   }
 }
-
-fn listed(quad: Quad) -> Text { quad.marks.map(mark => mark.text()).join(" ") }
 
 fn make_plan(options: Options, photo: Photo, homography: Homography) -> Plan {
   settings = Settings {
@@ -100,19 +62,8 @@ fn make_plan(options: Options, photo: Photo, homography: Homography) -> Plan {
 
   Plan.new(photo, options.sheet, homography, settings) catch e {
     fail match e {
-      sheets.SizeError(size) => Failure { cause: :bad_input, message: size.message }
-      Refusal(refusal) => Failure { cause: :refused, message: explain(refusal) }
-    }
-  }
-}
-
-fn explain(refusal: Refusal) -> Text {
-  match refusal {
-    :at_infinity => "the marks would send part of the sheet to infinity"
-    :outside_photo(distance) => {
-      // A huge distance has no hundredths, and can round down on the way.
-      enough = max(((distance * 100).floor() + 1) / 100, distance)
-      "the sheet reaches too far outside the photo (--margin {enough.to_fixed(2)} would allow it)"
+      sheets.SizeError(size) => failures.bad_input(size.message)
+      Refusal(refusal) => failures.out_of_reach(refusal)
     }
   }
 }
@@ -121,7 +72,7 @@ const standard_output: Path = "/dev/stdout"
 
 fn guard_picture(photo: Path, out: Path?) {
   if io.is_same_file(photo, out else standard_output) {
-    fail Failure { cause: :bad_input, message: "--out is the photo itself" }
+    fail failures.bad_input("--out is the photo itself")
   }
 }
 
@@ -147,35 +98,11 @@ fn find_clash(options: Options, report: Path) -> Str? {
 // the picture. `save_report` looks again.
 fn guard_report(options: Options, report: Path) {
   if (find_clash(options, report) catch _ { none }) is some(message) {
-    fail Failure { cause: :bad_input, message }
+    fail failures.bad_input(message)
   }
 
   if (is_same_name(options.out.path() else standard_output, report) catch _ { false }) {
-    fail Failure { cause: :bad_input, message: report_on_picture }
-  }
-}
-
-fn verify_check_marks(
-  check_marks: Checks,
-  marks: Quad,
-  homography: Homography,
-) -> List<Measurement> {
-  check_marks.verify_thoroughly(marks, homography) catch failed {
-    reason = match failed.fault {
-      :off_by(miss) => "is off by {miss.to_fixed(3)} mm, which is more than --tolerance allows"
-      :on_horizon => "can't be measured, since its place in the photo is on or beyond the horizon"
-      :no_spot if check_marks.size is none => "can't be measured, since no spot was found for it"
-      :no_spot => "can't be measured, since no spot of --mark-size was found for it"
-    }
-
-    fail Failure { cause: :refused, message: "check mark {failed.printed} {reason}" }
-  }
-}
-
-fn refuse_sideways(marks: Quad, printed: Quad) {
-  if marks.looks_sideways(printed) {
-    advice = "turn the photo upright, or give --upright if it's only steeply tilted"
-    fail Failure { cause: :refused, message: "the sheet seems to lie on its side, so {advice}" }
+    fail failures.bad_input(report_on_picture)
   }
 }
 
@@ -222,10 +149,6 @@ fn full_report(size: Dimensions, resolution: Resolution, summary: Str) -> Text {
   "sheet {width} x {height} mm\nscale {pixels} {unit}\n{summary}\n"
 }
 
-fn report_not_written(reason: Str) -> Failure {
-  Failure { cause: :not_written, message: "the report wasn't written: {reason}" }
-}
-
 spec fn spares_photo_and_picture(options: Options, report: Path) -> Bool {
   io.is_same_file(options.photo.path(), report) returned false
     and io.is_same_file(options.out.path() else standard_output, report) returned false
@@ -248,13 +171,13 @@ fn save_report(options: Options, to: Path?, text: Str) {
   {
     // On a disk that ignores case, two names may only show as one file once the picture is there.
     if find_clash(options, to else standard_output) is some(clash) {
-      fail report_not_written(clash)
+      fail failures.report_not_written(clash)
     }
 
     // `save_or_print` would exit with 141 if a pipe's reader had gone.
     if to is none { io.write_stdout(text) } else { io.save_or_print(to, add => add(text)) }
   } catch io.Error(e) {
-    fail report_not_written("{e}")
+    fail failures.report_not_written("{e}")
   }
 }
 
@@ -370,8 +293,7 @@ fn run(options: Options) {
   claim if succeeds { io.save_or_print(options.out.path()) returned _ }
   claim if succeeds and options.report is not none { save_report returned _ }
 
-  sheet = options.layout() catch e { fail Failure { cause: :bad_input, message: e.message() } }
-  validate_check_marks(options, sheet)
+  sheet = lay_out_sheet(options)
   if options.report is some(file) { guard_report(options, file.path() else standard_output) }
   photo = read_photo(options.photo.path())
   spots = if options.needs_spots() { targets.find(photo) } else { [] }
@@ -379,7 +301,7 @@ fn run(options: Options) {
   choice = if options.marks is some(given) {
     Choice { marks: given_corners(given) }
   } else {
-    find_marks(options, spots, sheet, check_marks)
+    find_corners(options, spots, sheet, check_marks)
   }
 
   Choice { marks, turns, is_only_way } = choice
@@ -391,14 +313,19 @@ fn run(options: Options) {
   plan = make_plan(options, photo, homography)
   measurements = {
     guard_picture(options.photo.path(), options.out.path())
-    passed = verify_check_marks(check_marks, marks, homography)
+    passed = check_marks.verify_thoroughly(marks, homography) catch failed {
+      fail failures.failed_check_mark(failed, options)
+    }
 
     // This comes last, so that --upright is only suggested when nothing else is wrong.
-    if not (options.upright or is_only_way) { refuse_sideways(marks, sheet.printed) }
+    if not (options.upright or is_only_way) and marks.looks_sideways(sheet.printed) {
+      fail failures.on_its_side()
+    }
+
     save(plan, options.out.path())
     passed
   } catch io.Error(e) {
-    fail Failure { cause: :not_written, message: "the picture wasn't written: {e}" }
+    fail failures.picture_not_written(e)
   }
 
   errors = homography.reprojection_errors(sheet.printed, marks, turns)

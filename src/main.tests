@@ -6,6 +6,7 @@ import server/scenarios {
 }
 import vectors { vec2 }
 import ./cameras
+import ./quads { Point }
 import ./scenes { Scene }
 import ./shots { Shade, Shot, Spot, View, disc }
 
@@ -788,16 +789,6 @@ test "a source that's two millionths of a pixel past the margin is refused" with
     message = "the sheet reaches too far outside the photo (--margin 0.01 would allow it)"
     expect_failure(cropped_scan("-0.500002"), 1, message)
   })
-}
-
-test "the margin that's suggested is enough, however far outside a source is" (seed: u32) {
-  var rng = random.new(seed)
-  for digits in -5..=25 {
-    distance = rng.float() * F64(10).powi(digits)
-    (_, some(advice)) =
-      explain(:outside_photo(distance)).cut_text("--margin ") else panic("it suggests one")
-    expect advice.cut(' ').0.to_float() is some(margin) and margin >= distance
-  }
 }
 
 test "refuses a photo that it can't read" with scenarios {
