@@ -12,6 +12,7 @@ import ./options { FourPoints, Options, as_array }
 import ./photos { Photo }
 import ./ppm
 import ./quads { Coordinate, Point, Quad }
+import ./reports
 import ./search { Choice }
 import ./sheets { Amount, Dimensions, Resolution, Sheet }
 import ./targets { Target }
@@ -88,20 +89,23 @@ const report_on_photo = "--report is the photo itself"
 const report_on_picture = "--report and --out are the same place"
 
 // Returns what the report would spoil, among the files and streams that are there already.
-fn find_clash(options: Options, report: Path) -> Str? {
-  if io.is_same_file(options.photo.path(), report) { return report_on_photo }
-  if io.is_same_file(options.out.path() else standard_output, report) { return report_on_picture }
+fn find_clash(options: Options, report_path: Path) -> Str? {
+  if io.is_same_file(options.photo.path(), report_path) { return report_on_photo }
+  if io.is_same_file(options.out.path() else standard_output, report_path) {
+    return report_on_picture
+  }
+
   none
 }
 
 // A place that can't be looked at is let through, since a report that can't be written mustn't cost
 // the picture. `save_report` looks again.
-fn guard_report(options: Options, report: Path) {
-  if (find_clash(options, report) catch _ { none }) is some(message) {
+fn guard_report(options: Options, report_path: Path) {
+  if (find_clash(options, report_path) catch _ { none }) is some(message) {
     fail failures.bad_input(message)
   }
 
-  if (is_same_name(options.out.path() else standard_output, report) catch _ { false }) {
+  if (is_same_name(options.out.path() else standard_output, report_path) catch _ { false }) {
     fail failures.bad_input(report_on_picture)
   }
 }
@@ -112,46 +116,9 @@ fn save(plan: Plan, out: Path?) {
   io.save_or_print(out, add => plan.write(add))
 }
 
-const corner_names: [Str; 4] = ["top left", "top right", "bottom right", "bottom left"]
-
-fn report(
-  header: ppm.Header,
-  choice: Choice,
-  errors: [F64; 4],
-  measurements: [Measurement],
-) -> Text {
-  var lines: List<Text> = ["wrote {header.width} x {header.height} pixels"]
-  for i, mark in choice.marks.turned(choice.turns) {
-    lines.push("{corner_names[i]} mark at {mark}: reprojection error {errors[i].to_fixed(6)} px")
-  }
-
-  for measurement in measurements {
-    Measurement { printed, seen, miss } = measurement
-    lines.push("check mark {printed} at {seen}: off by {miss.to_fixed(3)} mm")
-  }
-
-  if choice.turns != 0 {
-    lines.push("sheet turned {choice.turns * 90} degrees clockwise in the photo")
-  }
-
-  lines.join("\n")
-}
-
-fn full_report(size: Dimensions, resolution: Resolution, summary: Str) -> Text {
-  width = size.width.text().without_trailing_zeros()
-  height = size.height.text().without_trailing_zeros()
-  pixels = resolution.pixels.text().without_trailing_zeros()
-  unit = match resolution.per {
-    :inch => "dpi"
-    :millimetre => "px per mm"
-  }
-
-  "sheet {width} x {height} mm\nscale {pixels} {unit}\n{summary}\n"
-}
-
-spec fn spares_photo_and_picture(options: Options, report: Path) -> Bool {
-  io.is_same_file(options.photo.path(), report) returned false
-    and io.is_same_file(options.out.path() else standard_output, report) returned false
+spec fn spares_photo_and_picture(options: Options, report_path: Path) -> Bool {
+  io.is_same_file(options.photo.path(), report_path) returned false
+    and io.is_same_file(options.out.path() else standard_output, report_path) returned false
 }
 
 fn save_report(options: Options, to: Path?, text: Str) {
@@ -275,13 +242,13 @@ fn run(options: Options) {
       and last save(plan, _) returned _
       and last Plan.new(_, size, _, settings) returned planned
       and identical(planned, plan)
-      and last report(plan.header, _, _, _) returned summary
-      and last full_report(size, settings.resolution, summary) returned text
+      and last reports.summary(plan.header, _, _, _) returned summary
+      and last reports.report(size, settings.resolution, summary) returned text
   }
 
   // It goes where it was asked for, and nowhere if it wasn't.
   claim before save_report(given, to, _) {
-    identical(given, options) and options.report is some(file) and identical(to, file.path())
+    identical(given, options) and options.report_file is some(file) and identical(to, file.path())
   }
 
   // A run that's refused writes nothing, and one that succeeds has written the picture, and any
@@ -291,10 +258,10 @@ fn run(options: Options) {
   }
 
   claim if succeeds { io.save_or_print(options.out.path()) returned _ }
-  claim if succeeds and options.report is not none { save_report returned _ }
+  claim if succeeds and options.report_file is not none { save_report returned _ }
 
   sheet = lay_out_sheet(options)
-  if options.report is some(file) { guard_report(options, file.path() else standard_output) }
+  if options.report_file is some(file) { guard_report(options, file.path() else standard_output) }
   photo = read_photo(options.photo.path())
   spots = if options.needs_spots() { targets.find(photo) } else { [] }
   check_marks = Checks.new(options.check, options.allowed_miss(), options.mark_size, spots)
@@ -329,11 +296,11 @@ fn run(options: Options) {
   }
 
   errors = homography.reprojection_errors(sheet.printed, marks, turns)
-  summary = report(plan.header, choice, errors, measurements)
+  summary = reports.summary(plan.header, choice, errors, measurements)
   io.print_error(summary)
-  if options.report is some(file) {
-    text = full_report(options.sheet, options.resolution(), summary)
-    save_report(options, file.path(), text)
+  if options.report_file is some(file) {
+    report = reports.report(options.sheet, options.resolution(), summary)
+    save_report(options, file.path(), report)
   }
 }
 

@@ -6,6 +6,7 @@ import server/scenarios {
 }
 import vectors { vec2 }
 import ./cameras
+import ./ppm
 import ./quads { Point }
 import ./scenes { Scene }
 import ./shots { Shade, Shot, Spot, View, disc }
@@ -17,7 +18,7 @@ const photo = "P6\n3 2\n255\nabcdefghijklmnopqr"
 const marks = "--marks -0.5,-0.5 2.5,-0.5 2.5,1.5 -0.5,1.5"
 const flat = "in --sheet 3x2 --inset 0 --px-per-mm 1 {marks}"
 
-const flat_report = """
+const flat_summary = """
   wrote 3 x 2 pixels
   top left mark at -0.5,-0.5: reprojection error 0.000000 px
   top right mark at 2.5,-0.5: reprojection error 0.000000 px
@@ -43,21 +44,10 @@ fn expect_failure(arguments: Str, exit_code: Int, message: Str) {
 
 test "saves or prints the picture, and reports on each mark" with scenarios {
   with_tool(() => {
-    expect run_command("{flat} -o out") == CommandResult { stderr: flat_report }
+    expect run_command("{flat} -o out") == CommandResult { stderr: flat_summary }
     expect read_file("out") == photo
-    expect run_command("{flat} -o -") == CommandResult { stdout: photo, stderr: flat_report }
+    expect run_command("{flat} -o -") == CommandResult { stdout: photo, stderr: flat_summary }
   })
-}
-
-test "each mark is reported with its own error" {
-  header = ppm.Header { width: 3, height: 2, maxval: 255 }
-  choice = Choice { marks: cameras.sheet.printed }
-  expect report(header, choice, [0.1, 0.02, 3, 0.000004], []).lines()[1..] == [
-    "top left mark at 6,6: reprojection error 0.100000 px",
-    "top right mark at 54,6: reprojection error 0.020000 px",
-    "bottom right mark at 54,74: reprojection error 3.000000 px",
-    "bottom left mark at 6,74: reprojection error 0.000004 px",
-  ]
 }
 
 test "takes a resolution in dpi, marks printed anywhere, and another maxval" with scenarios {
@@ -105,7 +95,7 @@ test "a flat photo with two bytes to a sample comes out unchanged, or with one" 
   with_tool(() => {
     deep = ppm_file(3, 2, 65535, List.filled_by(18, i => ('a' + i) * 257 + 100))
     write_file("in", deep)
-    expect run_command("{flat} -o out") == CommandResult { stderr: flat_report }
+    expect run_command("{flat} -o out") == CommandResult { stderr: flat_summary }
     expect read_file_bytes("out") == deep
     expect run_command("{flat} --maxval 255 -o -").stdout == photo
   })
@@ -426,7 +416,7 @@ test "a berry in a bunch isn't taken for the nearest mark" with scenarios {
 test "the marks' size has no effect on marks that are given" with scenarios {
   with_tool(() => {
     expect run_command("{flat} --mark-size 6 -o -")
-      == CommandResult { stdout: photo, stderr: flat_report }
+      == CommandResult { stdout: photo, stderr: flat_summary }
   })
 }
 
@@ -455,7 +445,7 @@ test "a sheet that seems to lie on its side is written if it's said to be uprigh
     )
     write_file("in", photo)
     expect run_command("{flat} --mark-size 6 --upright -o -")
-      == CommandResult { stdout: photo, stderr: flat_report }
+      == CommandResult { stdout: photo, stderr: flat_summary }
   })
 }
 
@@ -505,7 +495,7 @@ test "reports each check mark after the corners, and makes the same picture" wit
     lines = "check mark 10,10 at 0.53,0.54: off by 0.500 mm\n"
       + "check mark 5,2.5 at 0,-0.25: off by 0.000 mm\n"
     expect run_command("{large} --check 10,10@0.53,0.54 --check 5,2.5@0,-0.25 -o -")
-      == CommandResult { stdout: photo, stderr: flat_report + lines }
+      == CommandResult { stdout: photo, stderr: flat_summary + lines }
   })
 }
 
@@ -865,13 +855,13 @@ const flat_scale = "sheet 3 x 2 mm\nscale 1 px per mm\n"
 
 test "saves the report over any older file, or prints it" with scenarios {
   with_tool(() => {
-    expect run_command("{flat} -o out --report old") == CommandResult { stderr: flat_report }
-    expect read_file("out") == photo and read_file("old") == flat_scale + flat_report
+    expect run_command("{flat} -o out --report old") == CommandResult { stderr: flat_summary }
+    expect read_file("out") == photo and read_file("old") == flat_scale + flat_summary
     expect run_command("{flat} -o - --report new")
-      == CommandResult { stdout: photo, stderr: flat_report }
-    expect read_file("new") == flat_scale + flat_report
+      == CommandResult { stdout: photo, stderr: flat_summary }
+    expect read_file("new") == flat_scale + flat_summary
     expect run_command("{flat} -o out --report -")
-      == CommandResult { stdout: flat_scale + flat_report, stderr: flat_report }
+      == CommandResult { stdout: flat_scale + flat_summary, stderr: flat_summary }
   })
 }
 
@@ -888,7 +878,7 @@ test "the report has the numbers that were given, without trailing zeros" (given
   with_tool(() => {
     lines = "sheet {given.sheet} mm\nscale {given.scale}\n"
     expect run_command("in {given.arguments} --inset 0 {marks} -o out --report -")
-      == CommandResult { stdout: lines + flat_report, stderr: flat_report }
+      == CommandResult { stdout: lines + flat_summary, stderr: flat_summary }
   })
 }
 
@@ -896,7 +886,7 @@ test "the report has the check marks" with scenarios {
   with_tool(() => {
     command = "in --sheet 30x20 --inset 0 --dpi 10.0 {marks} --check 10,10@0.53,0.54"
     summary =
-      flat_report.replace("3 x 2", "11 x 7") + "check mark 10,10 at 0.53,0.54: off by 0.500 mm\n"
+      flat_summary.replace("3 x 2", "11 x 7") + "check mark 10,10 at 0.53,0.54: off by 0.500 mm\n"
     expect run_command("{command} -o out --report -")
       == CommandResult { stdout: "sheet 30 x 20 mm\nscale 10 dpi\n{summary}", stderr: summary }
   })
@@ -963,11 +953,12 @@ test "the picture stays if the report can't be saved" with scenarios {
   with_tool(() => {
     write_file("locked/report", "an older report")
     main_host().edit_disk(disk => disk.denied.push("locked/report"))
-    report = each("nowhere/report", "nowhere/../report", "old/report", "locked", "locked/report")
+    report_file =
+      each("nowhere/report", "nowhere/../report", "old/report", "locked", "locked/report")
     for out in ["out", "-"] {
-      outcome = run_command("{flat} -o {out} --report {report}")
+      outcome = run_command("{flat} -o {out} --report {report_file}")
       expect outcome.exit_code == 3
-      expect outcome.stderr.starts_with("{flat_report}rectify: the report wasn't written: ")
+      expect outcome.stderr.starts_with("{flat_summary}rectify: the report wasn't written: ")
       expect (if out == "-" { outcome.stdout } else { read_file(out) else "" }) == photo
     }
   })
@@ -1001,7 +992,7 @@ test "the same name in another folder is another place" with scenarios {
   with_tool(() => {
     write_file("folder/file", "")
     expect run_command("{flat} -o new --report folder/new").exit_code == 0
-    expect read_file("new") == photo and read_file("folder/new") == flat_scale + flat_report
+    expect read_file("new") == photo and read_file("folder/new") == flat_scale + flat_summary
   })
 }
 
@@ -1010,7 +1001,7 @@ test "the report never replaces the picture on a disk that ignores case" with sc
     main_host().edit_disk(disk => { disk.ignores_case = true })
     message = "rectify: the report wasn't written: {same_place}\n"
     expect run_command("{flat} -o new --report NEW")
-      == CommandResult { exit_code: 3, stderr: flat_report + message }
+      == CommandResult { exit_code: 3, stderr: flat_summary + message }
     expect read_file("new") == photo
     expect run_command("{flat} -o new --report NEW")
       == CommandResult { exit_code: 2, stderr: "rectify: {same_place}\n" }
@@ -1027,7 +1018,7 @@ test "whatever fails, a report is whole, and is never there without its picture"
 
     main_host().power_loss()
     if exit_code == 0 or read_file("report") != "an older report" {
-      expect read_file("report") == flat_scale + flat_report and read_file("old") == photo
+      expect read_file("report") == flat_scale + flat_summary and read_file("old") == photo
     }
   })
 }

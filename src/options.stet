@@ -13,7 +13,7 @@ pub type FourPoints = (Point, Point, Point, Point)
 pub data Options {
   photo: cli.File,  // a binary PPM
   out: cli.FileOrDash,  // where to save the picture
-  report: cli.FileOrDash?,  // where to save the report, with the picture's scale
+  report_file: cli.FileOrDash?,  // where to save the report, with the picture's scale
   sheet: Dimensions,  // the sheet's size in millimetres
   inset: Coordinate?,  // how far each printed mark is from the sheet's edges
   printed: FourPoints?,  // or else where the marks are printed, in millimetres
@@ -36,7 +36,7 @@ pub data Options {
 pub Options is cli.Cli {
   photo as "PHOTO",
   out as "-o --out FILE",
-  report as "--report FILE",
+  report_file as "--report FILE",
   sheet as "--sheet WIDTHxHEIGHT",
   inset as "--inset MM",
   printed as "--printed X,Y X,Y X,Y X,Y",
