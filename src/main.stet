@@ -1,4 +1,6 @@
 // The command: it reads the options and the photo, saves the picture, and reports on the marks.
+part outputs
+
 import cli
 import file_details
 import io
@@ -18,10 +20,10 @@ import ./sheets { Amount, Dimensions, Resolution, Sheet }
 import ./targets { Target }
 
 // The one way in which the program changes a file is by saving the picture or its report.
-claim never uses files except [files.read, save, save_report]
+claim never uses files except [files.read, save_picture, save_report]
 
 // Nothing but the picture, its report or the help goes to standard output.
-claim never uses Stdout except [save, save_report, cli.read, cli.report]
+claim never uses Stdout except [save_picture, save_report, cli.read, cli.report]
 
 fn lay_out_sheet(options: Options) -> Sheet {
   sheet = options.layout() catch e { fail failures.bad_input(e.message()) }
@@ -66,85 +68,6 @@ fn make_plan(options: Options, photo: Photo, homography: Homography) -> Plan {
       sheets.SizeError(size) => failures.bad_input(size.message)
       Refusal(refusal) => failures.out_of_reach(refusal)
     }
-  }
-}
-
-const standard_output: Path = "/dev/stdout"
-
-fn guard_picture(photo: Path, out: Path?) {
-  if io.is_same_file(photo, out else standard_output) {
-    fail failures.bad_input("--out is the photo itself")
-  }
-}
-
-// Whether saving to these would make one new file. `is_within` compares paths that needn't exist,
-// but doesn't follow a link to a missing file, as a save does.
-fn is_same_name(first: Path, second: Path) -> Bool {
-  one = file_details.resolve_link(first)
-  other = file_details.resolve_link(second)
-  io.is_within(one, other) and io.is_within(other, one)
-}
-
-const report_on_photo = "--report is the photo itself"
-const report_on_picture = "--report and --out are the same place"
-
-// Returns what the report would spoil, among the files and streams that are there already.
-fn find_clash(options: Options, report_path: Path) -> Str? {
-  if io.is_same_file(options.photo.path(), report_path) { return report_on_photo }
-  if io.is_same_file(options.out.path() else standard_output, report_path) {
-    return report_on_picture
-  }
-
-  none
-}
-
-// A place that can't be looked at is let through, since a report that can't be written mustn't cost
-// the picture. `save_report` looks again.
-fn guard_report(options: Options, report_path: Path) {
-  if (find_clash(options, report_path) catch _ { none }) is some(message) {
-    fail failures.bad_input(message)
-  }
-
-  if (is_same_name(options.out.path() else standard_output, report_path) catch _ { false }) {
-    fail failures.bad_input(report_on_picture)
-  }
-}
-
-fn save(plan: Plan, out: Path?) {
-  claim never uses files except [files.read, io.save_or_print]
-
-  io.save_or_print(out, add => plan.write(add))
-}
-
-spec fn spares_photo_and_picture(options: Options, report_path: Path) -> Bool {
-  io.is_same_file(options.photo.path(), report_path) returned false
-    and io.is_same_file(options.out.path() else standard_output, report_path) returned false
-}
-
-fn save_report(options: Options, to: Path?, text: Str) {
-  claim never uses files except [files.read, io.save_or_print]
-  claim never uses Stdout except [io.save_or_print, io.write_stdout]
-
-  // It looks for itself, so this covers the picture that has just been saved.
-  claim before io.write_stdout(_) { spares_photo_and_picture(options, standard_output) }
-  claim before io.save_or_print(target, _) {
-    spares_photo_and_picture(options, target else standard_output)
-  }
-
-  claim if succeeds {
-    io.save_or_print(to) returned _ or io.write_stdout(text) returned _
-  }
-
-  {
-    // On a disk that ignores case, two names may only show as one file once the picture is there.
-    if find_clash(options, to else standard_output) is some(clash) {
-      fail failures.report_not_written(clash)
-    }
-
-    // `save_or_print` would exit with 141 if a pipe's reader had gone.
-    if to is none { io.write_stdout(text) } else { io.save_or_print(to, add => add(text)) }
-  } catch io.Error(e) {
-    fail failures.report_not_written("{e}")
   }
 }
 
@@ -198,18 +121,18 @@ fn run(options: Options) {
       and identical(fitted, homography)
   }
 
-  claim before save(plan, _) { options.is_size(plan.header) }
-  claim before save(plan, _) {
+  claim before save_picture(plan, _) { options.is_size(plan.header) }
+  claim before save_picture(plan, _) {
     if options.maxval is some(maxval) { plan.header.maxval == maxval }
   }
 
-  claim before save(_, _) {
+  claim before save_picture(_, _) {
     last Options.layout returned sheet
       and checks.is_well_laid_out(options.check, options.tolerance else 0.5, sheet)
   }
 
   // There's no picture unless every check mark that was given passes, by the fit that makes it.
-  claim before save(plan, _) {
+  claim before save_picture(plan, _) {
     last Plan.new(_, _, homography, _) returned planned
       and identical(planned, plan)
       and last Checks.verify_thoroughly(measured, corners, _) returned _
@@ -219,7 +142,7 @@ fn run(options: Options) {
 
   // A sheet is turned only if it was searched for, and its check marks pass no other way. Nor is
   // there otherwise a picture of one that seems to lie on its side, unless it's said to be upright.
-  claim before save(_, _) {
+  claim before save_picture(_, _) {
     last homographies.fit(printed, seen, turns) returned _
       and last Checks.verify_thoroughly(measured, seen, _) returned _
       and if turns != 0 or (seen.looks_sideways(printed) and not options.upright) {
@@ -239,7 +162,7 @@ fn run(options: Options) {
   // sheet's size and the resolution that the picture was planned with.
   claim before save_report(_, _, text) {
     io.save_or_print(options.out.path()) returned _
-      and last save(plan, _) returned _
+      and last save_picture(plan, _) returned _
       and last Plan.new(_, size, _, settings) returned planned
       and identical(planned, plan)
       and last reports.summary(plan.header, _, _, _) returned summary
@@ -261,7 +184,7 @@ fn run(options: Options) {
   claim if succeeds and options.report_file is not none { save_report returned _ }
 
   sheet = lay_out_sheet(options)
-  if options.report_file is some(file) { guard_report(options, file.path() else standard_output) }
+  refuse_any(foresee_clash(options))
   photo = read_photo(options.photo.path())
   spots = if options.needs_spots() { targets.find(photo) } else { [] }
   check_marks = Checks.new(options.check, options.allowed_miss(), options.mark_size, spots)
@@ -278,23 +201,17 @@ fn run(options: Options) {
 
   homography = homographies.fit(sheet.printed, marks, turns)
   plan = make_plan(options, photo, homography)
-  measurements = {
-    guard_picture(options.photo.path(), options.out.path())
-    passed = check_marks.verify_thoroughly(marks, homography) catch failed {
-      fail failures.failed_check_mark(failed, options)
-    }
-
-    // This comes last, so that --upright is only suggested when nothing else is wrong.
-    if not (options.upright or is_only_way) and marks.looks_sideways(sheet.printed) {
-      fail failures.on_its_side()
-    }
-
-    save(plan, options.out.path())
-    passed
-  } catch io.Error(e) {
-    fail failures.picture_not_written(e)
+  refuse_any(find_clash(options, :picture) catch e { fail failures.picture_not_written(e) })
+  measurements = check_marks.verify_thoroughly(marks, homography) catch failed {
+    fail failures.failed_check_mark(failed, options)
   }
 
+  // This comes last, so that --upright is only suggested when nothing else is wrong.
+  if not (options.upright or is_only_way) and marks.looks_sideways(sheet.printed) {
+    fail failures.on_its_side()
+  }
+
+  save_picture(plan, options.out.path())
   errors = homography.reprojection_errors(sheet.printed, marks, turns)
   summary = reports.summary(plan.header, choice, errors, measurements)
   io.print_error(summary)
