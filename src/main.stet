@@ -5,18 +5,17 @@ import cli
 import file_details
 import io
 import system
-import ./checks { Check, Checks, Measurement }
+import ./checks { Checks }
 import ./failures
-import ./flattening { Margin, Plan, Refusal, Settings }
-import ./grids
+import ./flattening { Plan, Refusal, Settings }
 import ./homographies { Homography }
 import ./options { FourPoints, Options, as_array }
 import ./photos { Photo }
 import ./ppm
-import ./quads { Coordinate, Point, Quad }
+import ./quads { Coordinate, Quad }
 import ./reports
 import ./search { Choice }
-import ./sheets { Amount, Dimensions, Resolution, Sheet }
+import ./sheets { Dimensions, Sheet }
 import ./targets { Target }
 
 // The one way in which the program changes a file is by saving the picture or its report.
@@ -42,19 +41,12 @@ fn main() -> u8 {
 fn rectify(options: Options) {
   sheet = lay_out_sheet(options)
   refuse_any(foresee_clash(options))
+
   photo = read_photo(options.photo.path())
   spots = if options.needs_spots() { targets.find(photo) } else { [] }
   check_marks = Checks.new(options.check, options.allowed_miss(), options.mark_size, spots)
-  choice = if options.marks is some(given) {
-    Choice { marks: given_corners(given) }
-  } else {
-    find_corners(options, spots, sheet, check_marks)
-  }
-
+  choice = choose_corners(options, spots, sheet, check_marks)
   Choice { marks, turns, is_only_way } = choice
-  prove if turns != 0 or is_only_way {
-    search.pass_no_other_way(check_marks, sheet.printed, marks, turns)
-  }
 
   homography = homographies.fit(sheet.printed, marks, turns)
   plan = make_plan(options, photo, homography)
@@ -92,14 +84,16 @@ fn read_photo(path: Path) -> Photo {
   Photo.new(ppm.read(file) catch e { fail failures.bad_photo(e) })
 }
 
-fn given_corners(points: FourPoints) -> Quad {
-  Quad.new(as_array(points)) catch problem { fail failures.bad_corners(problem) }
-}
-
-fn find_corners(options: Options, spots: [Target], sheet: Sheet, check_marks: Checks) -> Choice {
+// Takes the corner marks that are given, or else searches for them.
+fn choose_corners(options: Options, spots: [Target], sheet: Sheet, check_marks: Checks) -> Choice {
   claim if succeeds and (result.turns != 0 or result.is_only_way) {
     not options.upright
       and search.pass_no_other_way(check_marks, sheet.printed, result.marks, result.turns)
+  }
+
+  if options.marks is some(given) {
+    marks = Quad.new(as_array(given)) catch problem { fail failures.bad_corners(problem) }
+    return Choice { marks }
   }
 
   size = options.mark_size
