@@ -2,8 +2,9 @@
 import vectors { Vec2, vec2 }
 import ./photos { Photo }
 import ./ppm
-import ./quads { Point, Quad, per_corner }
+import ./quads { Quad, per_corner }
 import ./sheets { Dimensions, Sheet }
+import ./testing/points { quad_of }
 
 // The sheet that it looks at.
 pub const sheet: Sheet = Sheet.with_inset(Dimensions { width: 60, height: 80 }, 6) catch _ {
@@ -26,10 +27,6 @@ pub fn Camera.see(self, on_sheet: Vec2<F64>) -> Vec2<F64> {
   (x, z) = turned(on_sheet.x - 30, pitched_z, @yaw)
   (right, down) = turned(x, y, @roll)
   vec2(right, down) * (300 / (150 + z)) + vec2(0.5, 0.5) * F64(photo_side)
-}
-
-pub fn quad_of(places: [Vec2<F64>; 4]) -> Quad {
-  Quad.new(per_corner(i => Point.near(places[i]) else panic("it's in range")))
 }
 
 pub fn Camera.marks(self) -> Quad {

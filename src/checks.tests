@@ -1,7 +1,8 @@
 import random
 import vectors { vec2 }
 import ./cameras { Camera, sheet }
-import ./scenes { Scene, quad_at }
+import ./testing/exact_model { Scene }
+import ./testing/points { point }
 
 fn parsed(texts: [Str]) -> List<Check> {
   texts.map(text => Check.read(text) else panic("it's a check mark"))
@@ -60,11 +61,11 @@ test "the first check mark that fails is named, and not the worst" {
 
 test "a miss is in millimetres on the sheet, from any angle" (camera: Camera, seed: u32) {
   var rng = random.new(seed)
-  printed = Point.near(vec2(60 * rng.float(), 80 * rng.float())) else panic("it's in range")
+  printed = point(vec2(60 * rng.float(), 80 * rng.float()))
   miss = F64(rng.below(1000)) / 1000
   angle = 7 * rng.float()
   place = camera.see(printed.vector() + vec2(angle.cos(), angle.sin()) * miss)
-  seen = Point.near(place) else panic("it's in range")
+  seen = point(place)
   mark = Check { printed, seen: if rng.below(2) == 0 { seen } else { none } }
   spots = [Target { centre: place, area: 1e-9 }]
   checks = Checks([mark], 0.5, none, spots)
@@ -120,9 +121,9 @@ test "given a size, finds a check mark in a photo from any angle" (camera: Camer
 // miss by about the tolerance. Returns whether it passes.
 fn expect_agreement(edit rng: random.Rng) -> Bool {
   scene = Scene.random(edit rng)
-  corners = quad_at(scene.seen)
-  homography = homographies.fit(quad_at(scene.printed), corners)
-  printed = Point.near(vec2(rng.float(), rng.float()) * 14) else panic("it's in range")
+  corners = scene.seen_marks()
+  homography = homographies.fit(scene.printed_marks(), corners)
+  printed = point(vec2(rng.float(), rng.float()) * 14)
   tolerances: [Amount; 3] = [0.001, 0.5, 4]
   tolerance = tolerances[rng.below(3)]
   var spots = List<Target>()

@@ -1,7 +1,8 @@
 import random
-import ./cameras { Camera, painted, photo_side, quad_of, sheet }
-import ./quads { Quad, per_corner }
-import ./scenes { Scene, quad_at }
+import ./cameras { Camera, painted, photo_side, sheet }
+import ./quads { per_corner }
+import ./testing/exact_model { Scene }
+import ./testing/points { quad_of, rectangle }
 
 fn at_resolution(pixels: sheets.Amount) -> Settings {
   Settings { resolution: Resolution { pixels, per: :millimetre }, maxval: 255 }
@@ -9,10 +10,6 @@ fn at_resolution(pixels: sheets.Amount) -> Settings {
 
 fn picture(plan: Plan, batch_size: BatchSize = 1000) -> ppm.Image {
   ppm.read(plan.written(batch_size))
-}
-
-fn rectangle(left: F64, top: F64, right: F64, bottom: F64) -> Quad {
-  quad_of([vec2(left, top), vec2(right, top), vec2(right, bottom), vec2(left, bottom)])
 }
 
 test "a photo that's already flat comes out unchanged, in batches of any size" {
@@ -155,7 +152,7 @@ test "the corners refuse just what a look at every pixel would" {
 }
 
 fn plan_for(scene: Scene, photo: Photo, margin: Margin) -> Plan {
-  homography = homographies.fit(quad_at(scene.printed), quad_at(scene.seen))
+  homography = homographies.fit(scene.printed_marks(), scene.seen_marks())
   settings = Settings { resolution: scene.resolution(), maxval: 255, margin }
   Plan.new(photo, scene.size(), homography, settings)
 }

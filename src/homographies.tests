@@ -1,6 +1,7 @@
 import random
 import vectors { vec2 }
-import ./cameras { Camera, quad_of, sheet }
+import ./cameras { Camera, sheet }
+import ./testing/points { quad_of, rectangle }
 
 test "four marks give the camera's view of the whole sheet" (camera: Camera, x: u8, y: u8) {
   spot = vec2(F64(x) / 255 * 60, F64(y) / 255 * 80)
@@ -17,7 +18,7 @@ test "the printed marks needn't make a rectangle" (camera: Camera) {
 
 test "a spot at infinity, or beyond it, has no place in the photo" {
   // The far side looks half as long, so the depth is 1 + y / 64.
-  square = quad_of([vec2(0, 0), vec2(64, 0), vec2(64, 64), vec2(0, 64)])
+  square = rectangle(0, 0, 64, 64)
   homography = fit(square, quad_of([vec2(0, 0), vec2(64, 0), vec2(48, 32), vec2(16, 32)]))
   expect homography.to_photo(vec2(32, -32)) == vec2(32, -64)
   expect homography.to_photo(vec2(32, each(-64.0, -65.0, -1e6))) is none
@@ -38,7 +39,7 @@ test "a place on the photo's horizon, or beyond it, shows no spot, however its d
   seen = quad_of([vec2(0, 0), vec2(10, 0), vec2(7.5, 5), vec2(2.5, 5)])
   for millimetres in 1..=200 {
     side = F64(millimetres)
-    square = quad_of([vec2(0, 0), vec2(side, 0), vec2(side, side), vec2(0, side)])
+    square = rectangle(0, 0, side, side)
     homography = fit(square, seen)
     expect homography.to_sheet(vec2(3, 9.999999)) is some(spot) and spot.y > side * 1e6
     for y in [10.0, 10.000001, 1e10] { expect homography.to_sheet(vec2(3, y)) is none }
@@ -46,7 +47,7 @@ test "a place on the photo's horizon, or beyond it, shows no spot, however its d
 }
 
 test "an error is the distance from where a mark lands to where it was seen" {
-  square = quad_of([vec2(0, 0), vec2(64, 0), vec2(64, 64), vec2(0, 64)])
+  square = rectangle(0, 0, 64, 64)
   moved = quad_of([vec2(0, 0), vec2(64, 0), vec2(67, 68), vec2(0, 64)])
   expect fit(square, square).reprojection_errors(square, moved) == [0, 0, 5, 0]
 }

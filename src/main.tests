@@ -8,7 +8,7 @@ import vectors { vec2 }
 import ./cameras
 import ./ppm
 import ./quads { Point }
-import ./scenes { Scene }
+import ./testing/exact_model { Scene }
 import ./shots { Shade, Shot, Spot, View, disc }
 
 // A photo of 3 by 2 pixels, whose samples are letters so that they're easy to compare.

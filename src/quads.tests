@@ -1,9 +1,7 @@
-fn marks(places: [(F64, F64); 4]) -> [Point; 4] {
-  per_corner(i => Point.near(vec2(places[i].0, places[i].1)) else panic("it's in range"))
-}
+import ./testing/points { quad_of, rectangle }
 
 fn problem(places: [(F64, F64); 4]) -> Problem? {
-  _ = Quad.new(marks(places)) catch e { return e }
+  _ = quad_of(per_corner(i => vec2(places[i].0, places[i].1))) catch e { return e }
   none
 }
 
@@ -52,9 +50,7 @@ test "one order of a tilted sheet's marks is accepted" (shifts: [(u8, u8); 4]) {
   }
 }
 
-fn box(width: F64, height: F64) -> Quad {
-  Quad.new(marks([(0, 0), (width, 0), (width, height), (0, height)]))
-}
+fn box(width: F64, height: F64) -> Quad { rectangle(0, 0, width, height) }
 
 test "a sheet on its side is told from one that's tilted or nearly square" {
   expect box(400, 270).looks_sideways(box(27, 40))

@@ -7,6 +7,7 @@ import ./checks { Check }
 import ./outlines { diagonals }
 import ./quads { Point }
 import ./shots { Spot, View, between }
+import ./testing/points { point, quad_of }
 
 const marks: List<(Vec2<F64>, F64)> = sheet.printed.marks.map(mark => (mark.vector(), 2.5))
 
@@ -150,7 +151,7 @@ test "the marks are chosen if all the other spots are well inside them" (
 // Whether these four are each within a tenth of 5 mm across. It maps a tiny square from the photo
 // back to the sheet, so it doesn't share the search's way of measuring.
 fn are_five_across(four: [Target; 4]) -> Bool {
-  seen = cameras.quad_of(per_corner(i => four[i].centre)) catch _ { return false }
+  seen = quad_of(per_corner(i => four[i].centre)) catch _ { return false }
   to_sheet = homographies.fit(seen, sheet.printed)
   four.all(spot => {
     [at, right, below] = [vec2(0.0, 0.0), vec2(1e-5, 0.0), vec2(0.0, 1e-5)].map(step => {
@@ -280,8 +281,6 @@ test "given a size, finds discs in a photo from any angle" (camera: Camera) {
   expect choose_marks(found, sheet.printed, 6) fails :not_found
 }
 
-fn point(at: Vec2<F64>) -> Point { Point.near(at) else panic("it's in range") }
-
 fn searched(places: [Vec2<F64>], found: [Target], size: Amount? = none) -> Checks {
   Checks(places.map(place => Check { printed: point(place), seen: none }), 0.5, size, found)
 }
@@ -301,7 +300,7 @@ test "a check mark tells which way up a sheet is, from any angle, wherever its c
   is_skewed: Bool,
 ) {
   skewed = [vec2(6.0, 6.0), vec2(54.0, 6.0), vec2(46.0, 74.0), vec2(12.0, 70.0)]
-  printed = if is_skewed { cameras.quad_of(skewed) } else { sheet.printed }
+  printed = if is_skewed { quad_of(skewed) } else { sheet.printed }
   places = printed.marks.map(mark => mark.vector()) + [vec2(22, 30)]
   found = turn_photo(places.map(place => seen_by(camera, place, 20)), turns)
   choice = choose_marks(found, printed, 5, searched([vec2(22, 30)], found, 5))
@@ -310,7 +309,7 @@ test "a check mark tells which way up a sheet is, from any angle, wherever its c
 }
 
 test "a sheet isn't turned to make its marks the right size, if its check marks pass as it lies" {
-  printed = cameras.quad_of([vec2(6, 6), vec2(54, 6), vec2(46, 74), vec2(14, 74)])
+  printed = quad_of([vec2(6, 6), vec2(54, 6), vec2(46, 74), vec2(14, 74)])
   places = printed.marks.map(mark => mark.vector()) + [vec2(22, 30)]
   found = turn_photo(places.map(place => target(place.x, place.y, 20)), 2)
   choice = choose_marks(found, printed, 5, searched([vec2(22, 30)], found))
@@ -323,7 +322,7 @@ test "a sheet isn't turned to make its marks the right size, if its check marks 
 
 // Maps a check mark back to the sheet by a fit of its own, and tries every spot for it.
 fn passes_by(four: [Target; 4], turns: Turns, place: Vec2<F64>, found: [Target]) -> Bool {
-  seen = cameras.quad_of(per_corner(i => four[i].centre)) catch _ { return false }
+  seen = quad_of(per_corner(i => four[i].centre)) catch _ { return false }
   to_sheet = homographies.fit(seen, sheet.printed, (4 - turns) % 4)
   found.any(spot => {
     not four.has(spot)
@@ -459,7 +458,7 @@ fn Layout.random(edit rng: random.Rng) -> Layout {
   }
 }
 
-fn Layout.seen(self) -> Quad { cameras.quad_of(per_corner(i => @view.see(@places[i]))) }
+fn Layout.seen(self) -> Quad { quad_of(per_corner(i => @view.see(@places[i]))) }
 
 // Returns the four that the search uses, or the two sets that it lists, given these other spots.
 // Each spot is measured to within 4% of its area.
@@ -472,7 +471,7 @@ fn Layout.offers(self, others: [Spot], edit rng: random.Rng) -> List<Quad> {
 
   rng.shuffle(edit found)
   checks = searched(@check_places, found, @size)
-  choice = choose_marks(found, cameras.quad_of(@places), @size, checks) catch doubt {
+  choice = choose_marks(found, quad_of(@places), @size, checks) catch doubt {
     return if doubt is :either(one, other) { [one, other] } else { [] }
   }
 
@@ -572,9 +571,7 @@ test "a look-alike beside a mark is never used, in a photo that's soft or shaded
   centre = beside(shots.corners[rng.below(4)], between(edit rng, 13, 16), edit rng)
   spots = [Spot { centre, size: between(edit rng, 7.5, 9) }] + shots.marks(8)
   shot = shots.Shot.random(edit rng, View.random(edit rng), spots, 8)
-  choice = choose_marks(targets.find(shot.photo(spots)), cameras.quad_of(shots.corners)) catch _ {
-    return
-  }
+  choice = choose_marks(targets.find(shot.photo(spots)), quad_of(shots.corners)) catch _ { return }
 
   expect choice.marks.marks.all(mark => {
     shots.corners.any(corner => (shot.view.see(corner) - mark.vector()).length() < 1)
@@ -589,8 +586,8 @@ test "a stray beside an edge doesn't hide the marks, though it would enclose mor
 test "from close by, a speck and a weight outside the marks don't hide them" {
   view = View { tilt: 40, direction: each(0.0, 35.0), scale: 20 }
   spots = shots.marks(2) + [shots.disc(95, 135, 1.4), shots.disc(0, 0, 3)]
-  expect choose_marks(spots.map(spot => view.target(spot)), cameras.quad_of(shots.corners)).marks
-    == cameras.quad_of(per_corner(i => view.see(shots.corners[i])))
+  expect choose_marks(spots.map(spot => view.target(spot)), quad_of(shots.corners)).marks
+    == quad_of(per_corner(i => view.see(shots.corners[i])))
 }
 
 test "a berry beside a mark isn't taken for it, though twenty seeds are nearer to the berry" {

@@ -2,8 +2,9 @@
 // in whole numbers, so it knows just what's at infinity, and it shares nothing with the fit.
 import random
 import vectors { Vec2, vec2 }
-import ./quads { Millionths, Point, Quad, per_corner }
-import ./sheets { Dimensions, Resolution, Unit }
+import ../quads { Millionths, Quad, per_corner }
+import ../sheets { Dimensions, Resolution, Unit }
+import ./points { quad_of }
 
 // In whole millimetres on the sheet, or whole pixels in the photo.
 pub data Place { x: i128, y: i128 }
@@ -21,10 +22,8 @@ pub data Scene {
 
 fn between(edit rng: random.Rng, low: Int, high: Int) -> Int { low + rng.below(high - low + 1) }
 
-pub fn quad_at(places: [Place; 4]) -> Quad {
-  Quad.new(per_corner(i => {
-    Point.near(vec2(F64(places[i].x), F64(places[i].y))) else panic("it's in range")
-  }))
+fn vectors_of(places: [Place; 4]) -> [Vec2<F64>; 4] {
+  per_corner(i => vec2(F64(places[i].x), F64(places[i].y)))
 }
 
 // Makes marks of any accepted shape, up to `reach` outside a rectangle of this size.
@@ -35,7 +34,7 @@ fn random_marks(edit rng: random.Rng, width: Int, height: Int, reach: Int) -> [P
       y: between(edit rng, -reach, height + reach),
     })
 
-    _ = quad_at(places) catch _ { continue }
+    _ = quad_of(vectors_of(places)) catch _ { continue }
     return places
   }
 }
@@ -59,6 +58,9 @@ pub fn Scene.random(edit rng: random.Rng) -> Scene {
     per,
   }
 }
+
+pub fn Scene.printed_marks(self) -> Quad { quad_of(vectors_of(@printed)) }
+pub fn Scene.seen_marks(self) -> Quad { quad_of(vectors_of(@seen)) }
 
 pub fn Scene.size(self) -> Dimensions {
   Dimensions {
