@@ -1,9 +1,9 @@
 // A pinhole camera for the tests. It turns the sheet in space, and shares nothing with the fit.
 import vectors { Vec2, vec2 }
 import ./photos { Photo }
-import ./ppm
 import ./quads { Quad, per_corner }
 import ./sheets { Dimensions, Sheet }
+import ./testing/painter { painted }
 import ./testing/points { quad_of }
 
 // The sheet that it looks at.
@@ -31,23 +31,6 @@ pub fn Camera.see(self, on_sheet: Vec2<F64>) -> Vec2<F64> {
 
 pub fn Camera.marks(self) -> Quad {
   quad_of(per_corner(i => @see(sheet.printed.marks[i].vector())))
-}
-
-// Makes an 8-bit photo from each pixel's samples.
-pub fn painted(width: ppm.Side, height: ppm.Side, paint: fn(Int, Int) -> [u8; 3]) -> Photo {
-  var file = ppm.Header { width, height, maxval: 255 }.encode().into_bytes()
-  for y in 0..height {
-    for x in 0..width { file.extend(paint(x, y)) }
-  }
-
-  Photo.new(ppm.read(file))
-}
-
-// Makes a photo with another maxval, on whose scale 255 comes to `brightest`.
-pub fn rescaled(photo: Photo, brightest: Int, maxval: ppm.Maxval) -> Photo {
-  samples = photo.image.samples.map(sample => u16((Int(sample) * brightest + 127) / 255))
-  header = ppm.Header { ..photo.image.header, maxval }
-  Photo.new(ppm.read(concat([header.encode(), ppm.encode_samples(samples, maxval)])))
 }
 
 // A photo of the sheet on a dark table, with a disc of ink at each of these centres and radii.

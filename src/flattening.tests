@@ -1,5 +1,6 @@
 import random
-import ./cameras { Camera, painted, photo_side, sheet }
+import ./cameras { Camera, photo_side, sheet }
+import ./testing/painter { painted }
 import ./quads { per_corner }
 import ./testing/exact_model { Scene }
 import ./testing/points { quad_of, rectangle }

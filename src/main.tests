@@ -5,11 +5,11 @@ import server/scenarios {
   run_command, write_file,
 }
 import vectors { vec2 }
-import ./cameras
 import ./ppm
 import ./quads { Point }
 import ./testing/exact_model { Scene }
-import ./shots { Shade, Shot, Spot, View, disc }
+import ./testing/painter { Shade, Shot, painted }
+import ./testing/pinhole { Spot, View, disc }
 
 // A photo of 3 by 2 pixels, whose samples are letters so that they're easy to compare.
 const photo = "P6\n3 2\n255\nabcdefghijklmnopqr"
@@ -167,7 +167,7 @@ test "the grid is blue, is bold at the top left, and is written at the maxval" w
 
 test "searches for the marks if they aren't given" with scenarios {
   with_tool(() => {
-    dots = cameras.painted(40, 50, (x, y) => {
+    dots = painted(40, 50, (x, y) => {
       is_inked = (5 <= x < 11 or 29 <= x < 35) and (5 <= y < 11 or 39 <= y < 45)
       [if is_inked { 'A' } else { 240 }; 3]
     })
@@ -189,7 +189,7 @@ test "searches for the marks if they aren't given" with scenarios {
 
 // A photo of white paper, with a square of ink at each of these centres and half-widths.
 fn squares_photo(squares: [(Int, Int, Int)]) -> List<u8> {
-  image = cameras.painted(200, 260, (x, y) => {
+  image = painted(200, 260, (x, y) => {
     is_inked = squares.any(((cx, cy, half)) => max((x - cx).abs(), (y - cy).abs()) <= half)
     [if is_inked { 30 } else { 240 }; 3]
   }).image
@@ -221,7 +221,7 @@ test "a look-alike isn't taken for a mark that's in plain view" with scenarios {
 // whole photo is then given these quarter turns clockwise.
 fn discs_photo(discs: [(F64, F64, F64)], turns: Int = 0) -> List<u8> {
   (width, height) = if turns % 2 == 0 { (100, 130) } else { (130, 100) }
-  image = cameras.painted(width, height, (u, v) => {
+  image = painted(width, height, (u, v) => {
     (x, y) = [(u, v), (v, 129 - u), (99 - u, 129 - v), (99 - v, u)][turns]
     is_inked = discs.any(((cx, cy, across)) => (F64(x) - cx).hypot(F64(y) - cy) <= across / 2)
     [if is_inked { '#' } else { u8('g' + min(y / 25, 4) * 4 + x / 25) }; 3]
@@ -291,7 +291,7 @@ fn write_shot(shot: Shot, spots: [Spot]) {
 fn are_marks(places: [Str], view: View) -> Bool {
   places.size == 4 and [0, 1, 2, 3].all(i => {
     place = Point.read(places[i]) else panic("it's a place")
-    (place.vector() - view.see(shots.corners[i])).length() < 0.5
+    (place.vector() - view.see(pinhole.corners[i])).length() < 0.5
   })
 }
 
@@ -337,14 +337,14 @@ const larger_spots = [disc(12, 23, 8.6), disc(88, 23, 8.6), disc(88, 117, 8.6), 
 
 test "in a soft photo, spots of the size that's given are used" with scenarios {
   with_tool(() => {
-    write_shot(soft_shot, shots.marks(8) + larger_spots)
+    write_shot(soft_shot, pinhole.marks(8) + larger_spots)
     expect_marks_used(soft_shot.view, "--mark-size 8")
   })
 }
 
 test "in a soft photo, spots that are larger than that are ruled out" with scenarios {
   with_tool(() => {
-    write_shot(soft_shot, shots.marks(8) + larger_spots)
+    write_shot(soft_shot, pinhole.marks(8) + larger_spots)
     expect_failure(
       "{shot_sheet} --mark-size 6.5",
       1,
@@ -357,7 +357,7 @@ test "in a soft photo with uneven light, a berry beside a mark isn't taken for i
   view = View { tilt: 20, direction: 90, distance: 200, scale: 1.5, middle: vec2(80.99, 119.11) }
   shade = Shade { to: vec2(153, 0), dimmest: each(0.6, 0.55) }
   with_tool(() => {
-    spots = shots.marks(8) + [disc(95, 0, 8.8)]
+    spots = pinhole.marks(8) + [disc(95, 0, 8.8)]
     write_shot(Shot { view, width: 154, height: 238, blur: 0.9, shade }, spots)
     expect_marks_listed(view)
   })
@@ -366,7 +366,7 @@ test "in a soft photo with uneven light, a berry beside a mark isn't taken for i
 test "a clean sheet that's tilted and turned by 40 degrees is found" with scenarios {
   view = View { tilt: 25, turn: 40, distance: 200, scale: 1.2, middle: vec2(86.6, 118) }
   with_tool(() => {
-    write_shot(Shot { view, width: 202, height: 207 }, shots.marks(10))
+    write_shot(Shot { view, width: 202, height: 207 }, pinhole.marks(10))
     expect_marks_used(view)
   })
 }
@@ -378,7 +378,7 @@ test "so is one that's full of berries, by its marks' size and its check marks" 
     .filled_by(45, i => disc(F64(24 + i % 5 * 12), F64(22 + i / 5 * 12), 6))
     .filter(berry => checks.all(check => (check.centre - berry.centre).length() > 9))
   with_tool(() => {
-    write_shot(Shot { view, width: 233, height: 234 }, shots.marks(8) + checks + berries)
+    write_shot(Shot { view, width: 233, height: 234 }, pinhole.marks(8) + checks + berries)
     expect_marks_used(view, "--mark-size 8 --check 22,52 --check 78,100")
   })
 }
@@ -387,7 +387,7 @@ test "a clean sheet that's tilted by 30 or 40 degrees is found from close by" wi
   (tilt, scale) = each((30.0, 1.4), (40.0, 1.3))
   view = View { tilt, scale, middle: vec2(97.8, 117) }
   with_tool(() => {
-    write_shot(Shot { view, width: 196, height: 189 }, shots.marks(10))
+    write_shot(Shot { view, width: 196, height: 189 }, pinhole.marks(10))
     expect_marks_used(view)
   })
 }
@@ -408,7 +408,7 @@ test "a berry in a bunch isn't taken for the nearest mark" with scenarios {
   var bunch: List<Spot> = [disc(16, 23, 7)]
   for row, xs in rows { bunch += xs.map(x => disc(x, 12.2 + 3.6 * F64(row), 2.8)) }
   with_tool(() => {
-    write_shot(Shot { view, width: 210, height: 260 }, shots.marks(8) + bunch)
+    write_shot(Shot { view, width: 210, height: 260 }, pinhole.marks(8) + bunch)
     expect_marks_used(view, each("", "--mark-size 8"))
   })
 }

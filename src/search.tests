@@ -6,7 +6,9 @@ import ./cameras { Camera, sheet }
 import ./checks { Check }
 import ./outlines { diagonals }
 import ./quads { Point }
-import ./shots { Spot, View, between }
+import ./testing/draws { between }
+import ./testing/painter { Shot, rescaled }
+import ./testing/pinhole { Spot, View, disc }
 import ./testing/points { point, quad_of }
 
 const marks: List<(Vec2<F64>, F64)> = sheet.printed.marks.map(mark => (mark.vector(), 2.5))
@@ -34,7 +36,7 @@ test "finds the same marks in a photo with two bytes to a sample" {
   photo = Camera { pitch: 20, yaw: -12, roll: 8 }.shoot(marks + clutter)
   expected = choose_marks(targets.find(photo), sheet.printed)
   for (brightest, maxval) in [(1023, 1023), (4095, 65535), (60_000, 65535)] {
-    deep = cameras.rescaled(photo, brightest, maxval)
+    deep = rescaled(photo, brightest, maxval)
     expect choose_marks(targets.find(deep), sheet.printed) == expected
   }
 }
@@ -568,13 +570,15 @@ test "that holds for the few berries that pass for the mark" {
 
 test "a look-alike beside a mark is never used, in a photo that's soft or shaded" (seed: u32) {
   var rng = random.new(seed)
-  centre = beside(shots.corners[rng.below(4)], between(edit rng, 13, 16), edit rng)
-  spots = [Spot { centre, size: between(edit rng, 7.5, 9) }] + shots.marks(8)
-  shot = shots.Shot.random(edit rng, View.random(edit rng), spots, 8)
-  choice = choose_marks(targets.find(shot.photo(spots)), quad_of(shots.corners)) catch _ { return }
+  centre = beside(pinhole.corners[rng.below(4)], between(edit rng, 13, 16), edit rng)
+  spots = [Spot { centre, size: between(edit rng, 7.5, 9) }] + pinhole.marks(8)
+  shot = Shot.random(edit rng, View.random(edit rng), spots, 8)
+  choice = choose_marks(targets.find(shot.photo(spots)), quad_of(pinhole.corners)) catch _ {
+    return
+  }
 
   expect choice.marks.marks.all(mark => {
-    shots.corners.any(corner => (shot.view.see(corner) - mark.vector()).length() < 1)
+    pinhole.corners.any(corner => (shot.view.see(corner) - mark.vector()).length() < 1)
   })
 }
 
@@ -585,9 +589,9 @@ test "a stray beside an edge doesn't hide the marks, though it would enclose mor
 
 test "from close by, a speck and a weight outside the marks don't hide them" {
   view = View { tilt: 40, direction: each(0.0, 35.0), scale: 20 }
-  spots = shots.marks(2) + [shots.disc(95, 135, 1.4), shots.disc(0, 0, 3)]
-  expect choose_marks(spots.map(spot => view.target(spot)), quad_of(shots.corners)).marks
-    == quad_of(per_corner(i => view.see(shots.corners[i])))
+  spots = pinhole.marks(2) + [disc(95, 135, 1.4), disc(0, 0, 3)]
+  expect choose_marks(spots.map(spot => view.target(spot)), quad_of(pinhole.corners)).marks
+    == quad_of(per_corner(i => view.see(pinhole.corners[i])))
 }
 
 test "a berry beside a mark isn't taken for it, though twenty seeds are nearer to the berry" {

@@ -1,6 +1,7 @@
 import random
-import ./cameras { painted, rescaled }
-import ./shots { Shot, View }
+import ./testing/draws { between, up_to_limits }
+import ./testing/painter { Shade, Shot, painted, rescaled }
+import ./testing/pinhole { Spot, View, disc }
 
 // Searches a photo of paper that's inked where `is_inked` says, given an offset from 30,25.
 fn find_in(is_inked: fn(Int, Int) -> Bool, paper: u8 = 230, ink: u8 = 30) -> List<Target> {
@@ -107,13 +108,13 @@ test "a spot counts by how dark it looks, and not by one of its colours" {
 }
 
 // A disc or a square at one of the sheet's corners.
-fn any_spot(edit rng: random.Rng) -> shots.Spot {
+fn any_spot(edit rng: random.Rng) -> Spot {
   square_turn: F64? = if rng.below(2) == 0 { none } else { 90 * rng.float() }
-  shots.Spot { centre: shots.corners[rng.below(4)], size: 6, square_turn }
+  Spot { centre: pinhole.corners[rng.below(4)], size: 6, square_turn }
 }
 
 // Expects the size to within a twentieth, and the centre to within a twentieth of the width.
-fn expect_true(measured: Target, spot: shots.Spot, view: View) {
+fn expect_true(measured: Target, spot: Spot, view: View) {
   truth = view.target(spot)
   expect 0.95 < (measured.area / truth.area).sqrt() < 1.05
   expect (measured.centre - truth.centre).length() < view.width(spot) / 20
@@ -122,15 +123,15 @@ fn expect_true(measured: Target, spot: shots.Spot, view: View) {
 fn check_ordinary_spot(seed: u32, has_neighbour: Bool) {
   var rng = random.new(seed)
   spot = any_spot(edit rng)
-  var spots: List<shots.Spot> = [spot]
+  var spots: List<Spot> = [spot]
   if has_neighbour {
     // That leaves a radius of clear paper, even at a square's corner.
     apart = spot.size * if spot.square_turn is none { 1.5 } else { 1.63 }
     centre = spot.centre + space.direction(tau * rng.float()) * apart
-    spots.push(shots.Spot { centre, size: spot.size })
+    spots.push(Spot { centre, size: spot.size })
   }
 
-  shot = Shot.random(edit rng, View.random(edit rng), spots, shots.up_to_limits(edit rng, 8, 30))
+  shot = Shot.random(edit rng, View.random(edit rng), spots, up_to_limits(edit rng, 8, 30))
   found = find(shot.photo(spots))
   expect found.size == spots.size
   for drawn in spots {
@@ -147,27 +148,27 @@ test "that holds for a small grey square that a shadow's edge cuts across" {
   check_ordinary_spot(256949, false)
 }
 
-fn count_in(shot: Shot, spots: [shots.Spot]) -> Int { find(shot.photo(spots)).size }
+fn count_in(shot: Shot, spots: [Spot]) -> Int { find(shot.photo(spots)).size }
 
 const close_up = Shot { view: View { scale: 2, middle: vec2(30, 30) }, width: 60, height: 60 }
 
 test "a grey disc is found in a soft photo, and at the edge of a shadow" {
-  shadow = shots.Shade { from: vec2(35, 0), to: vec2(38, 0), dimmest: 0.4 }
+  shadow = Shade { from: vec2(35, 0), to: vec2(38, 0), dimmest: 0.4 }
   shot = each(
     Shot { ..close_up, blur: 1.2, ink: [56; 3] },
     Shot { ..close_up, shade: shadow, ink: [48; 3] },
   )
-  expect count_in(shot, [shots.disc(50, 70, 6)]) == 1
+  expect count_in(shot, [disc(50, 70, 6)]) == 1
 }
 
 test "a mark that's squashed along a diagonal is found, though a berry is a radius from it" {
   view = View { tilt: 40, turn: 45, scale: 4, middle: vec2(130, -70) }
-  spots = [shots.disc(50, 130, 6), shots.disc(50, 121, 6)]
+  spots = [disc(50, 130, 6), disc(50, 121, 6)]
   expect count_in(Shot { ..close_up, view }, spots) == 2
 }
 
 test "a square that's 8 pixels across is found, however its edges round to pixels" {
-  square = shots.Spot { centre: vec2(50, 70), size: 4.53, square_turn: F64(each(0..45)) }
+  square = Spot { centre: vec2(50, 70), size: 4.53, square_turn: F64(each(0..45)) }
   expect count_in(close_up, [square]) == 1
 }
 
@@ -176,13 +177,14 @@ test "a far mark that's just over 1/200 of the shorter side isn't dust" {
 
   // It has the area of a disc that's 6.2 pixels across.
   view = View { tilt: 40, distance: 1e6, scale: 1.18, middle: vec2(20.5, 20.5) }
-  expect count_in(Shot { view, width: 1200, height: 1200 }, [shots.disc(50, 70, 6)]) == 1
+  expect count_in(Shot { view, width: 1200, height: 1200 }, [disc(50, 70, 6)]) == 1
 }
 
 test "a spot's true size decides whether it's dust" (seed: u32, is_dust: Bool) {
   var rng = random.new(seed)
-  spot = shots.disc(50, 70, 6)
-  width = if is_dust { shots.between(edit rng, 2, 4.5) } else { shots.between(edit rng, 5.25, 8) }
+  spot = disc(50, 70, 6)
+  width = if is_dust { between(edit rng, 2, 4.5) } else { between(edit rng, 5.25, 8) }
+
   shot = Shot.random(edit rng, View {}, [spot], width)
   expect count_in(shot, [spot]) == if is_dust { 0 } else { 1 }
 }

@@ -1,91 +1,30 @@
-// Simulates hand-held photos of a sheet of 100 by 140 mm: close, tilted, soft and unevenly lit.
-// Blur and shadows act on the light, as they do in a real camera.
+// Makes the tests' photos. `painted` takes each pixel as it's given. A `Shot` paints spots as a
+// camera sees them, and its blur and shadows act on the light, as they do in a real one.
 import colors
-import math { pi, tau }
+import math { tau }
 import random
 import vectors { Vec2, vec2 }
 import extra/space
-import ./cameras
-import ./photos { Photo }
-import ./targets { Target }
+import ../photos { Photo }
+import ../ppm
+import ./draws { between, up_to_limits }
+import ./pinhole { Spot, View, corners, edges }
 
-pub const corners = [vec2(10.0, 10.0), vec2(90.0, 10.0), vec2(90.0, 130.0), vec2(10.0, 130.0)]
-
-pub fn between(edit rng: random.Rng, low: F64, high: F64) -> F64 {
-  low + (high - low) * rng.float()
-}
-
-// As `between`, but half the time it's one of the ends.
-pub fn up_to_limits(edit rng: random.Rng, low: F64, high: F64) -> F64 {
-  [low, high, between(edit rng, low, high), between(edit rng, low, high)][rng.below(4)]
-}
-
-// A pinhole camera that's `distance` millimetres from the sheet's middle. It sees that at `middle`,
-// with `scale` pixels to the millimetre. Angles are in degrees, and `direction` is the tilt's.
-pub data View {
-  tilt: F64 = 0,
-  direction: F64 = 0,
-  turn: F64 = 0,
-  distance: F64 = 140,
-  scale: F64 = 1,
-  middle: Vec2<F64> = Vec2.zero(),
-}
-
-fn rotated(point: Vec2<F64>, degrees: F64) -> Vec2<F64> {
-  point.rotate(space.direction_from_degrees(degrees))
-}
-
-pub fn View.see(self, on_sheet: Vec2<F64>) -> Vec2<F64> {
-  flat = rotated(on_sheet - vec2(50.0, 70.0), @direction)
-  tilted = rotated(vec2(flat.y, 0), @tilt)
-  zoom = @scale * @distance / (@distance + tilted.y)
-  rotated(vec2(flat.x, tilted.x), @turn - @direction) * zoom + @middle
-}
-
-// Tilted by up to 40 degrees in any direction, and turned any way round.
-pub fn View.random(edit rng: random.Rng) -> View {
-  View {
-    tilt: up_to_limits(edit rng, 0, 40),
-    direction: between(edit rng, 0, 360),
-    turn: 45 * F64(rng.below(8)) + between(edit rng, -1, 1).powi(3) * 22.5,
-    distance: up_to_limits(edit rng, 140, 400),
+// Makes an 8-bit photo from each pixel's samples.
+pub fn painted(width: ppm.Side, height: ppm.Side, paint: fn(Int, Int) -> [u8; 3]) -> Photo {
+  var file = ppm.Header { width, height, maxval: 255 }.encode().into_bytes()
+  for y in 0..height {
+    for x in 0..width { file.extend(paint(x, y)) }
   }
+
+  Photo.new(ppm.read(file))
 }
 
-// A disc, or a square of the same area that's turned by some degrees. Lengths are in millimetres.
-pub data Spot { centre: Vec2<F64>, size: F64, square_turn: F64? = none }
-
-pub fn disc(x: F64, y: F64, size: F64) -> Spot { Spot { centre: vec2(x, y), size } }
-pub fn marks(size: F64) -> List<Spot> { corners.map(centre => Spot { centre, size }) }
-
-// The corners of the spot's outline in the photo.
-fn View.outline(self, spot: Spot) -> List<Vec2<F64>> {
-  count = if spot.square_turn is none { 32 } else { 4 }
-  radius = spot.size / 2 * (tau / F64(count) / (tau / F64(count)).sin()).sqrt()
-  List.filled_by(count, i => {
-    degrees = F64(i) * 360 / F64(count) + (spot.square_turn else 0)
-    @see(spot.centre + rotated(vec2(radius, 0), degrees))
-  })
-}
-
-fn edges(outline: [Vec2<F64>]) -> List<(Vec2<F64>, Vec2<F64>)> {
-  List.filled_by(outline.size, i => (outline[i], outline[(i + 1) % outline.size]))
-}
-
-// The spot as a perfect search would find it.
-pub fn View.target(self, spot: Spot) -> Target {
-  area = edges(@outline(spot)).sum(((from, to)) => from.cross(to)) / 2
-  Target { centre: @see(spot.centre), area }
-}
-
-// How many pixels the spot is across its narrowest way.
-pub fn View.width(self, spot: Spot) -> F64 {
-  outline = @outline(spot)
-  widths = edges(outline).filter_map(((from, to)) => {
-    outline.map(corner => (to - from).cross(corner - from) / (to - from).length()).max_by(it => it)
-  })
-
-  widths.min_by(it => it) else panic("it has edges")
+// Makes a photo with another maxval, on whose scale 255 comes to `brightest`.
+pub fn rescaled(photo: Photo, brightest: Int, maxval: ppm.Maxval) -> Photo {
+  samples = photo.image.samples.map(sample => u16((Int(sample) * brightest + 127) / 255))
+  header = ppm.Header { ..photo.image.header, maxval }
+  Photo.new(ppm.read(concat([header.encode(), ppm.encode_samples(samples, maxval)])))
 }
 
 // The light falls steadily from full at `from` to `dimmest` at `to`, and is even beyond them.
@@ -150,7 +89,7 @@ pub fn Shot.photo(self, spots: [Spot]) -> Photo {
   paper = @paper.map(sample => colors.srgb_to_linear(F64(sample) / 255))
   ink = @ink.map(sample => colors.srgb_to_linear(F64(sample) / 255))
   var rng = random.new(1)
-  cameras.painted(@width, @height, (x, y) => {
+  painted(@width, @height, (x, y) => {
     share = inked[y * @width + x]
     light = @shade.light(vec2(F64(x), F64(y)))
     var pixel = [u8(0); 3]

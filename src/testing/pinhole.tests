@@ -1,0 +1,78 @@
+// The tests' sheet, the spots on it, and where a camera sees them. The camera turns the sheet in
+// space, and shares nothing with the fit. To get pixels too, use painter.tests.
+import math { tau }
+import random
+import vectors { Vec2, vec2 }
+import extra/space
+import ../targets { Target }
+import ./draws { between, up_to_limits }
+
+pub const corners = [vec2(10.0, 10.0), vec2(90.0, 10.0), vec2(90.0, 130.0), vec2(10.0, 130.0)]
+
+// A pinhole camera that's `distance` millimetres from the sheet's middle. It sees that at `middle`,
+// with `scale` pixels to the millimetre. Angles are in degrees, and `direction` is the tilt's.
+pub data View {
+  tilt: F64 = 0,
+  direction: F64 = 0,
+  turn: F64 = 0,
+  distance: F64 = 140,
+  scale: F64 = 1,
+  middle: Vec2<F64> = Vec2.zero(),
+}
+
+fn rotated(point: Vec2<F64>, degrees: F64) -> Vec2<F64> {
+  point.rotate(space.direction_from_degrees(degrees))
+}
+
+pub fn View.see(self, on_sheet: Vec2<F64>) -> Vec2<F64> {
+  flat = rotated(on_sheet - vec2(50.0, 70.0), @direction)
+  tilted = rotated(vec2(flat.y, 0), @tilt)
+  zoom = @scale * @distance / (@distance + tilted.y)
+  rotated(vec2(flat.x, tilted.x), @turn - @direction) * zoom + @middle
+}
+
+// Tilted by up to 40 degrees in any direction, and turned any way round.
+pub fn View.random(edit rng: random.Rng) -> View {
+  View {
+    tilt: up_to_limits(edit rng, 0, 40),
+    direction: between(edit rng, 0, 360),
+    turn: 45 * F64(rng.below(8)) + between(edit rng, -1, 1).powi(3) * 22.5,
+    distance: up_to_limits(edit rng, 140, 400),
+  }
+}
+
+// A disc, or a square of the same area that's turned by some degrees. Lengths are in millimetres.
+pub data Spot { centre: Vec2<F64>, size: F64, square_turn: F64? = none }
+
+pub fn disc(x: F64, y: F64, size: F64) -> Spot { Spot { centre: vec2(x, y), size } }
+pub fn marks(size: F64) -> List<Spot> { corners.map(centre => Spot { centre, size }) }
+
+// The corners of the spot's outline in the photo.
+pub fn View.outline(self, spot: Spot) -> List<Vec2<F64>> {
+  count = if spot.square_turn is none { 32 } else { 4 }
+  radius = spot.size / 2 * (tau / F64(count) / (tau / F64(count)).sin()).sqrt()
+  List.filled_by(count, i => {
+    degrees = F64(i) * 360 / F64(count) + (spot.square_turn else 0)
+    @see(spot.centre + rotated(vec2(radius, 0), degrees))
+  })
+}
+
+pub fn edges(outline: [Vec2<F64>]) -> List<(Vec2<F64>, Vec2<F64>)> {
+  List.filled_by(outline.size, i => (outline[i], outline[(i + 1) % outline.size]))
+}
+
+// The spot as a perfect search would find it.
+pub fn View.target(self, spot: Spot) -> Target {
+  area = edges(@outline(spot)).sum(((from, to)) => from.cross(to)) / 2
+  Target { centre: @see(spot.centre), area }
+}
+
+// How many pixels the spot is across its narrowest way.
+pub fn View.width(self, spot: Spot) -> F64 {
+  outline = @outline(spot)
+  widths = edges(outline).filter_map(((from, to)) => {
+    outline.map(corner => (to - from).cross(corner - from) / (to - from).length()).max_by(it => it)
+  })
+
+  widths.min_by(it => it) else panic("it has edges")
+}
