@@ -9,7 +9,7 @@ import ./ppm
 import ./quads { Point }
 import ./testing/exact_model { Scene }
 import ./testing/painter { Shade, Shot, painted }
-import ./testing/pinhole { Spot, View, disc }
+import ./testing/pinhole { Spot, View, disc, square }
 
 // A photo of 3 by 2 pixels, whose samples are letters so that they're easy to compare.
 const photo = "P6\n3 2\n255\nabcdefghijklmnopqr"
@@ -91,6 +91,14 @@ fn ppm_file(width: Int, height: Int, maxval: Int, samples: [Int]) -> List<u8> {
   file
 }
 
+fn write_photo(path: Str, taken: Photo) {
+  ppm.Header { width, height, maxval } = taken.image.header
+  write_file(path, ppm_file(width, height, maxval, taken.image.samples.map(sample => Int(sample))))
+}
+
+// This sees each place at the pixel that has the same numbers.
+const life_size = View { middle: vec2(50, 70) }
+
 test "a flat photo with two bytes to a sample comes out unchanged, or with one" with scenarios {
   with_tool(() => {
     deep = ppm_file(3, 2, 65535, List.filled_by(18, i => ('a' + i) * 257 + 100))
@@ -167,10 +175,13 @@ test "the grid is blue, is bold at the top left, and is written at the maxval" w
 
 test "searches for the marks if they aren't given" with scenarios {
   with_tool(() => {
-    dots = painted(40, 50, (x, y) => {
-      is_inked = (5 <= x < 11 or 29 <= x < 35) and (5 <= y < 11 or 39 <= y < 45)
-      [if is_inked { 'A' } else { 240 }; 3]
-    })
+    shot = Shot { view: life_size, width: 40, height: 50, paper: [240; 3], ink: ['A'; 3] }
+    dots = shot.photo([
+      square(7.5, 7.5, 6),
+      square(31.5, 7.5, 6),
+      square(31.5, 41.5, 6),
+      square(7.5, 41.5, 6),
+    ])
 
     (scale, maxval) = each((1, 255), (4, 1023), (250, 65535))
     file = ppm_file(40, 50, maxval, dots.image.samples.map(sample => Int(sample) * scale))
@@ -187,28 +198,24 @@ test "searches for the marks if they aren't given" with scenarios {
   })
 }
 
-// A photo of white paper, with a square of ink at each of these centres and half-widths.
-fn squares_photo(squares: [(Int, Int, Int)]) -> List<u8> {
-  image = painted(200, 260, (x, y) => {
-    is_inked = squares.any(((cx, cy, half)) => max((x - cx).abs(), (y - cy).abs()) <= half)
-    [if is_inked { 30 } else { 240 }; 3]
-  }).image
-
-  ppm_file(200, 260, 255, image.samples.map(sample => Int(sample)))
-}
-
 test "a look-alike isn't taken for a mark that's in plain view" with scenarios {
-  corners: List<(Int, Int, Int)> = [(30, 30, 3), (170, 30, 3), (170, 230, 3), (30, 230, 3)]
-  dot: List<(Int, Int, Int)> = [(178, 240, 3)]
-  weights: List<(Int, Int, Int)> = [(15, 15, 6), (185, 15, 6), (185, 245, 6), (15, 245, 6)]
+  shot = Shot { view: life_size, width: 200, height: 260, paper: [240; 3], ink: [30; 3] }
+  corners = [square(30, 30, 7), square(170, 30, 7), square(170, 230, 7), square(30, 230, 7)]
+  dot: List<Spot> = [square(178, 240, 7)]
+  weights: List<Spot> = [
+    square(15, 15, 13),
+    square(185, 15, 13),
+    square(185, 245, 13),
+    square(15, 245, 13),
+  ]
   with_tool(() => {
     options = "squares --sheet 160x220 --inset 10 --px-per-mm 0.1"
-    write_file("squares", squares_photo(corners))
+    write_photo("squares", shot.photo(corners))
     expect run_command("{options} -o out").exit_code == 0
 
     (others, outermost) =
       each((dot, "30,30 170,30 178,240 30,230"), (weights, "15,15 185,15 185,245 15,245"))
-    write_file("squares", squares_photo(corners + others))
+    write_photo("squares", shot.photo(corners + others))
     real = "30,30 170,30 170,230 30,230"
     message = "the marks could be at {outermost} or at {real}, so give them with --marks"
     expect_failure(options, 1, message)
@@ -216,34 +223,34 @@ test "a look-alike isn't taken for a mark that's in plain view" with scenarios {
   })
 }
 
-// A photo of a 100 by 130 mm sheet, at a pixel to the millimetre, with a disc of ink at each of
-// these centres and diameters. The paper has a letter for each 25 mm square, from g to z, and the
-// whole photo is then given these quarter turns clockwise.
-fn discs_photo(discs: [(F64, F64, F64)], turns: Int = 0) -> List<u8> {
+// Paints spots on a 100 by 130 mm sheet, at a pixel to the millimetre, so that 8,8 is seen at
+// 7.5,7.5. The paper has a letter for each 25 mm square, from g to z, and the whole photo is then
+// given these quarter turns clockwise.
+fn write_lettered(spots: [Spot], turns: Int = 0) {
   (width, height) = if turns % 2 == 0 { (100, 130) } else { (130, 100) }
-  image = painted(width, height, (u, v) => {
+  middle = [vec2(49.5, 69.5), vec2(59.5, 49.5), vec2(49.5, 59.5), vec2(69.5, 49.5)][turns]
+  shot = Shot { view: View { turn: 90 * F64(turns), middle }, width, height, has_hard_edges: true }
+  write_photo("discs", shot.photo_over(spots, (u, v) => {
     (x, y) = [(u, v), (v, 129 - u), (99 - u, 129 - v), (99 - v, u)][turns]
-    is_inked = discs.any(((cx, cy, across)) => (F64(x) - cx).hypot(F64(y) - cy) <= across / 2)
-    [if is_inked { '#' } else { u8('g' + min(y / 25, 4) * 4 + x / 25) }; 3]
-  }).image
-
-  ppm_file(width, height, 255, image.samples.map(sample => Int(sample)))
+    [u8('g' + min(y / 25, 4) * 4 + x / 25); 3]
+  }))
 }
 
 const discs_sheet = "discs --sheet 100x130 --inset 8 --px-per-mm 0.5 --margin 40"
-const three_marks: List<(F64, F64, F64)> = [(7.5, 7.5, 8), (91.5, 7.5, 8), (91.5, 121.5, 8)]
+const three_marks: List<Spot> = [disc(8, 8, 8), disc(92, 8, 8), disc(92, 122, 8)]
+const four_marks = three_marks + [disc(8, 122, 8)]
 
-const magnets: List<(F64, F64, F64)> = [
-  (17.5, 17.5, 10),
-  (81.5, 17.5, 10),
-  (81.5, 111.5, 10),
-  (17.5, 111.5, 10),
+const magnets: List<Spot> = [
+  disc(18, 18, 10),
+  disc(82, 18, 10),
+  disc(82, 112, 10),
+  disc(18, 112, 10),
 ]
 
 test "given the marks' size, neither magnets nor a berry stand in for a hidden one" with scenarios {
-  berry: List<(F64, F64, F64)> = [(10.5, 119.5, 8.8)]
+  berry: List<Spot> = [disc(11, 120, 8.8)]
   with_tool(() => {
-    write_file("discs", discs_photo(three_marks + each(magnets, berry)))
+    write_lettered(three_marks + each(magnets, berry))
     expect run_command("{discs_sheet} -o out").exit_code == 0
     expect_failure(
       "{discs_sheet} --mark-size 8",
@@ -255,7 +262,7 @@ test "given the marks' size, neither magnets nor a berry stand in for a hidden o
 
 test "given the marks' size, magnets are no rival to them" with scenarios {
   with_tool(() => {
-    write_file("discs", discs_photo(three_marks + [(7.5, 121.5, 8)] + magnets))
+    write_lettered(four_marks + magnets)
     expect run_command("{discs_sheet} -o out").stderr.contains("the marks could be at")
     outcome = run_command("{discs_sheet} --mark-size 8 -o out")
     expect outcome.exit_code == 0 and outcome.stderr.contains("top left mark at 7.5,7.5")
@@ -265,14 +272,9 @@ test "given the marks' size, magnets are no rival to them" with scenarios {
 }
 
 test "given the marks' size, two sets that both have it are listed" with scenarios {
-  dots: List<(F64, F64, F64)> = [
-    (17.5, 21.5, 6),
-    (81.5, 21.5, 6),
-    (81.5, 107.5, 6),
-    (17.5, 107.5, 6),
-  ]
+  dots = [disc(18, 22, 6), disc(82, 22, 6), disc(82, 108, 6), disc(18, 108, 6)]
   with_tool(() => {
-    write_file("discs", discs_photo(three_marks + [(7.5, 121.5, 8)] + dots))
+    write_lettered(four_marks + dots)
     outcome = run_command("{discs_sheet} --mark-size 8 -o -")
     expect outcome.exit_code == 1 and outcome.stdout == ""
     expect outcome.stderr.ends_with("give them with --marks (both sets fit --mark-size)\n")
@@ -281,10 +283,7 @@ test "given the marks' size, two sets that both have it are listed" with scenari
 
 const shot_sheet = "shot --sheet 100x140 --inset 10 --px-per-mm 0.5"
 
-fn write_shot(shot: Shot, spots: [Spot]) {
-  samples = shot.photo(spots).image.samples.map(sample => Int(sample))
-  write_file("shot", ppm_file(shot.width, shot.height, 255, samples))
-}
+fn write_shot(shot: Shot, spots: [Spot]) { write_photo("shot", shot.photo(spots)) }
 
 // Whether these are the marks' places in the photo, to within half a pixel. From close by, the
 // middle of a mark's image is up to a third of one from the image of its middle.
@@ -313,9 +312,15 @@ fn expect_marks_listed(view: View) {
 
 test "given the marks' size, four larger weights outside them are passed over" with scenarios {
   // The sheet is 70 by 100 mm, and is in the middle of the one that the camera looks at.
-  shot = Shot { view: View { middle: vec2(54.5, 69.5) }, width: 110, height: 140 }
+  shot = Shot {
+    view: View { middle: vec2(54.5, 69.5) },
+    width: 110,
+    height: 140,
+    has_hard_edges: true,
+  }
+
   corners = [disc(20, 25, 8), disc(80, 25, 8), disc(80, 115, 8), disc(20, 115, 8)]
-  weights = [disc(8, 13, 12), disc(92, 13, 12), disc(92, 127, 12), disc(8, 127, 12)]
+  weights = [disc(8, 13, 12.9), disc(92, 13, 12.9), disc(92, 127, 12.9), disc(8, 127, 12.9)]
   with_tool(() => {
     write_shot(shot, weights[..] + corners)
     outcome = run_command("shot --sheet 70x100 --inset 5 --px-per-mm 0.5 --mark-size 8 -o out")
@@ -451,7 +456,7 @@ test "a sheet that seems to lie on its side is written if it's said to be uprigh
 
 test "a sheet on its side is refused if its marks are searched for, too" with scenarios {
   with_tool(() => {
-    write_file("discs", discs_photo(three_marks + [(7.5, 121.5, 8)]))
+    write_lettered(four_marks)
     expect_failure("{discs_sheet} --sheet 130x100 {each("", "--mark-size 8")}", 1, on_its_side)
   })
 }
@@ -539,12 +544,11 @@ test "a check mark that fails comes after every refusal but the sideways one" wi
   })
 }
 
-const four_marks: List<(F64, F64, F64)> = three_marks + [(7.5, 121.5, 8)]
 const by_hand = "--marks 7.5,7.5 91.5,7.5 91.5,121.5 7.5,121.5"
 
 test "a check mark is searched for, whether or not the corners are" with scenarios {
   with_tool(() => {
-    write_file("discs", discs_photo(four_marks + [(24.5, 74.5, 8)]))
+    write_lettered(four_marks + [disc(25, 75, 8)])
     command = "{discs_sheet} {each("", by_hand)} -o -"
     plain = run_command(command)
     lines = "check mark 25,75.25 at 24.5,74.5: off by 0.250 mm\n"
@@ -557,10 +561,10 @@ test "a check mark is searched for, whether or not the corners are" with scenari
 test "with the corners given, says why a check mark that's searched for fails" with scenarios {
   with_tool(() => {
     command = "{discs_sheet} {by_hand} --check 25,75"
-    write_file("discs", discs_photo(four_marks))
+    write_lettered(four_marks)
     expect_failure(command, 1, "check mark 25,75 can't be measured, since no spot was found for it")
 
-    write_file("discs", discs_photo(four_marks + [(24.5, 74.5, 10)]))
+    write_lettered(four_marks + [disc(25, 75, 10)])
     expect run_command("{command} -o out").exit_code == 0
     expect_failure(
       "{command} --mark-size 8",
@@ -569,7 +573,7 @@ test "with the corners given, says why a check mark that's searched for fails" w
     )
 
     // The sheet is upside down, but marks that are given are never reordered.
-    write_file("discs", discs_photo(four_marks + [(74.5, 54.5, 8)]))
+    write_lettered(four_marks + [disc(75, 55, 8)])
     expect_failure(command, 1, "check mark 25,75 is off by 53.852 mm, {too_far}")
   })
 }
@@ -579,7 +583,7 @@ const or_by_hand = "--check and --tolerance, or give their positions with --mark
 
 test "a check mark keeps a berry from standing in for a hidden mark" with scenarios {
   with_tool(() => {
-    write_file("discs", discs_photo(three_marks + [(10.5, 119.5, 8), (24.5, 74.5, 8)]))
+    write_lettered(three_marks + [disc(11, 120, 8), disc(25, 75, 8)])
     expect run_command("{discs_sheet} --mark-size 8 -o out").exit_code == 0
     command = "{discs_sheet} --check {each("25,75", "25,75@24.5,74.5")}"
     expect_failure(command, 1, "{none_pass} {or_by_hand}")
@@ -589,7 +593,7 @@ test "a check mark keeps a berry from standing in for a hidden mark" with scenar
 
 test "magnets are no rival unless the check marks pass by them too" with scenarios {
   with_tool(() => {
-    write_file("discs", discs_photo(four_marks + magnets + [(24.5, 74.5, 8), (49.5, 64.5, 8)]))
+    write_lettered(four_marks + magnets + [disc(25, 75, 8), disc(50, 65, 8)])
     outcome = run_command("{discs_sheet} --check 25,75 -o out")
     expect outcome.exit_code == 0 and outcome.stderr.contains("top left mark at 7.5,7.5")
     expect_failure(
@@ -613,7 +617,7 @@ test "a sheet whose check marks pass just one way round comes out upright" with 
       (2, "91.5,121.5", "77.5,121.5", "sheet turned 180 degrees clockwise in the photo\n"),
       (3, "7.5,91.5", "7.5,77.5", "sheet turned 270 degrees clockwise in the photo\n"),
     )
-    write_file("discs", discs_photo(four_marks + [(21.5, 7.5, 8)], turns))
+    write_lettered(four_marks + [disc(22, 8, 8)], turns)
     outcome = run_command("{lettered} --check {each("22,8", "22,8@{check}")} --mark-size 8 -o -")
     expect outcome.exit_code == 0 and outcome.stdout == letters
     expect outcome.stderr.lines()[1].starts_with("top left mark at {top_left}:")
@@ -624,21 +628,21 @@ test "a sheet whose check marks pass just one way round comes out upright" with 
 
 test "a sheet that's said to be upright isn't turned" with scenarios {
   with_tool(() => {
-    write_file("discs", discs_photo(four_marks + [(21.5, 7.5, 8)], each(1..4)))
+    write_lettered(four_marks + [disc(22, 8, 8)], each(1..4))
     expect_failure("{lettered} --check 22,8 --upright", 1, "{none_pass} {or_by_hand}")
   })
 }
 
 test "if several ways pass, a sheet is only taken as it lies" with scenarios {
   with_tool(() => {
-    discs = four_marks + [(49.5, 24.5, 8), (49.5, 104.5, 8), (49.5, 64.5, 8)]
+    discs = four_marks + [disc(50, 25, 8), disc(50, 105, 8), disc(50, 65, 8)]
     pair = "{lettered} --check 50,25 --check 50,105"
-    write_file("discs", discs_photo(discs, each(0, 2)))
+    write_lettered(discs, each(0, 2))
     outcome = run_command("{pair} -o -")
     expect outcome.exit_code == 0 and not outcome.stderr.contains("turned")
     expect outcome.stdout == run_command("{lettered} -o -").stdout
 
-    write_file("discs", discs_photo(discs, each(1, 3)))
+    write_lettered(discs, each(1, 3))
     unsure = "the check marks can't tell which way up the sheet is, so turn the photo upright"
     expect_failure(pair, 1, unsure)
     expect_failure("{lettered} --check 50,65", 1, on_its_side)
@@ -648,7 +652,7 @@ test "if several ways pass, a sheet is only taken as it lies" with scenarios {
 test "a sheet that only seems to lie on its side is written if just that way passes"
     with scenarios {
   with_tool(() => {
-    write_file("discs", discs_photo(four_marks + [(7.5, 64.5, 8)]))
+    write_lettered(four_marks + [disc(8, 65, 8)])
     wide = "{lettered} --sheet 130x100 --check 8,50"
     outcome = run_command("{wide} -o -")
     expect outcome.exit_code == 0 and not outcome.stderr.contains("turned")
@@ -660,7 +664,7 @@ test "the margin is judged the way round that's used" with scenarios {
   with_tool(() => {
     // This sheet goes on for 25 mm below the last row of the photo's letters.
     long = "discs --sheet 100x150 --printed 8,8 92,8 92,122 8,122 --px-per-mm 0.04 --check 22,8"
-    write_file("discs", discs_photo(four_marks + [(21.5, 7.5, 8)], each(0..4)))
+    write_lettered(four_marks + [disc(22, 8, 8)], each(0..4))
     outcome = run_command("{long} --margin 7.4 -o -")
     expect outcome.exit_code == 1 and outcome.stderr.contains("outside the photo")
     expect run_command("{long} --margin 7.5 -o -").stdout.ends_with("xxxyyyzzzwwwxxxyyyzzz")
@@ -669,7 +673,7 @@ test "the margin is judged the way round that's used" with scenarios {
 
 test "magnets inside the marks don't stop the run, even if it's upside down" with scenarios {
   with_tool(() => {
-    write_file("discs", discs_photo(four_marks + magnets + [(24.5, 74.5, 8)], 2))
+    write_lettered(four_marks + magnets + [disc(25, 75, 8)], 2)
     outcome = run_command("{lettered} --margin 40 --check 25,75 -o -")
     expect outcome.exit_code == 0 and outcome.stdout == letters
     expect outcome.stderr.ends_with("sheet turned 180 degrees clockwise in the photo\n")
@@ -680,7 +684,7 @@ test "magnets outside the marks don't stop the run, even if it's upside down" wi
   with_tool(() => {
     // Here the discs that other tests call magnets are the marks.
     inner = "discs --sheet 100x130 --printed 18,18 82,18 82,112 18,112 --px-per-mm 0.04"
-    write_file("discs", discs_photo(four_marks + magnets + [(34.5, 74.5, 10)], each(0..4)))
+    write_lettered(four_marks + magnets + [disc(35, 75, 10)], each(0..4))
     outcome = run_command("{inner} --check 35,75 {each("", "--mark-size 10")} -o -")
     expect outcome.exit_code == 0 and outcome.stdout == letters
   })
@@ -894,7 +898,7 @@ test "the report has the check marks" with scenarios {
 
 test "the report of a turned sheet gives its size upright" with scenarios {
   with_tool(() => {
-    write_file("discs", discs_photo(four_marks + [(21.5, 7.5, 8)], 1))
+    write_lettered(four_marks + [disc(22, 8, 8)], 1)
     outcome = run_command("{lettered} --check 22,8 -o out --report -")
     expect outcome.exit_code == 0 and read_file("out") == letters
     expect outcome.stdout == """

@@ -168,8 +168,8 @@ test "a mark that's squashed along a diagonal is found, though a berry is a radi
 }
 
 test "a square that's 8 pixels across is found, however its edges round to pixels" {
-  square = Spot { centre: vec2(50, 70), size: 4.53, square_turn: F64(each(0..45)) }
-  expect count_in(close_up, [square]) == 1
+  spot = Spot { centre: vec2(50, 70), size: 4.53, square_turn: F64(each(0..45)) }
+  expect count_in(close_up, [spot]) == 1
 }
 
 test "a far mark that's just over 1/200 of the shorter side isn't dust" {

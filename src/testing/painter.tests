@@ -36,11 +36,12 @@ fn Shade.light(self, at: Vec2<F64>) -> F64 {
 }
 
 // `blur` is a Gaussian's sigma in pixels, and `paper` and `ink` are samples in full light. Each
-// sample is then off by up to `noise`.
+// sample is then off by up to `noise`. With hard edges, a pixel is either all ink or all paper.
 pub data Shot {
   view: View,
   width: Int,
   height: Int,
+  has_hard_edges: Bool = false,
   blur: F64 = 0,
   shade: Shade = Shade {},
   paper: [u8; 3] = [122; 3],
@@ -82,19 +83,24 @@ fn Shot.blurred(self, inked: [F64], stride: Int) -> List<F64> {
   spread
 }
 
-pub fn Shot.photo(self, spots: [Spot]) -> Photo {
+const light_of = List.filled_by(256, sample => colors.srgb_to_linear(F64(sample) / 255))
+
+pub fn Shot.photo(self, spots: [Spot]) -> Photo { @photo_over(spots, (_, _) => @paper) }
+
+// In place of plain paper, `ground` gives each pixel's samples as they are without ink.
+pub fn Shot.photo_over(self, spots: [Spot], ground: fn(Int, Int) -> [u8; 3]) -> Photo {
   var inked = List.filled(@width * @height, 0.0)
   for spot in spots { @cover(edit inked, @view.outline(spot)) }
+  if @has_hard_edges { inked = inked.map(share => min(share, 1).round()) }
   if @blur > 0 { inked = @blurred(@blurred(inked, 1), @width) }
-  paper = @paper.map(sample => colors.srgb_to_linear(F64(sample) / 255))
-  ink = @ink.map(sample => colors.srgb_to_linear(F64(sample) / 255))
   var rng = random.new(1)
   painted(@width, @height, (x, y) => {
     share = inked[y * @width + x]
     light = @shade.light(vec2(F64(x), F64(y)))
-    var pixel = [u8(0); 3]
+    var pixel = ground(x, y)
     for i in 0..3 {
-      level = colors.linear_to_srgb(light * (paper[i] + (ink[i] - paper[i]) * share))
+      (paper, ink) = (light_of[pixel[i]], light_of[@ink[i]])
+      level = colors.linear_to_srgb(light * (paper + (ink - paper) * share))
       pixel[i] = u8(whole(255 * level + between(edit rng, -@noise, @noise)))
     }
 

@@ -1,6 +1,6 @@
 // The tests' sheet, the spots on it, and where a camera sees them. The camera turns the sheet in
 // space, and shares nothing with the fit. To get pixels too, use painter.tests.
-import math { tau }
+import math { pi, tau }
 import random
 import vectors { Vec2, vec2 }
 import extra/space
@@ -45,6 +45,12 @@ pub fn View.random(edit rng: random.Rng) -> View {
 pub data Spot { centre: Vec2<F64>, size: F64, square_turn: F64? = none }
 
 pub fn disc(x: F64, y: F64, size: F64) -> Spot { Spot { centre: vec2(x, y), size } }
+
+// An upright square.
+pub fn square(x: F64, y: F64, side: F64) -> Spot {
+  Spot { centre: vec2(x, y), size: 2 * side / pi.sqrt(), square_turn: 45 }
+}
+
 pub fn marks(size: F64) -> List<Spot> { corners.map(centre => Spot { centre, size }) }
 
 // The corners of the spot's outline in the photo.
