@@ -1,7 +1,8 @@
 import random
 import vectors { vec2 }
-import ./cameras { Camera, sheet }
 import ./testing/exact_model { Scene }
+import ./testing/painter { on_table }
+import ./testing/pinhole { Pose, Spot, disc, life_size, sheet }
 import ./testing/points { point }
 
 fn parsed(texts: [Str]) -> List<Check> {
@@ -11,13 +12,13 @@ fn parsed(texts: [Str]) -> List<Check> {
 fn lay_out(places: [Str], tolerance: Amount) { validate_layout(parsed(places), tolerance, sheet) }
 
 test "a check mark may be on any edge of the sheet, and not a millionth past it" {
-  expect lay_out(["0,40", "60,40", "30,0", "30,80"], 0.5) succeeds
-  off = each("-0.000001,40", "60.000001,40", "30,-0.000001", "30,80.000001")
+  expect lay_out(["0,40", "100,40", "30,0", "30,140"], 0.5) succeeds
+  off = each("-0.000001,40", "100.000001,40", "30,-0.000001", "30,140.000001")
   expect lay_out(["30,40", off], 0.5) fails :off_sheet(_)
 }
 
 test "a check mark has to be over twice the tolerance from each corner, and from each other one" {
-  near = each("6.6,6.8", "53.4,6.8", "54.6,73.2", "5.4,73.2", "30.6,40.8", "20,21")
+  near = each("10.6,10.8", "89.4,10.8", "90.6,129.2", "9.4,129.2", "30.6,40.8", "20,21")
   expect lay_out(["30,40", "20,20", near], 0.5) fails :too_near(_, _)
   expect lay_out(["30,40", "20,20", near], 0.499999) succeeds
 }
@@ -30,17 +31,17 @@ test "the largest tolerance doesn't overflow" {
 fn measure_flat(
   marks: [Str],
   tolerance: Amount,
-  spots: List<Target> = [],
+  spots: List<Spot> = [],
   size: Amount? = none,
 ) -> List<Measurement> {
-  checks = Checks(parsed(marks), tolerance, size, spots)
+  checks = Checks(parsed(marks), tolerance, size, spots.map(spot => life_size.target(spot)))
   checks.verify_thoroughly(sheet.printed, homographies.fit(sheet.printed, sheet.printed))
 }
 
 fn failure_flat(
   marks: [Str],
   tolerance: Amount,
-  spots: List<Target> = [],
+  spots: List<Spot> = [],
   size: Amount? = none,
 ) -> Failed? {
   _ = measure_flat(marks, tolerance, spots, size) catch failed { return failed }
@@ -59,9 +60,10 @@ test "the first check mark that fails is named, and not the worst" {
     == Failed { printed: Point { x: 40, y: 30 }, fault: :off_by(1) }
 }
 
-test "a miss is in millimetres on the sheet, from any angle" (camera: Camera, seed: u32) {
+test "a miss is in millimetres on the sheet, from any angle" (pose: Pose, seed: u32) {
+  camera = pose.camera()
   var rng = random.new(seed)
-  printed = point(vec2(60 * rng.float(), 80 * rng.float()))
+  printed = point(vec2(100 * rng.float(), 140 * rng.float()))
   miss = F64(rng.below(1000)) / 1000
   angle = 7 * rng.float()
   place = camera.see(printed.vector() + vec2(angle.cos(), angle.sin()) * miss)
@@ -78,10 +80,6 @@ test "a miss is in millimetres on the sheet, from any angle" (camera: Camera, se
   expect miss <= 0.5 and measurements == [Measurement { printed, seen, miss }]
 }
 
-fn disc(x: F64, y: F64, across: F64) -> Target {
-  Target { centre: vec2(x, y), area: pi * across * across / 4 }
-}
-
 test "one that's searched for is the spot with the least miss, whatever its size" {
   spots = [disc(20, 30.4, 5), disc(20.1, 30, 9), disc(19.7, 30, 5), disc(40, 33, 5)]
   expect measure_flat(["20,30"], 0.5, spots).map(it => (it.seen.text(), it.miss))
@@ -91,12 +89,12 @@ test "one that's searched for is the spot with the least miss, whatever its size
 }
 
 test "a corner's spot is no check mark, even if the corner is given off its centre" {
-  spots = [disc(6, 6, 5), disc(54, 8.4, 5), disc(52.3, 72.3, 5), disc(6, 74, 5)]
-  expect failure_flat(["54,8.5"], 0.5, spots)?.fault == :no_spot
+  spots = [disc(10, 10, 5), disc(90, 12.4, 5), disc(88.3, 128.3, 5), disc(10, 130, 5)]
+  expect failure_flat(["90,12.5"], 0.5, spots)?.fault == :no_spot
 }
 
 test "a check mark that's the nearest spot to a hidden corner isn't taken for that corner" {
-  expect measure_flat(["54,8.6"], 0.5, [disc(54, 8.6, 5)]) succeeds
+  expect measure_flat(["90,12.6"], 0.5, [disc(90, 12.6, 5)]) succeeds
 }
 
 test "given a size, only spots within a tenth of it count, unless a place is given" {
@@ -106,12 +104,13 @@ test "given a size, only spots within a tenth of it count, unless a place is giv
   expect measure_flat(["20,30@20,30"], 0.5, spots, 5) succeeds
 }
 
-test "given a size, finds a check mark in a photo from any angle" (camera: Camera) {
-  spots = targets.find(camera.shoot([(vec2(45, 60), 3), (vec2(15, 20), 4)]))
+test "given a size, finds a check mark in a photo from any angle" (pose: Pose) {
+  camera = pose.camera()
+  spots = targets.find(on_table(pose, [disc(75, 105, 10), disc(25, 35, 13.3)]))
   homography = homographies.fit(sheet.printed, camera.marks())
-  checks = Checks(parsed(["45,60"]), 0.5, 6, spots)
+  checks = Checks(parsed(["75,105"]), 0.5, 10, spots)
   expect checks.verify_thoroughly(camera.marks(), homography) succeeds
-  expect Checks { ..checks, marks: parsed(["15,20"]) }.verify_thoroughly(
+  expect Checks { ..checks, marks: parsed(["25,35"]) }.verify_thoroughly(
     camera.marks(),
     homography,
   ) fails _

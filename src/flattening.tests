@@ -1,8 +1,8 @@
 import random
-import ./cameras { Camera, photo_side, sheet }
 import ./testing/painter { painted }
 import ./quads { per_corner }
 import ./testing/exact_model { Scene }
+import ./testing/pinhole { Pose, photo_side, sheet }
 import ./testing/points { quad_of, rectangle }
 
 fn at_resolution(pixels: sheets.Amount) -> Settings {
@@ -25,16 +25,17 @@ const ramps = painted(photo_side, photo_side, (x, y) => [u8(x), u8(y), 0]) catch
   panic("it's a valid PPM")
 }
 
-test "each pixel shows what the camera saw at that spot of the sheet" (camera: Camera) {
+test "each pixel shows what the camera saw at that spot of the sheet" (pose: Pose) {
+  camera = pose.camera()
   homography = homographies.fit(sheet.printed, camera.marks())
-  settings = Settings { resolution: Resolution { pixels: 7, per: :inch }, maxval: 25_500 }
+  settings = Settings { resolution: Resolution { pixels: 4, per: :inch }, maxval: 25_500 }
   image = picture(Plan.new(ramps, sheet.size, homography, settings))
-  expect image.header == Header { width: 16, height: 22, maxval: 25_500 }
+  expect image.header == Header { width: 15, height: 22, maxval: 25_500 }
   for y in 0..22 {
-    for x in 0..16 {
-      at = (y * 16 + x) * 3
+    for x in 0..15 {
+      at = (y * 15 + x) * 3
       sampled = vec2(F64(image.samples[at]), F64(image.samples[at + 1])) / 100
-      expected = camera.see(vec2(F64(x) + 0.5, F64(y) + 0.5) * (25.4 / 7))
+      expected = camera.see(vec2(F64(x) + 0.5, F64(y) + 0.5) * (25.4 / 4))
       expect (sampled - expected).length() < 0.02
     }
   }
@@ -111,12 +112,13 @@ test "a row that's exactly on the horizon is refused, however its depth rounds" 
   }
 }
 
-// The spec's rule, tried on every pixel of the sheet at one pixel to 4 mm.
+// The spec's rule, tried on every pixel of the sheet at one pixel to 5 mm.
 fn refusal_by_every_pixel(homography: Homography, margin: F64) -> Refusal? {
   var furthest = 0.0
-  for y in 0..20 {
-    for x in 0..15 {
-      source = homography.to_photo(vec2(F64(x * 4 + 2), F64(y * 4 + 2))) else return :at_infinity
+  for y in 0..28 {
+    for x in 0..20 {
+      source =
+        homography.to_photo(vec2(F64(x) * 5 + 2.5, F64(y) * 5 + 2.5)) else return :at_infinity
       outside = source.map(position => max(0, max(-0.5 - position, position - 239.5)))
       furthest = max(furthest, outside.x.hypot(outside.y))
     }
@@ -130,7 +132,7 @@ test "the corners refuse just what a look at every pixel would" {
   for _ in 0..20_000 {
     places = per_corner(_ => vec2(rng.float(), rng.float()) * 240)
     homography = homographies.fit(sheet.printed, quad_of(places) catch _ { continue })
-    settings = Settings { ..at_resolution(0.25), margin: rng.float() * 50 }
+    settings = Settings { ..at_resolution(0.2), margin: rng.float() * 50 }
     expected = refusal_by_every_pixel(homography, settings.margin)
     plan = Plan.new(ramps, sheet.size, homography, settings) catch Refusal(refusal) {
       if refusal is :outside_photo(distance) {
@@ -145,7 +147,7 @@ test "the corners refuse just what a look at every pixel would" {
     }
 
     expect expected is none
-    expect picture(plan).header.width == 15
+    expect picture(plan).header.width == 20
     accepted += 1
   }
 

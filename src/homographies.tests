@@ -1,19 +1,21 @@
 import random
 import vectors { vec2 }
-import ./cameras { Camera, sheet }
+import ./testing/pinhole { Pose, sheet }
 import ./testing/points { quad_of, rectangle }
 
-test "four marks give the camera's view of the whole sheet" (camera: Camera, x: u8, y: u8) {
-  spot = vec2(F64(x) / 255 * 60, F64(y) / 255 * 80)
+test "four marks give the camera's view of the whole sheet" (pose: Pose, x: u8, y: u8) {
+  camera = pose.camera()
+  spot = vec2(F64(x) / 255 * 100, F64(y) / 255 * 140)
   seen = fit(sheet.printed, camera.marks()).to_photo(spot) else panic("it's in view")
   expect (seen - camera.see(spot)).length() < 1e-5
 }
 
-test "the printed marks needn't make a rectangle" (camera: Camera) {
-  places = [vec2(3.0, 9.0), vec2(50.0, 4.0), vec2(58.0, 61.0), vec2(11.0, 77.0)]
+test "the printed marks needn't make a rectangle" (pose: Pose) {
+  camera = pose.camera()
+  places = [vec2(5.0, 15.0), vec2(83.0, 7.0), vec2(97.0, 107.0), vec2(18.0, 135.0)]
   homography = fit(quad_of(places), quad_of(per_corner(i => camera.see(places[i]))))
-  seen = homography.to_photo(vec2(60, 80)) else panic("it's in view")
-  expect (seen - camera.see(vec2(60, 80))).length() < 1e-5
+  seen = homography.to_photo(vec2(100, 140)) else panic("it's in view")
+  expect (seen - camera.see(vec2(100, 140))).length() < 1e-5
 }
 
 test "a spot at infinity, or beyond it, has no place in the photo" {
@@ -25,11 +27,12 @@ test "a spot at infinity, or beyond it, has no place in the photo" {
 }
 
 test "a place in the photo leads back to the spot that the camera saw there" (
-  camera: Camera,
+  pose: Pose,
   x: u8,
   y: u8,
 ) {
-  spot = vec2(F64(x) / 255 * 60, F64(y) / 255 * 80)
+  camera = pose.camera()
+  spot = vec2(F64(x) / 255 * 100, F64(y) / 255 * 140)
   found = fit(sheet.printed, camera.marks()).to_sheet(camera.see(spot)) else panic("it's in view")
   expect (found - spot).length() < 1e-5
 }
@@ -72,8 +75,9 @@ test "any accepted marks can be fitted, at any scale" (seed: u32) {
   }
 }
 
-test "the area scale is that of a tiny square in the camera's view" (camera: Camera) {
-  spot = vec2(50.0, 10.0)
+test "the area scale is that of a tiny square in the camera's view" (pose: Pose) {
+  camera = pose.camera()
+  spot = vec2(83.0, 17.0)
   across = camera.see(spot + vec2(1e-4, 0)) - camera.see(spot)
   down = camera.see(spot + vec2(0, 1e-4)) - camera.see(spot)
   scale = fit(sheet.printed, camera.marks()).area_scale(spot)

@@ -9,7 +9,7 @@ import ./ppm
 import ./quads { Point }
 import ./testing/exact_model { Scene }
 import ./testing/painter { Shade, Shot, painted }
-import ./testing/pinhole { Spot, View, disc, square }
+import ./testing/pinhole { Spot, View, disc, life_size, square }
 
 // A photo of 3 by 2 pixels, whose samples are letters so that they're easy to compare.
 const photo = "P6\n3 2\n255\nabcdefghijklmnopqr"
@@ -95,9 +95,6 @@ fn write_photo(path: Str, taken: Photo) {
   ppm.Header { width, height, maxval } = taken.image.header
   write_file(path, ppm_file(width, height, maxval, taken.image.samples.map(sample => Int(sample))))
 }
-
-// This sees each place at the pixel that has the same numbers.
-const life_size = View { middle: vec2(50, 70) }
 
 test "a flat photo with two bytes to a sample comes out unchanged, or with one" with scenarios {
   with_tool(() => {

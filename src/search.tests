@@ -2,38 +2,38 @@ import math { pi, tau }
 import random
 import vectors { Vec2, vec2 }
 import extra/space
-import ./cameras { Camera, sheet }
 import ./checks { Check }
 import ./outlines { diagonals }
 import ./quads { Point }
 import ./testing/draws { between }
-import ./testing/painter { Shot, rescaled }
-import ./testing/pinhole { Spot, View, disc }
+import ./testing/painter { Shot, on_table, rescaled }
+import ./testing/pinhole { Pose, Spot, View, disc, life_size, photo_side, sheet, sheet_middle }
 import ./testing/points { point, quad_of }
 
-const marks: List<(Vec2<F64>, F64)> = sheet.printed.marks.map(mark => (mark.vector(), 2.5))
+const marks = pinhole.marks(8)
 
 // Berries of a mark's size, a larger seed packet and a smaller full stop.
-const clutter: List<(Vec2<F64>, F64)> = [
-  (vec2(20, 24), 2.5),
-  (vec2(40, 22), 2.5),
-  (vec2(42, 58), 2.5),
-  (vec2(19, 60), 2.5),
-  (vec2(30, 40), 7),
-  (vec2(30, 75), 1.5),
+const clutter: List<Spot> = [
+  disc(33, 42, 8),
+  disc(67, 38, 8),
+  disc(70, 102, 8),
+  disc(32, 105, 8),
+  disc(50, 70, 22),
+  disc(50, 132, 4.8),
 ]
 
-fn search(camera: Camera, discs: [(Vec2<F64>, F64)]) -> Quad {
-  choose_marks(targets.find(camera.shoot(discs)), sheet.printed).marks
+fn search(pose: Pose, spots: [Spot]) -> Quad {
+  choose_marks(targets.find(on_table(pose, spots)), sheet.printed).marks
 }
 
-test "finds the marks among other spots, to within a pixel, from any angle" (camera: Camera) {
-  found = search(camera, marks + clutter)
+test "finds the marks among other spots, to within a pixel, from any angle" (pose: Pose) {
+  camera = pose.camera()
+  found = search(pose, marks + clutter)
   for i, mark in camera.marks().marks { expect mark.vector_to(found.marks[i]).length() < 1 }
 }
 
 test "finds the same marks in a photo with two bytes to a sample" {
-  photo = Camera { pitch: 20, yaw: -12, roll: 8 }.shoot(marks + clutter)
+  photo = on_table(Pose { pitch: 20, yaw: -12, roll: 8 }, marks + clutter)
   expected = choose_marks(targets.find(photo), sheet.printed)
   for (brightest, maxval) in [(1023, 1023), (4095, 65535), (60_000, 65535)] {
     deep = rescaled(photo, brightest, maxval)
@@ -42,22 +42,22 @@ test "finds the same marks in a photo with two bytes to a sample" {
 }
 
 test "finds nothing if a mark is hidden, though another spot has its size" {
-  var discs = marks + [(vec2(24, 34), 2.5)]
+  var discs = marks + [disc(40, 59, 8)]
   _ = discs.remove(each(0..4))
-  expect search(Camera { pitch: 10, yaw: each(-15, 0, 15), roll: 5 }, discs) fails :not_found
+  expect search(Pose { pitch: 10, yaw: each(-15, 0, 15), roll: 5 }, discs) fails :not_found
 }
 
 fn target(x: F64, y: F64, area: F64) -> Target { Target { centre: vec2(x, y), area } }
 
 test "a speck or a weight outside the marks isn't taken for one" {
-  corners = sheet.printed.marks.map(mark => target(F64(mark.x), F64(mark.y), 100))
-  stray = target(1, 1, each(20.0, 40.0, 250.0, 5000.0))
+  corners = marks_of_area(100)
+  stray = target(2, 1, each(20.0, 40.0, 250.0, 5000.0))
   expect choose_marks([stray] + corners, sheet.printed).marks == sheet.printed
 }
 
 test "a colour chart's patches don't stand in for the marks when one is hidden" {
-  var corners = sheet.printed.marks.map(mark => target(F64(mark.x), F64(mark.y), 100))
-  chart = [target(20, 20, 20), target(40, 20, 20), target(40, 50, 20), target(20, 50, 20)]
+  var corners = marks_of_area(100)
+  chart = corners_of(33, 35, 67, 88, 20)
   expect choose_marks(corners + chart, sheet.printed).marks == sheet.printed
   _ = corners.remove(each(0..4))
   expect choose_marks(corners + chart, sheet.printed) fails :not_found
@@ -67,17 +67,21 @@ fn corners_of(left: F64, top: F64, right: F64, bottom: F64, area: F64) -> List<T
   [(left, top), (right, top), (right, bottom), (left, bottom)].map(((x, y)) => target(x, y, area))
 }
 
+fn marks_of_area(area: F64) -> List<Target> { corners_of(10, 10, 90, 130, area) }
+
 test "another four of one size are a rival if they enclose half as much" {
-  corners = corners_of(6, 6, 54, 74, 100)
-  expect choose_marks(corners + corners_of(6, 23.1, 54, 57, 900), sheet.printed).marks
+  corners = marks_of_area(100)
+  expect choose_marks(corners + corners_of(10, 40.1, 90, 100, 900), sheet.printed).marks
     == sheet.printed
-  expect choose_marks(corners + corners_of(6, 22.9, 54, 57, 900), sheet.printed) fails :either(_, _)
+  expect choose_marks(corners + corners_of(10, 39.9, 90, 100, 900), sheet.printed) fails :either(
+    _, _,
+  )
 }
 
 test "a rival's sizes have to match to within a tenth, or as well as the outermost four's" {
   (mark_area, rival_area, is_rival) =
     each((100.0, 981.0, true), (100.0, 999.0, false), (130.0, 1160.0, true), (130.0, 1180.0, false))
-  var corners = corners_of(6, 6, 54, 74, 100), inner = corners_of(10, 10, 50, 70, 900)
+  var corners = marks_of_area(100), inner = corners_of(17, 17, 83, 123, 900)
   corners[0].area = mark_area
   inner[0].area = rival_area
   if is_rival {
@@ -98,29 +102,26 @@ test "too few targets, or targets in a line, give no marks" {
   expect choose_marks(in_line, sheet.printed) fails :not_found
 }
 
-// A spot with this area on the sheet, as the camera sees it.
-fn seen_by(camera: Camera, spot: Vec2<F64>, area: F64) -> Target {
-  centre = camera.see(spot)
-  across = camera.see(spot + vec2(1e-4, 0)) - centre
-  down = camera.see(spot + vec2(0, 1e-4)) - centre
-  Target { centre, area: area * across.cross(down) * 1e8 }
+// A spot with this many times a mark's area on the sheet, as the camera sees it.
+fn seen_by(camera: View, centre: Vec2<F64>, area_ratio: F64 = 1) -> Target {
+  camera.target(Spot { centre, size: 8 * area_ratio.sqrt() })
 }
 
 // The four marks, each measured to within 4%.
-fn marks_seen_by(camera: Camera, edit rng: random.Rng) -> List<Target> {
-  marks.map(mark => seen_by(camera, mark.0, 20 * (0.96 + 0.08 * rng.float())))
+fn marks_seen_by(camera: View, edit rng: random.Rng) -> List<Target> {
+  marks.map(mark => seen_by(camera, mark.centre, between(edit rng, 0.96, 1.04)))
 }
 
-// Up to 16 spots, on the sheet or up to 4 mm off it. Some come in fours, as weights do.
-fn strays_seen_by(camera: Camera, edit rng: random.Rng) -> List<Target> {
+// Up to 16 spots, on the sheet or up to 8 mm off it. Some come in fours, as weights do.
+fn strays_seen_by(camera: View, edit rng: random.Rng) -> List<Target> {
   var strays = List<Target>()
   for _ in 0..rng.below(5) {
-    area = 20 * [1.0, 0.7 + 0.8 * rng.float(), 0.2 + 8 * rng.float()][rng.below(3)]
-    reach = vec2(34 * rng.float().sqrt(), 44 * rng.float().sqrt())
+    area_ratio = [1.0, between(edit rng, 0.7, 1.5), between(edit rng, 0.2, 8.2)][rng.below(3)]
+    reach = vec2(57 * rng.float().sqrt(), 78 * rng.float().sqrt())
     is_four = rng.below(3) == 0
     for diagonal in diagonals {
       if is_four or rng.below(3) == 0 {
-        strays.push(seen_by(camera, vec2(30.0, 40.0) + reach.times(diagonal), area))
+        strays.push(seen_by(camera, sheet_middle + reach.times(diagonal), area_ratio))
       }
     }
   }
@@ -128,7 +129,20 @@ fn strays_seen_by(camera: Camera, edit rng: random.Rng) -> List<Target> {
   strays
 }
 
-test "if the marks are all in view, nothing else is taken for them" (camera: Camera, seed: u32) {
+// A spot by one of the marks, with from 0.4 to 2 times its area.
+fn look_alike_seen_by(camera: View, edit rng: random.Rng) -> Target {
+  reach = vec2(between(edit rng, 32, 48), between(edit rng, 51, 69))
+  centre = sheet_middle + reach.times(diagonals[rng.below(4)])
+  seen_by(camera, centre, between(edit rng, 0.4, 2))
+}
+
+// Four spots that are this many times as far from the sheet's middle as the marks are.
+fn weights_seen_by(camera: View, spread: F64, area_ratio: F64) -> List<Target> {
+  marks.map(mark => seen_by(camera, sheet_middle.mix(mark.centre, spread), area_ratio))
+}
+
+test "if the marks are all in view, nothing else is taken for them" (pose: Pose, seed: u32) {
+  camera = pose.camera()
   var rng = random.new(seed)
   var found = marks_seen_by(camera, edit rng) + strays_seen_by(camera, edit rng)
   rng.shuffle(edit found)
@@ -136,23 +150,21 @@ test "if the marks are all in view, nothing else is taken for them" (camera: Cam
   expect chosen.marks == camera.marks()
 }
 
-test "the marks are chosen if all the other spots are well inside them" (
-  camera: Camera,
-  seed: u32,
-) {
+test "the marks are chosen if all the other spots are well inside them" (pose: Pose, seed: u32) {
+  camera = pose.camera()
   var rng = random.new(seed)
   var found = marks_seen_by(camera, edit rng)
   for _ in 0..rng.below(40) {
-    spot = vec2(18 + 24 * rng.float(), 23 + 34 * rng.float())
-    found.push(seen_by(camera, spot, 10 + 30 * rng.float()))
+    centre = vec2(between(edit rng, 30, 70), between(edit rng, 40, 100))
+    found.push(seen_by(camera, centre, between(edit rng, 0.5, 2)))
   }
 
   expect choose_marks(found, sheet.printed).marks == camera.marks()
 }
 
-// Whether these four are each within a tenth of 5 mm across. It maps a tiny square from the photo
+// Whether these four are each within a tenth of 8 mm across. It maps a tiny square from the photo
 // back to the sheet, so it doesn't share the search's way of measuring.
-fn are_five_across(four: [Target; 4]) -> Bool {
+fn are_eight_across(four: [Target; 4]) -> Bool {
   seen = quad_of(per_corner(i => four[i].centre)) catch _ { return false }
   to_sheet = homographies.fit(seen, sheet.printed)
   four.all(spot => {
@@ -160,7 +172,7 @@ fn are_five_across(four: [Target; 4]) -> Bool {
       to_sheet.to_photo(spot.centre + step) else panic("it's in view")
     }) else panic("there are three")
 
-    4.5 * 4.5 <= spot.area * (right - at).cross(below - at) * 1e10 * 4 / pi <= 5.5 * 5.5
+    7.2 * 7.2 <= spot.area * (right - at).cross(below - at) * 1e10 * 4 / pi <= 8.8 * 8.8
   })
 }
 
@@ -171,72 +183,67 @@ fn spots_at(quad: Quad, found: [Target]) -> [Target; 4] {
 }
 
 test "given a size, no spot of another is taken or offered, even if a mark is hidden" (
-  camera: Camera,
+  pose: Pose,
   seed: u32,
 ) {
+  camera = pose.camera()
   var rng = random.new(seed)
   var found = marks_seen_by(camera, edit rng)
   if rng.below(2) == 0 { _ = found.remove(rng.below(4)) }
   found += strays_seen_by(camera, edit rng)
-  chosen = choose_marks(found, sheet.printed, 5) catch doubt {
+  chosen = choose_marks(found, sheet.printed, 8) catch doubt {
     if doubt is :either(one, other) {
-      expect are_five_across(spots_at(one, found)) and are_five_across(spots_at(other, found))
+      expect are_eight_across(spots_at(one, found)) and are_eight_across(spots_at(other, found))
     }
 
     return
   }
 
-  expect are_five_across(spots_at(chosen.marks, found))
+  expect are_eight_across(spots_at(chosen.marks, found))
 }
 
 // Tries every four of the spots, in every order.
-fn count_fours_five_across(found: [Target]) -> Int {
-  found.sum(a => found.sum(b => found.sum(c => found.count(d => are_five_across([a, b, c, d])))))
-}
-
-fn check_among_look_alikes(camera: Camera, seed: u32) {
-  var rng = random.new(seed)
-  var found = marks_seen_by(camera, edit rng)
-  for _ in 0..rng.below(7) {
-    reach = vec2(19 + 10 * rng.float(), 29 + 10 * rng.float())
-    spot = vec2(30.0, 40.0) + reach.times(diagonals[rng.below(4)])
-    found.push(seen_by(camera, spot, 8 + 32 * rng.float()))
-  }
-
-  rng.shuffle(edit found)
-  if count_fours_five_across(found) == 1 {
-    expect choose_marks(found, sheet.printed, 5).marks == camera.marks()
-  }
+fn count_fours_eight_across(found: [Target]) -> Int {
+  found.sum(a => found.sum(b => found.sum(c => found.count(d => are_eight_across([a, b, c, d])))))
 }
 
 test "given a size, the marks are chosen if no other four spots on the sheet have it" (
-  camera: Camera,
+  pose: Pose,
   seed: u32,
 ) {
-  check_among_look_alikes(camera, seed)
+  camera = pose.camera()
+  var rng = random.new(seed)
+  var found = marks_seen_by(camera, edit rng)
+  for _ in 0..rng.below(7) { found.push(look_alike_seen_by(camera, edit rng)) }
+  rng.shuffle(edit found)
+  if count_fours_eight_across(found) == 1 {
+    expect choose_marks(found, sheet.printed, 8).marks == camera.marks()
+  }
 }
 
-test "that holds when a mark and three larger spots look like a set of weights" {
-  check_among_look_alikes(Camera { pitch: 0, yaw: 0, roll: 0 }, 2131453357)
+test "given a size, a mark isn't left out with three larger spots that look like weights" {
+  larger = [disc(4.55, 2.39, 11.37), disc(94.29, 10.2, 9.61), disc(11.56, 133.19, 10.26)]
+  others = [disc(12.22, 133.48, 9.91), disc(9.84, 9.77, 9.69), disc(13.55, 18.26, 10.91)]
+  measured = [disc(10, 10, 7.93), disc(90, 10, 8.13), disc(90, 130, 8.16), disc(10, 130, 8.01)]
+  found = (larger[..] + others + measured).map(spot => life_size.target(spot))
+  expect choose_marks(found, sheet.printed, 8).marks == sheet.printed
 }
 
 test "given a size, four weights of another don't hide the marks, however far out they are" (
-  camera: Camera,
+  pose: Pose,
   seed: u32,
 ) {
+  camera = pose.camera()
   var rng = random.new(seed)
   spread = 1.1 + rng.float()
-  flattened_area = [6 + 8 * rng.float(), 26 + 60 * rng.float()][rng.below(2)]
-  weights = diagonals.map(diagonal => {
-    spot = vec2(30.0, 40.0) + vec2(24.0, 34.0).times(diagonal) * spread
-    seen_by(camera, spot, flattened_area * spread * spread)
-  })
+  flattened_ratio = [between(edit rng, 0.3, 0.72), between(edit rng, 1.3, 4.4)][rng.below(2)]
+  weights = weights_seen_by(camera, spread, flattened_ratio * spread * spread)
 
   // At a steep enough tilt they don't look like a set, and are like the marks of a larger sheet.
   _ = choose_marks(weights, sheet.printed) catch _ { return }
   found = marks_seen_by(camera, edit rng) + weights
-  if count_fours_five_across(found) == 1 {
-    expect choose_marks(found, sheet.printed, 5).marks == camera.marks()
+  if count_fours_eight_across(found) == 1 {
+    expect choose_marks(found, sheet.printed, 8).marks == camera.marks()
   }
 }
 
@@ -245,7 +252,7 @@ fn disc_area(diameter: F64) -> F64 { pi * diameter * diameter / 4 }
 test "each spot may be a tenth off the size, as the four would flatten it, and no more" {
   scale = each(0.5, 1.0, 20.0)
   (diameter, is_near) = each((7.199, false), (7.201, true), (8.799, true), (8.801, false))
-  var corners = corners_of(6 * scale, 6 * scale, 54 * scale, 74 * scale, disc_area(8 * scale))
+  var corners = corners_of(10 * scale, 10 * scale, 90 * scale, 130 * scale, disc_area(8 * scale))
   corners[each(0..4)].area = disc_area(diameter * scale)
   if is_near {
     expect choose_marks(corners, sheet.printed, 8) succeeds
@@ -255,21 +262,21 @@ test "each spot may be a tenth off the size, as the four would flatten it, and n
 }
 
 test "given a size, four that flatten to it are still a rival" {
-  found = corners_of(6, 6, 54, 74, disc_area(8)) + corners_of(12, 14.5, 48, 65.5, disc_area(6))
+  found = marks_of_area(disc_area(8)) + corners_of(20, 25, 80, 115, disc_area(6))
   expect choose_marks(found, sheet.printed, 8) fails :either(_, _)
 }
 
 test "given a size, a chart that flattens to it doesn't stand in when a mark is hidden" {
-  var corners = corners_of(6, 6, 54, 74, disc_area(8))
+  var corners = marks_of_area(disc_area(8))
   _ = corners.remove(each(0..4))
-  chart = corners_of(18, 23, 42, 57, disc_area(4))
+  chart = corners_of(30, 40, 70, 100, disc_area(4))
   expect choose_marks(chart, sheet.printed, 8) succeeds
   expect choose_marks(corners + chart, sheet.printed, 8) fails :not_found
 }
 
 test "given a size, marks that lie behind look-alikes have to match well" {
-  var corners = corners_of(6, 6, 54, 74, disc_area(8))
-  look_alikes = [target(2, 2, disc_area(6)), target(58, 78, disc_area(11))]
+  var corners = marks_of_area(disc_area(8))
+  look_alikes = [target(3, 3, disc_area(6)), target(97, 137, disc_area(11))]
   expect choose_marks(corners + look_alikes, sheet.printed) fails :not_found
   corners[1].area = disc_area(8) * 1.09
   expect choose_marks(corners + look_alikes, sheet.printed, 8).marks == sheet.printed
@@ -277,49 +284,50 @@ test "given a size, marks that lie behind look-alikes have to match well" {
   expect choose_marks(corners + look_alikes, sheet.printed, 8) fails :not_found
 }
 
-test "given a size, finds discs in a photo from any angle" (camera: Camera) {
-  found = targets.find(camera.shoot(marks + clutter))
-  expect choose_marks(found, sheet.printed, 5) == choose_marks(found, sheet.printed)
-  expect choose_marks(found, sheet.printed, 6) fails :not_found
+test "given a size, finds discs in a photo from any angle" (pose: Pose) {
+  found = targets.find(on_table(pose, marks + clutter))
+  expect choose_marks(found, sheet.printed, 8) == choose_marks(found, sheet.printed)
+  expect choose_marks(found, sheet.printed, 9.6) fails :not_found
 }
 
 fn searched(places: [Vec2<F64>], found: [Target], size: Amount? = none) -> Checks {
-  Checks(places.map(place => Check { printed: point(place), seen: none }), 0.5, size, found)
+  Checks(places.map(place => Check { printed: point(place), seen: none }), 0.85, size, found)
 }
 
 // Gives the photo some quarter turns clockwise.
 fn turn_photo(found: [Target], turns: Turns) -> List<Target> {
   found.map(spot => {
     var centre = spot.centre
-    for _ in 0..turns { centre = vec2(F64(cameras.photo_side) - centre.y, centre.x) }
+    for _ in 0..turns { centre = vec2(F64(photo_side) - centre.y, centre.x) }
     Target { ..spot, centre }
   })
 }
 
 test "a check mark tells which way up a sheet is, from any angle, wherever its corners are" (
-  camera: Camera,
+  pose: Pose,
   turns: Turns,
   is_skewed: Bool,
 ) {
-  skewed = [vec2(6.0, 6.0), vec2(54.0, 6.0), vec2(46.0, 74.0), vec2(12.0, 70.0)]
+  camera = pose.camera()
+  skewed = [vec2(10.0, 10.0), vec2(90.0, 10.0), vec2(77.0, 130.0), vec2(20.0, 123.0)]
   printed = if is_skewed { quad_of(skewed) } else { sheet.printed }
-  places = printed.marks.map(mark => mark.vector()) + [vec2(22, 30)]
-  found = turn_photo(places.map(place => seen_by(camera, place, 20)), turns)
-  choice = choose_marks(found, printed, 5, searched([vec2(22, 30)], found, 5))
+  places = printed.marks.map(mark => mark.vector()) + [vec2(37, 52)]
+  found = turn_photo(places.map(place => seen_by(camera, place)), turns)
+  choice = choose_marks(found, printed, 8, searched([vec2(37, 52)], found, 8))
   expect choice.turns == turns and choice.is_only_way
   expect choice.marks.turned(turns) == per_corner(i => point(found[i].centre))
 }
 
 test "a sheet isn't turned to make its marks the right size, if its check marks pass as it lies" {
-  printed = quad_of([vec2(6, 6), vec2(54, 6), vec2(46, 74), vec2(14, 74)])
-  places = printed.marks.map(mark => mark.vector()) + [vec2(22, 30)]
+  printed = quad_of([vec2(10, 10), vec2(90, 10), vec2(77, 130), vec2(23, 130)])
+  places = printed.marks.map(mark => mark.vector()) + [vec2(37, 52)]
   found = turn_photo(places.map(place => target(place.x, place.y, 20)), 2)
-  choice = choose_marks(found, printed, 5, searched([vec2(22, 30)], found))
+  choice = choose_marks(found, printed, 5, searched([vec2(37, 52)], found))
   expect choice.turns == 2
 
-  stray = homographies.fit(printed, choice.marks).to_photo(vec2(22, 30)) else panic("it's in view")
+  stray = homographies.fit(printed, choice.marks).to_photo(vec2(37, 52)) else panic("it's in view")
   more = found + [Target { centre: stray, area: 20 }]
-  expect choose_marks(more, printed, 5, searched([vec2(22, 30)], more)) fails :not_found
+  expect choose_marks(more, printed, 5, searched([vec2(37, 52)], more)) fails :not_found
 }
 
 // Maps a check mark back to the sheet by a fit of its own, and tries every spot for it.
@@ -329,7 +337,7 @@ fn passes_by(four: [Target; 4], turns: Turns, place: Vec2<F64>, found: [Target])
   found.any(spot => {
     not four.has(spot)
       and to_sheet.to_photo(spot.centre) is some(at)
-      and (at - place).length() < 0.5005
+      and (at - place).length() < 0.8505
   })
 }
 
@@ -341,15 +349,16 @@ fn count_fours_that_pass(place: Vec2<F64>, found: [Target]) -> Int {
 }
 
 // It's off the diagonals too. On one, it wouldn't move when a corner slides along the other.
-const off_centre = vec2(14.0, 34.0)
+const off_centre = vec2(23.0, 59.0)
 
 test "no four are taken or offered unless a check mark passes by them, even if a mark is hidden" (
-  camera: Camera,
+  pose: Pose,
   turns: Turns,
   seed: u32,
 ) {
+  camera = pose.camera()
   var rng = random.new(seed)
-  var spots = marks_seen_by(camera, edit rng) + [seen_by(camera, off_centre, 20)]
+  var spots = marks_seen_by(camera, edit rng) + [seen_by(camera, off_centre)]
   if rng.below(2) == 0 { _ = spots.remove(rng.below(5)) }
   found = turn_photo(spots + strays_seen_by(camera, edit rng), turns)
   choice = choose_marks(found, sheet.printed, none, searched([off_centre], found)) catch doubt {
@@ -369,8 +378,8 @@ test "no four are taken or offered unless a check mark passes by them, even if a
 }
 
 // Expects the first four spots to be chosen, if a check mark passes by no other four.
-fn check_found_among(camera: Camera, turns: Turns, spots: List<Target>, size: Amount?) {
-  found = turn_photo(spots + [seen_by(camera, off_centre, 20)], turns)
+fn check_found_among(camera: View, turns: Turns, spots: List<Target>, size: Amount?) {
+  found = turn_photo(spots + [seen_by(camera, off_centre)], turns)
   four = per_corner(i => found[(i + 4 - turns) % 4])
   if count_fours_that_pass(off_centre, found) > 1 { return }
   if [0, 1, 2, 3].count(way => passes_by(four, way, off_centre, found)) > 1 { return }
@@ -379,36 +388,31 @@ fn check_found_among(camera: Camera, turns: Turns, spots: List<Target>, size: Am
 }
 
 test "the marks are chosen among look-alikes if a check mark passes by no other four" (
-  camera: Camera,
+  pose: Pose,
   turns: Turns,
   seed: u32,
 ) {
+  camera = pose.camera()
   var rng = random.new(seed)
   var spots = marks_seen_by(camera, edit rng)
-  for _ in 0..rng.below(6) {
-    reach = vec2(19 + 10 * rng.float(), 29 + 10 * rng.float())
-    spot = vec2(30.0, 40.0) + reach.times(diagonals[rng.below(4)])
-    spots.push(seen_by(camera, spot, 8 + 32 * rng.float()))
-  }
-
-  check_found_among(camera, turns, spots, if rng.below(2) == 0 { 5 } else { none })
+  for _ in 0..rng.below(6) { spots.push(look_alike_seen_by(camera, edit rng)) }
+  check_found_among(camera, turns, spots, if rng.below(2) == 0 { 8 } else { none })
 }
 
 test "four weights that a check mark fails by don't hide the marks, however far out they are" (
-  camera: Camera,
+  pose: Pose,
   turns: Turns,
   seed: u32,
 ) {
+  camera = pose.camera()
   var rng = random.new(seed)
   spread = 1.1 + rng.float()
-  area = 20 * [1.0, spread * spread, 0.3 + 6 * rng.float()][rng.below(3)]
-  weights = diagonals.map(diagonal => {
-    seen_by(camera, vec2(30.0, 40.0) + vec2(24.0, 34.0).times(diagonal) * spread, area)
-  })
+  area_ratio = [1.0, spread * spread, between(edit rng, 0.3, 6.3)][rng.below(3)]
+  weights = weights_seen_by(camera, spread, area_ratio)
 
   // At a steep enough tilt they don't look like a set, and are like the marks of a larger sheet.
   _ = choose_marks(weights, sheet.printed) catch _ { return }
-  size: Amount? = if rng.below(2) == 0 { 5 } else { none }
+  size: Amount? = if rng.below(2) == 0 { 8 } else { none }
   check_found_among(camera, turns, marks_seen_by(camera, edit rng) + weights, size)
 }
 
@@ -417,19 +421,19 @@ fn choose_by_check(found: [Target]) -> Quad {
 }
 
 test "marks that lie behind several strays have to match well, and behind one needn't" {
-  var found = corners_of(6, 6, 54, 74, 20) + [target(14, 34, 20), target(3, 3, 20)]
+  var found = marks_of_area(20) + [target(23, 59, 20), target(5, 5, 20)]
   found[1].area = 29
   expect choose_by_check(found) == sheet.printed
-  found += [target(58, 3, 10), target(58, 78, 20), target(2, 4, 39), target(56, 79, 39)]
+  found += [target(97, 5, 10), target(97, 137, 20), target(3, 6.5, 39), target(93, 139, 39)]
   expect choose_by_check(found) fails :not_found
   found[1].area = 21.9
   expect choose_by_check(found) == sheet.printed
 }
 
 test "a chart that a check mark passes by doesn't stand in when a mark is hidden" {
-  var corners = corners_of(6, 6, 54, 74, 20)
+  var corners = marks_of_area(20)
   _ = corners.remove(each(0..4))
-  chart = corners_of(18, 23, 42, 57, 20) + [target(22, 37, 20)]
+  chart = corners_of(30, 40, 70, 100, 20) + [target(36.5, 64.5, 20)]
   expect choose_by_check(chart) succeeds
   expect choose_by_check(corners + chart) fails :not_found
 }
@@ -447,7 +451,7 @@ fn Layout.random(edit rng: random.Rng) -> Layout {
   (half_width, skew) = [(40.0, 0.0), (70.0, 0.0), (50.0, 25.0)][rng.below(3)]
   places = per_corner(i => {
     inset = vec2(rng.float(), rng.float()) * skew
-    vec2(50.0, 70.0) + (vec2(half_width, 70) - inset).times(diagonals[i])
+    sheet_middle + (vec2(half_width, 70) - inset).times(diagonals[i])
   })
 
   size: Amount? = if rng.below(2) == 0 { 2 } else { none }
@@ -472,7 +476,8 @@ fn Layout.offers(self, others: [Spot], edit rng: random.Rng) -> List<Quad> {
   })
 
   rng.shuffle(edit found)
-  checks = searched(@check_places, found, @size)
+  given = @check_places.map(place => Check { printed: point(place), seen: none })
+  checks = Checks(given, 0.5, @size, found)
   choice = choose_marks(found, quad_of(@places), @size, checks) catch doubt {
     return if doubt is :either(one, other) { [one, other] } else { [] }
   }
@@ -545,7 +550,7 @@ fn check_bunch_behind_stray(seed: u32) {
   var rng = random.new(seed)
   layout = Layout.random(edit rng)
   corner = rng.below(4)
-  inward = vec2(50.0, 70.0) - layout.places[corner]
+  inward = sheet_middle - layout.places[corner]
   centre = layout.places[corner] + inward * between(edit rng, 0.1, 0.25)
   var others: List<Spot> = [
     Spot { centre: layout.places[corner] - inward * 0.1, size: between(edit rng, 1.2, 2) },
@@ -573,9 +578,7 @@ test "a look-alike beside a mark is never used, in a photo that's soft or shaded
   centre = beside(pinhole.corners[rng.below(4)], between(edit rng, 13, 16), edit rng)
   spots = [Spot { centre, size: between(edit rng, 7.5, 9) }] + pinhole.marks(8)
   shot = Shot.random(edit rng, View.random(edit rng), spots, 8)
-  choice = choose_marks(targets.find(shot.photo(spots)), quad_of(pinhole.corners)) catch _ {
-    return
-  }
+  choice = choose_marks(targets.find(shot.photo(spots)), sheet.printed) catch _ { return }
 
   expect choice.marks.marks.all(mark => {
     pinhole.corners.any(corner => (shot.view.see(corner) - mark.vector()).length() < 1)
@@ -583,19 +586,18 @@ test "a look-alike beside a mark is never used, in a photo that's soft or shaded
 }
 
 test "a stray beside an edge doesn't hide the marks, though it would enclose more" {
-  found = corners_of(6, 6, 54, 74, 20) + [target(-12, 28, 20)]
+  found = marks_of_area(20) + [target(-20, 49, 20)]
   expect choose_marks(found, sheet.printed).marks == sheet.printed
 }
 
 test "from close by, a speck and a weight outside the marks don't hide them" {
   view = View { tilt: 40, direction: each(0.0, 35.0), scale: 20 }
   spots = pinhole.marks(2) + [disc(95, 135, 1.4), disc(0, 0, 3)]
-  expect choose_marks(spots.map(spot => view.target(spot)), quad_of(pinhole.corners)).marks
-    == quad_of(per_corner(i => view.see(pinhole.corners[i])))
+  expect choose_marks(spots.map(spot => view.target(spot)), sheet.printed).marks == view.marks()
 }
 
 test "a berry beside a mark isn't taken for it, though twenty seeds are nearer to the berry" {
-  seeds = List.filled_by(20, i => target(F64(i % 5) * 0.4 + 3, F64(i / 5) * 0.4 + 2, 2))
-  found = corners_of(6, 6, 54, 74, 20) + [target(4, 4, 23)] + seeds
+  seeds = List.filled_by(20, i => target(F64(i % 5) * 0.7 + 5, F64(i / 5) * 0.7 + 3, 2))
+  found = marks_of_area(20) + [target(6.6, 6.5, 23)] + seeds
   expect choose_marks(found, sheet.printed) fails :either(_, sheet.printed)
 }

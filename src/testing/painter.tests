@@ -8,7 +8,7 @@ import extra/space
 import ../photos { Photo }
 import ../ppm
 import ./draws { between, up_to_limits }
-import ./pinhole { Spot, View, corners, edges }
+import ./pinhole { Pose, Spot, View, corners, edges, photo_side }
 
 // Makes an 8-bit photo from each pixel's samples.
 pub fn painted(width: ppm.Side, height: ppm.Side, paint: fn(Int, Int) -> [u8; 3]) -> Photo {
@@ -105,6 +105,27 @@ pub fn Shot.photo_over(self, spots: [Spot], ground: fn(Int, Int) -> [u8; 3]) -> 
     }
 
     pixel
+  })
+}
+
+// A sharp photo of the whole sheet on a dark table, in light that falls off toward the bottom.
+pub fn on_table(pose: Pose, spots: [Spot]) -> Photo {
+  view = pose.camera()
+  shade = Shade { to: vec2(0, F64(photo_side)), dimmest: 0.4 }
+  shot = Shot {
+    view,
+    width: photo_side,
+    height: photo_side,
+    has_hard_edges: true,
+    shade,
+    ink: [25; 3],
+  }
+
+  rim = [vec2(0.0, 0.0), vec2(100.0, 0.0), vec2(100.0, 140.0), vec2(0.0, 140.0)]
+  sides = edges(rim.map(corner => view.see(corner)))
+  shot.photo_over(spots, (x, y) => {
+    is_paper = sides.all(((from, to)) => (to - from).cross(vec2(F64(x), F64(y)) - from) > 0)
+    [if is_paper { 250 } else { 55 }; 3]
   })
 }
 

@@ -4,10 +4,20 @@ import math { pi, tau }
 import random
 import vectors { Vec2, vec2 }
 import extra/space
+import ../quads { Quad, per_corner }
+import ../sheets { Dimensions, Sheet }
 import ../targets { Target }
 import ./draws { between, up_to_limits }
+import ./points { quad_of }
 
-pub const corners = [vec2(10.0, 10.0), vec2(90.0, 10.0), vec2(90.0, 130.0), vec2(10.0, 130.0)]
+pub const sheet: Sheet = Sheet.with_inset(Dimensions { width: 100, height: 140 }, 10) catch _ {
+  panic("the inset fits")
+}
+
+pub const sheet_middle = vec2(50.0, 70.0)
+
+// Where its marks are printed.
+pub const corners = per_corner(i => sheet.printed.marks[i].vector())
 
 // A pinhole camera that's `distance` millimetres from the sheet's middle. It sees that at `middle`,
 // with `scale` pixels to the millimetre. Angles are in degrees, and `direction` is the tilt's.
@@ -20,16 +30,22 @@ pub data View {
   middle: Vec2<F64> = Vec2.zero(),
 }
 
+// This sees each place at the pixel that has the same numbers.
+pub const life_size = View { middle: sheet_middle }
+
 fn rotated(point: Vec2<F64>, degrees: F64) -> Vec2<F64> {
   point.rotate(space.direction_from_degrees(degrees))
 }
 
 pub fn View.see(self, on_sheet: Vec2<F64>) -> Vec2<F64> {
-  flat = rotated(on_sheet - vec2(50.0, 70.0), @direction)
+  flat = rotated(on_sheet - sheet_middle, @direction)
   tilted = rotated(vec2(flat.y, 0), @tilt)
   zoom = @scale * @distance / (@distance + tilted.y)
   rotated(vec2(flat.x, tilted.x), @turn - @direction) * zoom + @middle
 }
+
+// Where the sheet's marks are in the photo.
+pub fn View.marks(self) -> Quad { quad_of(per_corner(i => @see(corners[i]))) }
 
 // Tilted by up to 40 degrees in any direction, and turned any way round.
 pub fn View.random(edit rng: random.Rng) -> View {
@@ -38,6 +54,27 @@ pub fn View.random(edit rng: random.Rng) -> View {
     direction: between(edit rng, 0, 360),
     turn: 45 * F64(rng.below(8)) + between(edit rng, -1, 1).powi(3) * 22.5,
     distance: up_to_limits(edit rng, 140, 400),
+  }
+}
+
+pub type Degrees = Int where -25 <= it <= 25
+
+// A way to hold the camera that leaves the sheet upright, for a test to take as its parameter.
+pub data Pose { pitch: Degrees, yaw: Degrees, roll: Degrees }
+
+// In any pose, the whole sheet is inside a square photo of this size.
+pub const photo_side = 240
+
+// A pitch and then a yaw come to one tilt, of up to 35 degrees, and a slight turn.
+pub fn Pose.camera(self) -> View {
+  (pitch, yaw) = (F64(@pitch).to_radians(), F64(@yaw).to_radians())
+  View {
+    tilt: (pitch.cos() * yaw.cos()).acos().to_degrees(),
+    direction: yaw.sin().atan2(pitch.sin() * yaw.cos()).to_degrees(),
+    turn: F64(@roll) + (pitch.sin() * yaw.sin()).atan2(pitch.cos() + yaw.cos()).to_degrees(),
+    distance: 260,
+    scale: 1.25,
+    middle: vec2(0.5, 0.5) * F64(photo_side),
   }
 }
 
