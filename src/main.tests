@@ -9,7 +9,7 @@ import ./ppm
 import ./quads { Point }
 import ./testing/exact_model { Scene }
 import ./testing/painter { Shade, Shot, painted }
-import ./testing/pinhole { Spot, View, disc, life_size, square }
+import ./testing/pinhole { Camera, Spot, disc, life_size, square }
 
 // A photo of 3 by 2 pixels, whose samples are letters so that they're easy to compare.
 const photo = "P6\n3 2\n255\nabcdefghijklmnopqr"
@@ -172,7 +172,7 @@ test "the grid is blue, is bold at the top left, and is written at the maxval" w
 
 test "searches for the marks if they aren't given" with scenarios {
   with_tool(() => {
-    shot = Shot { view: life_size, width: 40, height: 50, paper: [240; 3], ink: ['A'; 3] }
+    shot = Shot { camera: life_size, width: 40, height: 50, paper: [240; 3], ink: ['A'; 3] }
     dots = shot.photo([
       square(7.5, 7.5, 6),
       square(31.5, 7.5, 6),
@@ -196,7 +196,7 @@ test "searches for the marks if they aren't given" with scenarios {
 }
 
 test "a look-alike isn't taken for a mark that's in plain view" with scenarios {
-  shot = Shot { view: life_size, width: 200, height: 260, paper: [240; 3], ink: [30; 3] }
+  shot = Shot { camera: life_size, width: 200, height: 260, paper: [240; 3], ink: [30; 3] }
   corners = [square(30, 30, 7), square(170, 30, 7), square(170, 230, 7), square(30, 230, 7)]
   dot: List<Spot> = [square(178, 240, 7)]
   weights: List<Spot> = [
@@ -226,7 +226,13 @@ test "a look-alike isn't taken for a mark that's in plain view" with scenarios {
 fn write_lettered(spots: [Spot], turns: Int = 0) {
   (width, height) = if turns % 2 == 0 { (100, 130) } else { (130, 100) }
   middle = [vec2(49.5, 69.5), vec2(59.5, 49.5), vec2(49.5, 59.5), vec2(69.5, 49.5)][turns]
-  shot = Shot { view: View { turn: 90 * F64(turns), middle }, width, height, has_hard_edges: true }
+  shot = Shot {
+    camera: Camera { turn: 90 * F64(turns), middle },
+    width,
+    height,
+    has_hard_edges: true,
+  }
+
   write_photo("discs", shot.photo_over(spots, (u, v) => {
     (x, y) = [(u, v), (v, 129 - u), (99 - u, 129 - v), (99 - v, u)][turns]
     [u8('g' + min(y / 25, 4) * 4 + x / 25); 3]
@@ -284,33 +290,33 @@ fn write_shot(shot: Shot, spots: [Spot]) { write_photo("shot", shot.photo(spots)
 
 // Whether these are the marks' places in the photo, to within half a pixel. From close by, the
 // middle of a mark's image is up to a third of one from the image of its middle.
-fn are_marks(places: [Str], view: View) -> Bool {
+fn are_marks(places: [Str], camera: Camera) -> Bool {
   places.size == 4 and [0, 1, 2, 3].all(i => {
     place = Point.read(places[i]) else panic("it's a place")
-    (place.vector() - view.see(pinhole.corners[i])).length() < 0.5
+    (place.vector() - camera.see(pinhole.corners[i])).length() < 0.5
   })
 }
 
-fn expect_marks_used(view: View, options: Str = "") {
+fn expect_marks_used(camera: Camera, options: Str = "") {
   outcome = run_command("{shot_sheet} {options} -o out")
   expect outcome.exit_code == 0 and outcome.stdout == ""
   places = outcome.stderr.lines()[1..5].map(line => line.cut(':').0.cut_last(' ').1 else "")
-  expect are_marks(places, view)
+  expect are_marks(places, camera)
   picture = ppm.read(read_file_bytes("out") else panic("it was saved"))
   expect picture.header == ppm.Header { width: 50, height: 70, maxval: 255 }
 }
 
-fn expect_marks_listed(view: View) {
+fn expect_marks_listed(camera: Camera) {
   outcome = run_command("{shot_sheet} -o out")
   expect outcome.exit_code == 1 and outcome.stdout == "" and read_file("out") is none
   sets = outcome.stderr.trim_prefix("rectify: the marks could be at ").cut_text(", so give").0
-  expect sets.split_text(" or at ").any(set => are_marks(set.words().list(), view))
+  expect sets.split_text(" or at ").any(set => are_marks(set.words().list(), camera))
 }
 
 test "given the marks' size, four larger weights outside them are passed over" with scenarios {
   // The sheet is 70 by 100 mm, and is in the middle of the one that the camera looks at.
   shot = Shot {
-    view: View { middle: vec2(54.5, 69.5) },
+    camera: Camera { middle: vec2(54.5, 69.5) },
     width: 110,
     height: 140,
     has_hard_edges: true,
@@ -329,7 +335,7 @@ test "given the marks' size, four larger weights outside them are passed over" w
 }
 
 const soft_shot = Shot {
-  view: View { scale: 1.35, middle: vec2(71.5, 98.5) },
+  camera: Camera { scale: 1.35, middle: vec2(71.5, 98.5) },
   width: 143,
   height: 197,
   blur: 1,
@@ -340,7 +346,7 @@ const larger_spots = [disc(12, 23, 8.6), disc(88, 23, 8.6), disc(88, 117, 8.6), 
 test "in a soft photo, spots of the size that's given are used" with scenarios {
   with_tool(() => {
     write_shot(soft_shot, pinhole.marks(8) + larger_spots)
-    expect_marks_used(soft_shot.view, "--mark-size 8")
+    expect_marks_used(soft_shot.camera, "--mark-size 8")
   })
 }
 
@@ -356,46 +362,53 @@ test "in a soft photo, spots that are larger than that are ruled out" with scena
 }
 
 test "in a soft photo with uneven light, a berry beside a mark isn't taken for it" with scenarios {
-  view = View { tilt: 20, direction: 90, distance: 200, scale: 1.5, middle: vec2(80.99, 119.11) }
+  camera = Camera {
+    tilt: 20,
+    direction: 90,
+    distance: 200,
+    scale: 1.5,
+    middle: vec2(80.99, 119.11),
+  }
+
   shade = Shade { to: vec2(153, 0), dimmest: each(0.6, 0.55) }
   with_tool(() => {
     spots = pinhole.marks(8) + [disc(95, 0, 8.8)]
-    write_shot(Shot { view, width: 154, height: 238, blur: 0.9, shade }, spots)
-    expect_marks_listed(view)
+    write_shot(Shot { camera, width: 154, height: 238, blur: 0.9, shade }, spots)
+    expect_marks_listed(camera)
   })
 }
 
 test "a clean sheet that's tilted and turned by 40 degrees is found" with scenarios {
-  view = View { tilt: 25, turn: 40, distance: 200, scale: 1.2, middle: vec2(86.6, 118) }
+  camera = Camera { tilt: 25, turn: 40, distance: 200, scale: 1.2, middle: vec2(86.6, 118) }
   with_tool(() => {
-    write_shot(Shot { view, width: 202, height: 207 }, pinhole.marks(10))
-    expect_marks_used(view)
+    write_shot(Shot { camera, width: 202, height: 207 }, pinhole.marks(10))
+    expect_marks_used(camera)
   })
 }
 
 test "so is one that's full of berries, by its marks' size and its check marks" with scenarios {
-  view = View { tilt: 20, turn: 44, distance: 200, scale: 1.35, middle: vec2(102.9, 130.3) }
+  camera = Camera { tilt: 20, turn: 44, distance: 200, scale: 1.35, middle: vec2(102.9, 130.3) }
   checks = [disc(22, 52, 8), disc(78, 100, 8)]
   berries = List
     .filled_by(45, i => disc(F64(24 + i % 5 * 12), F64(22 + i / 5 * 12), 6))
     .filter(berry => checks.all(check => (check.centre - berry.centre).length() > 9))
   with_tool(() => {
-    write_shot(Shot { view, width: 233, height: 234 }, pinhole.marks(8) + checks + berries)
-    expect_marks_used(view, "--mark-size 8 --check 22,52 --check 78,100")
+    write_shot(Shot { camera, width: 233, height: 234 }, pinhole.marks(8) + checks + berries)
+    expect_marks_used(camera, "--mark-size 8 --check 22,52 --check 78,100")
   })
 }
 
 test "a clean sheet that's tilted by 30 or 40 degrees is found from close by" with scenarios {
   (tilt, scale) = each((30.0, 1.4), (40.0, 1.3))
-  view = View { tilt, scale, middle: vec2(97.8, 117) }
+  camera = Camera { tilt, scale, middle: vec2(97.8, 117) }
   with_tool(() => {
-    write_shot(Shot { view, width: 196, height: 189 }, pinhole.marks(10))
-    expect_marks_used(view)
+    write_shot(Shot { camera, width: 196, height: 189 }, pinhole.marks(10))
+    expect_marks_used(camera)
   })
 }
 
 test "a berry in a bunch isn't taken for the nearest mark" with scenarios {
-  view = View { tilt: 26, direction: 35, scale: 1.7, middle: vec2(109.1, 150) }
+  camera = Camera { tilt: 26, direction: 35, scale: 1.7, middle: vec2(109.1, 150) }
   rows: List<List<F64>> = [
     [22, 26],
     [20, 24, 28],
@@ -410,8 +423,8 @@ test "a berry in a bunch isn't taken for the nearest mark" with scenarios {
   var bunch: List<Spot> = [disc(16, 23, 7)]
   for row, xs in rows { bunch += xs.map(x => disc(x, 12.2 + 3.6 * F64(row), 2.8)) }
   with_tool(() => {
-    write_shot(Shot { view, width: 210, height: 260 }, pinhole.marks(8) + bunch)
-    expect_marks_used(view, each("", "--mark-size 8"))
+    write_shot(Shot { camera, width: 210, height: 260 }, pinhole.marks(8) + bunch)
+    expect_marks_used(camera, each("", "--mark-size 8"))
   })
 }
 

@@ -7,7 +7,7 @@ import ./outlines { diagonals }
 import ./quads { Point }
 import ./testing/draws { between }
 import ./testing/painter { Shot, on_table, rescaled }
-import ./testing/pinhole { Pose, Spot, View, disc, life_size, photo_side, sheet, sheet_middle }
+import ./testing/pinhole { Camera, Pose, Spot, disc, life_size, photo_side, sheet, sheet_middle }
 import ./testing/points { point, quad_of }
 
 const marks = pinhole.marks(8)
@@ -103,17 +103,17 @@ test "too few targets, or targets in a line, give no marks" {
 }
 
 // A spot with this many times a mark's area on the sheet, as the camera sees it.
-fn seen_by(camera: View, centre: Vec2<F64>, area_ratio: F64 = 1) -> Target {
+fn seen_by(camera: Camera, centre: Vec2<F64>, area_ratio: F64 = 1) -> Target {
   camera.target(Spot { centre, size: 8 * area_ratio.sqrt() })
 }
 
 // The four marks, each measured to within 4%.
-fn marks_seen_by(camera: View, edit rng: random.Rng) -> List<Target> {
+fn marks_seen_by(camera: Camera, edit rng: random.Rng) -> List<Target> {
   marks.map(mark => seen_by(camera, mark.centre, between(edit rng, 0.96, 1.04)))
 }
 
 // Up to 16 spots, on the sheet or up to 8 mm off it. Some come in fours, as weights do.
-fn strays_seen_by(camera: View, edit rng: random.Rng) -> List<Target> {
+fn strays_seen_by(camera: Camera, edit rng: random.Rng) -> List<Target> {
   var strays = List<Target>()
   for _ in 0..rng.below(5) {
     area_ratio = [1.0, between(edit rng, 0.7, 1.5), between(edit rng, 0.2, 8.2)][rng.below(3)]
@@ -130,14 +130,14 @@ fn strays_seen_by(camera: View, edit rng: random.Rng) -> List<Target> {
 }
 
 // A spot by one of the marks, with from 0.4 to 2 times its area.
-fn look_alike_seen_by(camera: View, edit rng: random.Rng) -> Target {
+fn look_alike_seen_by(camera: Camera, edit rng: random.Rng) -> Target {
   reach = vec2(between(edit rng, 32, 48), between(edit rng, 51, 69))
   centre = sheet_middle + reach.times(diagonals[rng.below(4)])
   seen_by(camera, centre, between(edit rng, 0.4, 2))
 }
 
 // Four spots that are this many times as far from the sheet's middle as the marks are.
-fn weights_seen_by(camera: View, spread: F64, area_ratio: F64) -> List<Target> {
+fn weights_seen_by(camera: Camera, spread: F64, area_ratio: F64) -> List<Target> {
   marks.map(mark => seen_by(camera, sheet_middle.mix(mark.centre, spread), area_ratio))
 }
 
@@ -378,7 +378,7 @@ test "no four are taken or offered unless a check mark passes by them, even if a
 }
 
 // Expects the first four spots to be chosen, if a check mark passes by no other four.
-fn check_found_among(camera: View, turns: Turns, spots: List<Target>, size: Amount?) {
+fn check_found_among(camera: Camera, turns: Turns, spots: List<Target>, size: Amount?) {
   found = turn_photo(spots + [seen_by(camera, off_centre)], turns)
   four = per_corner(i => found[(i + 4 - turns) % 4])
   if count_fours_that_pass(off_centre, found) > 1 { return }
@@ -439,7 +439,7 @@ test "a chart that a check mark passes by doesn't stand in when a mark is hidden
 }
 
 // A sheet in an ordinary photo, with the options that truly describe it. Its marks are 2 mm across.
-data Layout { view: View, places: [Vec2<F64>; 4], size: Amount?, check_places: List<Vec2<F64>> }
+data Layout { camera: Camera, places: [Vec2<F64>; 4], size: Amount?, check_places: List<Vec2<F64>> }
 
 // The place that's these shares of the way across and down, between four others.
 fn inside(places: [Vec2<F64>; 4], across: F64, down: F64) -> Vec2<F64> {
@@ -457,21 +457,21 @@ fn Layout.random(edit rng: random.Rng) -> Layout {
   size: Amount? = if rng.below(2) == 0 { 2 } else { none }
   check_places = [inside(places, 0.11, 0.37), inside(places, 0.93, 0.68)].first_items(rng.below(3))
   loop {
-    view = View { ..View.random(edit rng), scale: 20 }
-    layout = Layout { view, places, size, check_places }
+    camera = Camera { ..Camera.random(edit rng), scale: 20 }
+    layout = Layout { camera, places, size, check_places }
     _ = layout.seen() catch _ { continue }
     return layout
   }
 }
 
-fn Layout.seen(self) -> Quad { quad_of(per_corner(i => @view.see(@places[i]))) }
+fn Layout.seen(self) -> Quad { quad_of(per_corner(i => @camera.see(@places[i]))) }
 
 // Returns the four that the search uses, or the two sets that it lists, given these other spots.
 // Each spot is measured to within 4% of its area.
 fn Layout.offers(self, others: [Spot], edit rng: random.Rng) -> List<Quad> {
   printed = @check_places + @places
   var found = (printed.map(centre => Spot { centre, size: 2 }) + others).map(spot => {
-    truth = @view.target(spot)
+    truth = @camera.target(spot)
     Target { ..truth, area: truth.area * between(edit rng, 0.96, 1.04) }
   })
 
@@ -577,11 +577,11 @@ test "a look-alike beside a mark is never used, in a photo that's soft or shaded
   var rng = random.new(seed)
   centre = beside(pinhole.corners[rng.below(4)], between(edit rng, 13, 16), edit rng)
   spots = [Spot { centre, size: between(edit rng, 7.5, 9) }] + pinhole.marks(8)
-  shot = Shot.random(edit rng, View.random(edit rng), spots, 8)
+  shot = Shot.random(edit rng, Camera.random(edit rng), spots, 8)
   choice = choose_marks(targets.find(shot.photo(spots)), sheet.printed) catch _ { return }
 
   expect choice.marks.marks.all(mark => {
-    pinhole.corners.any(corner => (shot.view.see(corner) - mark.vector()).length() < 1)
+    pinhole.corners.any(corner => (shot.camera.see(corner) - mark.vector()).length() < 1)
   })
 }
 
@@ -591,9 +591,9 @@ test "a stray beside an edge doesn't hide the marks, though it would enclose mor
 }
 
 test "from close by, a speck and a weight outside the marks don't hide them" {
-  view = View { tilt: 40, direction: each(0.0, 35.0), scale: 20 }
+  camera = Camera { tilt: 40, direction: each(0.0, 35.0), scale: 20 }
   spots = pinhole.marks(2) + [disc(95, 135, 1.4), disc(0, 0, 3)]
-  expect choose_marks(spots.map(spot => view.target(spot)), sheet.printed).marks == view.marks()
+  expect choose_marks(spots.map(spot => camera.target(spot)), sheet.printed).marks == camera.marks()
 }
 
 test "a berry beside a mark isn't taken for it, though twenty seeds are nearer to the berry" {

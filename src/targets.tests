@@ -1,7 +1,7 @@
 import random
 import ./testing/draws { between, up_to_limits }
 import ./testing/painter { Shade, Shot, painted, rescaled }
-import ./testing/pinhole { Spot, View, disc }
+import ./testing/pinhole { Camera, Spot, disc }
 
 // Searches a photo of paper that's inked where `is_inked` says, given an offset from 30,25.
 fn find_in(is_inked: fn(Int, Int) -> Bool, paper: u8 = 230, ink: u8 = 30) -> List<Target> {
@@ -114,10 +114,10 @@ fn any_spot(edit rng: random.Rng) -> Spot {
 }
 
 // Expects the size to within a twentieth, and the centre to within a twentieth of the width.
-fn expect_true(measured: Target, spot: Spot, view: View) {
-  truth = view.target(spot)
+fn expect_true(measured: Target, spot: Spot, camera: Camera) {
+  truth = camera.target(spot)
   expect 0.95 < (measured.area / truth.area).sqrt() < 1.05
-  expect (measured.centre - truth.centre).length() < view.width(spot) / 20
+  expect (measured.centre - truth.centre).length() < camera.width(spot) / 20
 }
 
 fn check_ordinary_spot(seed: u32, has_neighbour: Bool) {
@@ -131,12 +131,12 @@ fn check_ordinary_spot(seed: u32, has_neighbour: Bool) {
     spots.push(Spot { centre, size: spot.size })
   }
 
-  shot = Shot.random(edit rng, View.random(edit rng), spots, up_to_limits(edit rng, 8, 30))
+  shot = Shot.random(edit rng, Camera.random(edit rng), spots, up_to_limits(edit rng, 8, 30))
   found = find(shot.photo(spots))
   expect found.size == spots.size
   for drawn in spots {
-    nearest = found.min_by(it => (it.centre - shot.view.see(drawn.centre)).length())
-    expect_true(nearest else panic("it was found"), drawn, shot.view)
+    nearest = found.min_by(it => (it.centre - shot.camera.see(drawn.centre)).length())
+    expect_true(nearest else panic("it was found"), drawn, shot.camera)
   }
 }
 
@@ -150,7 +150,7 @@ test "that holds for a small grey square that a shadow's edge cuts across" {
 
 fn count_in(shot: Shot, spots: [Spot]) -> Int { find(shot.photo(spots)).size }
 
-const close_up = Shot { view: View { scale: 2, middle: vec2(30, 30) }, width: 60, height: 60 }
+const close_up = Shot { camera: Camera { scale: 2, middle: vec2(30, 30) }, width: 60, height: 60 }
 
 test "a grey disc is found in a soft photo, and at the edge of a shadow" {
   shadow = Shade { from: vec2(35, 0), to: vec2(38, 0), dimmest: 0.4 }
@@ -162,9 +162,9 @@ test "a grey disc is found in a soft photo, and at the edge of a shadow" {
 }
 
 test "a mark that's squashed along a diagonal is found, though a berry is a radius from it" {
-  view = View { tilt: 40, turn: 45, scale: 4, middle: vec2(130, -70) }
+  camera = Camera { tilt: 40, turn: 45, scale: 4, middle: vec2(130, -70) }
   spots = [disc(50, 130, 6), disc(50, 121, 6)]
-  expect count_in(Shot { ..close_up, view }, spots) == 2
+  expect count_in(Shot { ..close_up, camera }, spots) == 2
 }
 
 test "a square that's 8 pixels across is found, however its edges round to pixels" {
@@ -176,8 +176,8 @@ test "a far mark that's just over 1/200 of the shorter side isn't dust" {
   set_time_limit(120s)
 
   // It has the area of a disc that's 6.2 pixels across.
-  view = View { tilt: 40, distance: 1e6, scale: 1.18, middle: vec2(20.5, 20.5) }
-  expect count_in(Shot { view, width: 1200, height: 1200 }, [disc(50, 70, 6)]) == 1
+  camera = Camera { tilt: 40, distance: 1e6, scale: 1.18, middle: vec2(20.5, 20.5) }
+  expect count_in(Shot { camera, width: 1200, height: 1200 }, [disc(50, 70, 6)]) == 1
 }
 
 test "a spot's true size decides whether it's dust" (seed: u32, is_dust: Bool) {
@@ -185,6 +185,6 @@ test "a spot's true size decides whether it's dust" (seed: u32, is_dust: Bool) {
   spot = disc(50, 70, 6)
   width = if is_dust { between(edit rng, 2, 4.5) } else { between(edit rng, 5.25, 8) }
 
-  shot = Shot.random(edit rng, View {}, [spot], width)
+  shot = Shot.random(edit rng, Camera {}, [spot], width)
   expect count_in(shot, [spot]) == if is_dust { 0 } else { 1 }
 }

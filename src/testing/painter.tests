@@ -8,7 +8,7 @@ import extra/space
 import ../photos { Photo }
 import ../ppm
 import ./draws { between, up_to_limits }
-import ./pinhole { Pose, Spot, View, corners, edges, photo_side }
+import ./pinhole { Camera, Pose, Spot, corners, edges, photo_side }
 
 // Makes an 8-bit photo from each pixel's samples.
 pub fn painted(width: ppm.Side, height: ppm.Side, paint: fn(Int, Int) -> [u8; 3]) -> Photo {
@@ -38,7 +38,7 @@ fn Shade.light(self, at: Vec2<F64>) -> F64 {
 // `blur` is a Gaussian's sigma in pixels, and `paper` and `ink` are samples in full light. Each
 // sample is then off by up to `noise`. With hard edges, a pixel is either all ink or all paper.
 pub data Shot {
-  view: View,
+  camera: Camera,
   width: Int,
   height: Int,
   has_hard_edges: Bool = false,
@@ -90,7 +90,7 @@ pub fn Shot.photo(self, spots: [Spot]) -> Photo { @photo_over(spots, (_, _) => @
 // In place of plain paper, `ground` gives each pixel's samples as they are without ink.
 pub fn Shot.photo_over(self, spots: [Spot], ground: fn(Int, Int) -> [u8; 3]) -> Photo {
   var inked = List.filled(@width * @height, 0.0)
-  for spot in spots { @cover(edit inked, @view.outline(spot)) }
+  for spot in spots { @cover(edit inked, @camera.outline(spot)) }
   if @has_hard_edges { inked = inked.map(share => min(share, 1).round()) }
   if @blur > 0 { inked = @blurred(@blurred(inked, 1), @width) }
   var rng = random.new(1)
@@ -110,10 +110,10 @@ pub fn Shot.photo_over(self, spots: [Spot], ground: fn(Int, Int) -> [u8; 3]) -> 
 
 // A sharp photo of the whole sheet on a dark table, in light that falls off toward the bottom.
 pub fn on_table(pose: Pose, spots: [Spot]) -> Photo {
-  view = pose.camera()
+  camera = pose.camera()
   shade = Shade { to: vec2(0, F64(photo_side)), dimmest: 0.4 }
   shot = Shot {
-    view,
+    camera,
     width: photo_side,
     height: photo_side,
     has_hard_edges: true,
@@ -122,7 +122,7 @@ pub fn on_table(pose: Pose, spots: [Spot]) -> Photo {
   }
 
   rim = [vec2(0.0, 0.0), vec2(100.0, 0.0), vec2(100.0, 140.0), vec2(0.0, 140.0)]
-  sides = edges(rim.map(corner => view.see(corner)))
+  sides = edges(rim.map(corner => camera.see(corner)))
   shot.photo_over(spots, (x, y) => {
     is_paper = sides.all(((from, to)) => (to - from).cross(vec2(F64(x), F64(y)) - from) > 0)
     [if is_paper { 250 } else { 55 }; 3]
@@ -139,40 +139,40 @@ const palettes: [([u8; 3], [u8; 3]); 4] = [
 
 // An ordinary photo that just holds these spots, the narrowest of which is this many pixels across.
 // Its light falls off across the whole photo, or at the edge of a shadow by the first spot.
-pub fn Shot.random(edit rng: random.Rng, angle: View, spots: [Spot], narrowest: F64) -> Shot {
+pub fn Shot.random(edit rng: random.Rng, angle: Camera, spots: [Spot], narrowest: F64) -> Shot {
   scale = narrowest / (spots.map(spot => angle.width(spot)).min_by(it => it) else panic("some"))
-  var view = View { ..angle, scale }, low = view.see(spots[0].centre), high = low
+  var camera = Camera { ..angle, scale }, low = camera.see(spots[0].centre), high = low
   for spot in spots {
-    for corner in view.outline(Spot { ..spot, size: 2.5 * spot.size }) {
+    for corner in camera.outline(Spot { ..spot, size: 2.5 * spot.size }) {
       low = low.min(corner)
       high = high.max(corner)
     }
   }
 
-  view.middle = vec2(rng.float(), rng.float()) - low
+  camera.middle = vec2(rng.float(), rng.float()) - low
   size = high - low + 2.0
   blur = up_to_limits(edit rng, 0, narrowest / 10)
   way = space.direction(tau * rng.float())
   (middle, reach) = if rng.below(2) == 0 {
     (size / 2, size.dot(way.abs()) / 2)
   } else {
-    (view.see(spots[0].centre) + way * between(edit rng, -narrowest, narrowest), 1 + 2 * blur)
+    (camera.see(spots[0].centre) + way * between(edit rng, -narrowest, narrowest), 1 + 2 * blur)
   }
 
   dimmest = up_to_limits(edit rng, 0.4, 1)
   shade = Shade { from: middle - way * reach, to: middle + way * reach, dimmest }
   (paper, ink) = palettes[rng.below(4)]
   noise = up_to_limits(edit rng, 0, 3)
-  Shot { view, width: whole(size.x), height: whole(size.y), blur, shade, paper, ink, noise }
+  Shot { camera, width: whole(size.x), height: whole(size.y), blur, shade, paper, ink, noise }
 }
 
 test "a spot takes away as much light as its area, however it's tilted or blurred" (seed: u32) {
   var rng = random.new(seed)
   spot = Spot { centre: corners[0], size: 8, square_turn: each(none, some(20.0)) }
-  drawn = Shot.random(edit rng, View.random(edit rng), [spot], 12)
+  drawn = Shot.random(edit rng, Camera.random(edit rng), [spot], 12)
   shot = Shot { ..drawn, shade: Shade {}, paper: [255; 3], ink: [0; 3], noise: 0 }
   samples = shot.photo([spot]).image.samples
   missing = samples.sum(sample => 1 - colors.srgb_to_linear(F64(sample) / 255)) / 3
-  expect (missing / shot.view.target(spot).area - 1).abs() < 0.005
-  expect (shot.view.width(spot) - 12).abs() < 1e-6
+  expect (missing / shot.camera.target(spot).area - 1).abs() < 0.005
+  expect (shot.camera.width(spot) - 12).abs() < 1e-6
 }

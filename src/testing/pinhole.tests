@@ -21,7 +21,7 @@ pub const corners = per_corner(i => sheet.printed.marks[i].vector())
 
 // A pinhole camera that's `distance` millimetres from the sheet's middle. It sees that at `middle`,
 // with `scale` pixels to the millimetre. Angles are in degrees, and `direction` is the tilt's.
-pub data View {
+pub data Camera {
   tilt: F64 = 0,
   direction: F64 = 0,
   turn: F64 = 0,
@@ -31,13 +31,13 @@ pub data View {
 }
 
 // This sees each place at the pixel that has the same numbers.
-pub const life_size = View { middle: sheet_middle }
+pub const life_size = Camera { middle: sheet_middle }
 
 fn rotated(point: Vec2<F64>, degrees: F64) -> Vec2<F64> {
   point.rotate(space.direction_from_degrees(degrees))
 }
 
-pub fn View.see(self, on_sheet: Vec2<F64>) -> Vec2<F64> {
+pub fn Camera.see(self, on_sheet: Vec2<F64>) -> Vec2<F64> {
   flat = rotated(on_sheet - sheet_middle, @direction)
   tilted = rotated(vec2(flat.y, 0), @tilt)
   zoom = @scale * @distance / (@distance + tilted.y)
@@ -45,11 +45,11 @@ pub fn View.see(self, on_sheet: Vec2<F64>) -> Vec2<F64> {
 }
 
 // Where the sheet's marks are in the photo.
-pub fn View.marks(self) -> Quad { quad_of(per_corner(i => @see(corners[i]))) }
+pub fn Camera.marks(self) -> Quad { quad_of(per_corner(i => @see(corners[i]))) }
 
 // Tilted by up to 40 degrees in any direction, and turned any way round.
-pub fn View.random(edit rng: random.Rng) -> View {
-  View {
+pub fn Camera.random(edit rng: random.Rng) -> Camera {
+  Camera {
     tilt: up_to_limits(edit rng, 0, 40),
     direction: between(edit rng, 0, 360),
     turn: 45 * F64(rng.below(8)) + between(edit rng, -1, 1).powi(3) * 22.5,
@@ -66,9 +66,9 @@ pub data Pose { pitch: Degrees, yaw: Degrees, roll: Degrees }
 pub const photo_side = 240
 
 // A pitch and then a yaw come to one tilt, of up to 35 degrees, and a slight turn.
-pub fn Pose.camera(self) -> View {
+pub fn Pose.camera(self) -> Camera {
   (pitch, yaw) = (F64(@pitch).to_radians(), F64(@yaw).to_radians())
-  View {
+  Camera {
     tilt: (pitch.cos() * yaw.cos()).acos().to_degrees(),
     direction: yaw.sin().atan2(pitch.sin() * yaw.cos()).to_degrees(),
     turn: F64(@roll) + (pitch.sin() * yaw.sin()).atan2(pitch.cos() + yaw.cos()).to_degrees(),
@@ -91,7 +91,7 @@ pub fn square(x: F64, y: F64, side: F64) -> Spot {
 pub fn marks(size: F64) -> List<Spot> { corners.map(centre => Spot { centre, size }) }
 
 // The corners of the spot's outline in the photo.
-pub fn View.outline(self, spot: Spot) -> List<Vec2<F64>> {
+pub fn Camera.outline(self, spot: Spot) -> List<Vec2<F64>> {
   count = if spot.square_turn is none { 32 } else { 4 }
   radius = spot.size / 2 * (tau / F64(count) / (tau / F64(count)).sin()).sqrt()
   List.filled_by(count, i => {
@@ -105,13 +105,13 @@ pub fn edges(outline: [Vec2<F64>]) -> List<(Vec2<F64>, Vec2<F64>)> {
 }
 
 // The spot as a perfect search would find it.
-pub fn View.target(self, spot: Spot) -> Target {
+pub fn Camera.target(self, spot: Spot) -> Target {
   area = edges(@outline(spot)).sum(((from, to)) => from.cross(to)) / 2
   Target { centre: @see(spot.centre), area }
 }
 
 // How many pixels the spot is across its narrowest way.
-pub fn View.width(self, spot: Spot) -> F64 {
+pub fn Camera.width(self, spot: Spot) -> F64 {
   outline = @outline(spot)
   widths = edges(outline).filter_map(((from, to)) => {
     outline.map(corner => (to - from).cross(corner - from) / (to - from).length()).max_by(it => it)
