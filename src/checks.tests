@@ -80,7 +80,7 @@ test "a miss is in millimetres on the sheet, from any angle" (pose: Pose, seed: 
   expect miss <= 0.5 and measurements == [Measurement { printed, seen, miss }]
 }
 
-test "one that's searched for is the spot with the least miss, whatever its size" {
+test "a check mark that's searched for is the spot with the least miss, whatever its size" {
   spots = [disc(20, 30.4, 5), disc(20.1, 30, 9), disc(19.7, 30, 5), disc(40, 33, 5)]
   expect measure_flat(["20,30"], 0.5, spots).map(it => (it.seen.text(), it.miss))
     == [("20.1,30", 0.1)]
@@ -97,7 +97,7 @@ test "a check mark that's the nearest spot to a hidden corner isn't taken for th
   expect measure_flat(["90,12.6"], 0.5, [disc(90, 12.6, 5)]) succeeds
 }
 
-test "given a size, only spots within a tenth of it count, unless a place is given" {
+test "given a size, only a spot within a tenth of it is a check mark, unless a place is given" {
   (across, counts) = each((4.499, false), (4.501, true), (5.499, true), (5.501, false))
   spots = [disc(20, 30, across), disc(20, 37, 5)]
   expect failure_flat(["20,30"], 0.5, spots, 5)?.fault == if counts { none } else { :off_by(7) }
@@ -143,7 +143,7 @@ fn expect_agreement(edit rng: random.Rng) -> Bool {
   true
 }
 
-test "a look at the nearby spots accepts just what a look at all of them does" {
+test "the quick way to verify a check mark accepts just what the thorough way does" {
   var rng = random.new(4), passed = 0
   for _ in 0..20_000 {
     if expect_agreement(edit rng) { passed += 1 }

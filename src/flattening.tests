@@ -164,7 +164,7 @@ type Reach = inside | outside | infinite
 
 // Expects the scene to need a millionth less margin than its furthest pixel does, to within
 // rounding.
-fn check_refusals(scene: Scene) -> Reach {
+fn expect_exact_refusals(scene: Scene) -> Reach {
   photo = painted(scene.photo_width, scene.photo_height, (_, _) => [0; 3])
   furthest = scene.furthest_outside() else {
     expect plan_for(scene, photo, 1e300) fails Refusal.at_infinity
@@ -184,14 +184,14 @@ test "any sheet, resolution and photo is refused just when an exact look at ever
   seed: u32,
 ) {
   var rng = random.new(seed)
-  _ = check_refusals(Scene.random(edit rng))
+  _ = expect_exact_refusals(Scene.random(edit rng))
 }
 
-test "that holds of many scenes of each kind, including pictures that are one pixel across" {
+test "refusals match the exact model in many scenes of each kind, some one pixel across" {
   var rng = random.new(2), reaches = List<Reach>(), thin = 0
   for _ in 0..2000 {
     scene = Scene.random(edit rng)
-    reaches.push(check_refusals(scene))
+    reaches.push(expect_exact_refusals(scene))
     if min(scene.width(), scene.height()) == 1 { thin += 1 }
   }
 

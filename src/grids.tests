@@ -3,7 +3,7 @@ import ./quads
 type Tenths = Int where 1 <= it <= 3000
 type SmallSpacing = Int where 1 <= it <= 12
 
-test "each line is in the pixel that its millimetre falls in" (
+test "each grid line is in the pixel that its millimetre falls in" (
   tenths: Tenths,
   per: sheets.Unit,
   spacing: SmallSpacing,
@@ -21,7 +21,7 @@ test "each line is in the pixel that its millimetre falls in" (
   expect List.filled_by(400, index => line_at(index, spacing, resolution)) == expected
 }
 
-test "lines run both ways, and leave the pixels between them alone" {
+test "grid lines run both ways, and leave the pixels between them alone" {
   resolution = Resolution { pixels: 4, per: :millimetre }
   paper = srgb(0xf0e8d8)
   expect overlay(paper, 5, 7, 1, resolution) == paper

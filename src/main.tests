@@ -107,7 +107,7 @@ test "a flat photo with two bytes to a sample comes out unchanged, or with one" 
 }
 
 // Flattens a photo of noise, with whatever margin the command says that it needs.
-fn check_picture(edit rng: random.Rng, photo_maxval: Int, maxval: Int) {
+fn expect_picture_as_modelled(edit rng: random.Rng, photo_maxval: Int, maxval: Int) {
   var scene = Scene.random(edit rng)
   while scene.furthest_outside() is none { scene = Scene.random(edit rng) }
   noise =
@@ -140,14 +140,17 @@ test "any photo is flattened as a plain model does it" (
   maxval: ppm.Maxval,
 ) with scenarios {
   var rng = random.new(seed)
-  with_tool(() => check_picture(edit rng, photo_maxval, maxval))
+  with_tool(() => expect_picture_as_modelled(edit rng, photo_maxval, maxval))
 }
 
-test "so is one with one byte to a sample or two, into a picture with either" with scenarios {
+test "a photo with one byte to a sample or two is flattened as the model does it, into either"
+    with scenarios {
   var rng = random.new(3)
   with_tool(() => {
     for photo_maxval in [1, 255, 256, 65535] {
-      for maxval in [1, 255, 256, 65535] { check_picture(edit rng, photo_maxval, maxval) }
+      for maxval in [1, 255, 256, 65535] {
+        expect_picture_as_modelled(edit rng, photo_maxval, maxval)
+      }
     }
   })
 }
@@ -350,7 +353,7 @@ test "in a soft photo, spots of the size that's given are used" with scenarios {
   })
 }
 
-test "in a soft photo, spots that are larger than that are ruled out" with scenarios {
+test "in a soft photo, spots that are larger than --mark-size are ruled out" with scenarios {
   with_tool(() => {
     write_shot(soft_shot, pinhole.marks(8) + larger_spots)
     expect_failure(
@@ -386,7 +389,8 @@ test "a clean sheet that's tilted and turned by 40 degrees is found" with scenar
   })
 }
 
-test "so is one that's full of berries, by its marks' size and its check marks" with scenarios {
+test "a tilted, turned sheet that's full of berries is found by its marks' size and check marks"
+    with scenarios {
   camera = Camera { tilt: 20, turn: 44, distance: 200, scale: 1.35, middle: vec2(102.9, 130.3) }
   checks = [disc(22, 52, 8), disc(78, 100, 8)]
   berries = List
@@ -464,7 +468,7 @@ test "a sheet that seems to lie on its side is written if it's said to be uprigh
   })
 }
 
-test "a sheet on its side is refused if its marks are searched for, too" with scenarios {
+test "a sheet on its side is refused when its marks are searched for" with scenarios {
   with_tool(() => {
     write_lettered(four_marks)
     expect_failure("{discs_sheet} --sheet 130x100 {each("", "--mark-size 8")}", 1, on_its_side)
@@ -643,7 +647,7 @@ test "a sheet that's said to be upright isn't turned" with scenarios {
   })
 }
 
-test "if several ways pass, a sheet is only taken as it lies" with scenarios {
+test "if its check marks pass several ways round, a sheet is only taken as it lies" with scenarios {
   with_tool(() => {
     discs = four_marks + [disc(50, 25, 8), disc(50, 105, 8), disc(50, 65, 8)]
     pair = "{lettered} --check 50,25 --check 50,105"
@@ -659,7 +663,7 @@ test "if several ways pass, a sheet is only taken as it lies" with scenarios {
   })
 }
 
-test "a sheet that only seems to lie on its side is written if just that way passes"
+test "a sheet that only seems to lie on its side is written if check marks pass just as it lies"
     with scenarios {
   with_tool(() => {
     write_lettered(four_marks + [disc(8, 65, 8)])
@@ -1002,7 +1006,7 @@ test "the picture and the report can't go to the same place" with scenarios {
   })
 }
 
-test "the same name in another folder is another place" with scenarios {
+test "the report may have the picture's name, in another folder" with scenarios {
   with_tool(() => {
     write_file("folder/file", "")
     expect run_command("{flat} -o new --report folder/new").exit_code == 0

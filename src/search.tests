@@ -49,7 +49,7 @@ test "finds nothing if a mark is hidden, though another spot has its size" {
 
 fn target(x: F64, y: F64, area: F64) -> Target { Target { centre: vec2(x, y), area } }
 
-test "a speck or a weight outside the marks isn't taken for one" {
+test "a speck or a weight outside the marks isn't taken for a mark" {
   corners = marks_of_area(100)
   stray = target(2, 1, each(20.0, 40.0, 250.0, 5000.0))
   expect choose_marks([stray] + corners, sheet.printed).marks == sheet.printed
@@ -274,7 +274,7 @@ test "given a size, a chart that flattens to it doesn't stand in when a mark is 
   expect choose_marks(corners + chart, sheet.printed, 8) fails :not_found
 }
 
-test "given a size, marks that lie behind look-alikes have to match well" {
+test "given a size, marks that lie behind spots of nearly that size have to match well" {
   var corners = marks_of_area(disc_area(8))
   look_alikes = [target(3, 3, disc_area(6)), target(97, 137, disc_area(11))]
   expect choose_marks(corners + look_alikes, sheet.printed) fails :not_found
@@ -378,7 +378,7 @@ test "no four are taken or offered unless a check mark passes by them, even if a
 }
 
 // Expects the first four spots to be chosen, if a check mark passes by no other four.
-fn check_found_among(camera: Camera, turns: Turns, spots: List<Target>, size: Amount?) {
+fn expect_found_among(camera: Camera, turns: Turns, spots: List<Target>, size: Amount?) {
   found = turn_photo(spots + [seen_by(camera, off_centre)], turns)
   four = per_corner(i => found[(i + 4 - turns) % 4])
   if count_fours_that_pass(off_centre, found) > 1 { return }
@@ -396,7 +396,7 @@ test "the marks are chosen among look-alikes if a check mark passes by no other 
   var rng = random.new(seed)
   var spots = marks_seen_by(camera, edit rng)
   for _ in 0..rng.below(6) { spots.push(look_alike_seen_by(camera, edit rng)) }
-  check_found_among(camera, turns, spots, if rng.below(2) == 0 { 8 } else { none })
+  expect_found_among(camera, turns, spots, if rng.below(2) == 0 { 8 } else { none })
 }
 
 test "four weights that a check mark fails by don't hide the marks, however far out they are" (
@@ -413,7 +413,7 @@ test "four weights that a check mark fails by don't hide the marks, however far 
   // At a steep enough tilt they don't look like a set, and are like the marks of a larger sheet.
   _ = choose_marks(weights, sheet.printed) catch _ { return }
   size: Amount? = if rng.below(2) == 0 { 8 } else { none }
-  check_found_among(camera, turns, marks_seen_by(camera, edit rng) + weights, size)
+  expect_found_among(camera, turns, marks_seen_by(camera, edit rng) + weights, size)
 }
 
 fn choose_by_check(found: [Target]) -> Quad {
@@ -510,7 +510,9 @@ test "in an ordinary photo, the marks are used or listed if all else is inside t
   expect layout.offers(berries, edit rng).has(layout.seen())
 }
 
-test "given a size, that holds with a spot of another just outside a mark" (seed: u32) {
+test "given a size, the marks are used or listed though a spot of another is just outside one" (
+  seed: u32,
+) {
   var rng = random.new(seed)
   layout = Layout { ..Layout.random(edit rng), size: 2 }
   corner = rng.below(4)
@@ -546,7 +548,7 @@ test "in an ordinary photo, look-alikes are never used, whatever seeds are near 
   layout.expect_no_impostor(others, edit rng)
 }
 
-fn check_bunch_behind_stray(seed: u32) {
+fn expect_no_berry_behind_stray(seed: u32) {
   var rng = random.new(seed)
   layout = Layout.random(edit rng)
   corner = rng.below(4)
@@ -565,12 +567,12 @@ fn check_bunch_behind_stray(seed: u32) {
   layout.expect_no_impostor(others, edit rng)
 }
 
-test "nor is a berry in a bunch, when a stray outside that mark hides it" (seed: u32) {
-  check_bunch_behind_stray(seed)
+test "a berry in a bunch is never used for a mark that a stray outside it hides" (seed: u32) {
+  expect_no_berry_behind_stray(seed)
 }
 
-test "that holds for the few berries that pass for the mark" {
-  check_bunch_behind_stray(each(37, 192, 896, 1210))
+test "a berry in a bunch isn't used for a mark behind a stray, even if it passes for that mark" {
+  expect_no_berry_behind_stray(each(37, 192, 896, 1210))
 }
 
 test "a look-alike beside a mark is never used, in a photo that's soft or shaded" (seed: u32) {

@@ -57,7 +57,10 @@ test "whatever the photo, a target is inside it" (seed: u32, darkness: u8) {
   }
 }
 
-test "that holds for specks of any colour, too" (seed: u32, darkness: u8) {
+test "in a photo of specks of any colour, a target is inside it and has an area" (
+  seed: u32,
+  darkness: u8,
+) {
   var rng = random.new(seed)
   side = 1 + rng.below(4)
   blocks = List.filled_by(60 * 50, _ => {
@@ -77,7 +80,7 @@ test "a spot needs the area of a disc 5 pixels across" {
   expect find_in((x, y) => in_box(x, y, 5, 4) and x + y > 0) == []
 }
 
-test "in a large photo, that disc is 1/200 of the shorter side" {
+test "in a large photo, a spot needs the area of a disc that's 1/200 of the shorter side across" {
   set_time_limit(120s)
 
   // A disc that's 6 pixels across has an area of 28.3.
@@ -120,7 +123,7 @@ fn expect_true(measured: Target, spot: Spot, camera: Camera) {
   expect (measured.centre - truth.centre).length() < camera.width(spot) / 20
 }
 
-fn check_ordinary_spot(seed: u32, has_neighbour: Bool) {
+fn expect_ordinary_spot_found(seed: u32, has_neighbour: Bool) {
   var rng = random.new(seed)
   spot = any_spot(edit rng)
   var spots: List<Spot> = [spot]
@@ -141,11 +144,11 @@ fn check_ordinary_spot(seed: u32, has_neighbour: Bool) {
 }
 
 test "a spot is found and measures true in any ordinary photo" (seed: u32, has_neighbour: Bool) {
-  check_ordinary_spot(seed, has_neighbour)
+  expect_ordinary_spot_found(seed, has_neighbour)
 }
 
-test "that holds for a small grey square that a shadow's edge cuts across" {
-  check_ordinary_spot(256949, false)
+test "a small grey square that a shadow's edge cuts across is found and measures true" {
+  expect_ordinary_spot_found(256949, false)
 }
 
 fn count_in(shot: Shot, spots: [Spot]) -> Int { find(shot.photo(spots)).size }
