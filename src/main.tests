@@ -1,176 +1,21 @@
 // These tests run the real main on a simulated machine.
 import random
+import vectors { vec2 }
 import server/scenarios {
   CommandResult, check_all_or_nothing, check_concurrent, main_host, read_file, read_file_bytes,
   run_command, write_file,
 }
-import vectors { vec2 }
 import ./ppm
 import ./quads { Point }
 import ./testing/exact_model { Scene }
-import ./testing/painter { Shade, Shot, painted }
-import ./testing/pinhole { Camera, Spot, disc, life_size, square }
-
-// A photo of 3 by 2 pixels, whose samples are letters so that they're easy to compare.
-const photo = "P6\n3 2\n255\nabcdefghijklmnopqr"
-
-// With these options, the photo is already flat.
-const marks = "--marks -0.5,-0.5 2.5,-0.5 2.5,1.5 -0.5,1.5"
-const flat = "in --sheet 3x2 --inset 0 --px-per-mm 1 {marks}"
-
-const flat_summary = """
-  wrote 3 x 2 pixels
-  top left mark at -0.5,-0.5: reprojection error 0.000000 px
-  top right mark at 2.5,-0.5: reprojection error 0.000000 px
-  bottom right mark at 2.5,1.5: reprojection error 0.000000 px
-  bottom left mark at -0.5,1.5: reprojection error 0.000000 px
-
-  """
-
-fn with_tool(scene: fn()) {
-  files = [("in", photo), ("plain", "P3 1 1 255 0 0 0"), ("old", "an older picture")]
-  scenarios.run(main, autostart: false, files: files.map(x => (x.0, x.1.bytes)), scene)
+import ./testing/lettered {
+  by_hand, four_marks, letter_per_pixel, lettered_sheet, letters, magnets, three_marks,
+  write_lettered,
 }
-
-// Expects the command to stop with this message, and to leave an earlier picture or report alone.
-fn expect_failure(arguments: Str, exit_code: Int, message: Str) {
-  for out in ["old", "-", "old --report -", "- --report old"] {
-    expect run_command("{arguments} -o {out}")
-      == CommandResult { exit_code, stderr: "rectify: {message}\n" }
-  }
-
-  expect read_file("old") == "an older picture"
-}
-
-test "saves or prints the picture, and reports on each mark" with scenarios {
-  with_tool(() => {
-    expect run_command("{flat} -o out") == CommandResult { stderr: flat_summary }
-    expect read_file("out") == photo
-    expect run_command("{flat} -o -") == CommandResult { stdout: photo, stderr: flat_summary }
-  })
-}
-
-test "takes a resolution in dpi, marks printed anywhere, and another maxval" with scenarios {
-  with_tool(() => {
-    expect run_command("in --sheet 3x2 --inset 0 --dpi 25.4 {marks} -o -").stdout == photo
-    printed = "--printed 0,0 2,0 2,1 0,1 --marks 0.5,0.5 2.5,0.5 2.5,1.5 0.5,1.5"
-    expect run_command("in --sheet 2.9x1.9 {printed} --px-per-mm 1 -o -").stdout
-      == "P6\n2 1\n255\nmnopqr"
-    expect run_command("{flat} --maxval 85 -o -").stdout == "P6\n3 2\n85\n !!!\"\"\"###$$$%%%&&"
-  })
-}
-
-test "flattens a photo with comments in its header, by marks that aren't a rectangle"
-    with scenarios {
-  with_tool(() => {
-    write_file("in", "P6 # scanner 2\n4 3\n# rows\n255\n!!!~~~!A~~A!~~~!!!~A!!A~000ppp@@@zzz")
-    places = "0,0 2,0 3,2 0,2"
-    outcome = run_command("in --sheet 3x2 --printed {places} --marks {places} --px-per-mm 1 -o -")
-    expect outcome.exit_code == 0 and outcome.stdout == "P6\n3 2\n255\n^^^^Q^^A^[[[]KF`T`"
-    expect outcome.stderr.contains("bottom right mark at 3,2: reprojection error 0.000000 px")
-  })
-}
-
-test "the picture's size is rounded down exactly, where floats would lose a pixel" with scenarios {
-  with_tool(() => {
-    outcome = run_command("{flat} --sheet 4.1x2.73 --px-per-mm 30 -o out")
-    expect outcome.exit_code == 0 and outcome.stdout == ""
-    expect outcome.stderr.starts_with("wrote 123 x 81 pixels\n")
-    picture = ppm.read(read_file_bytes("out") else panic("it was saved"))
-    expect picture.header == ppm.Header { width: 123, height: 81, maxval: 255 }
-  })
-}
-
-// Spells out a PPM without the program's own writer.
-fn ppm_file(width: Int, height: Int, maxval: Int, samples: [Int]) -> List<u8> {
-  var file = "P6\n{width} {height}\n{maxval}\n".into_bytes()
-  for sample in samples {
-    if maxval > 255 { file.put_be16(u16(sample)) } else { file.push(u8(sample)) }
-  }
-
-  file
-}
-
-fn write_photo(path: Str, taken: Photo) {
-  ppm.Header { width, height, maxval } = taken.image.header
-  write_file(path, ppm_file(width, height, maxval, taken.image.samples.map(sample => Int(sample))))
-}
-
-test "a flat photo with two bytes to a sample comes out unchanged, or with one" with scenarios {
-  with_tool(() => {
-    deep = ppm_file(3, 2, 65535, List.filled_by(18, i => ('a' + i) * 257 + 100))
-    write_file("in", deep)
-    expect run_command("{flat} -o out") == CommandResult { stderr: flat_summary }
-    expect read_file_bytes("out") == deep
-    expect run_command("{flat} --maxval 255 -o -").stdout == photo
-  })
-}
-
-// Flattens a photo of noise, with whatever margin the command says that it needs.
-fn expect_picture_as_modelled(edit rng: random.Rng, photo_maxval: Int, maxval: Int) {
-  var scene = Scene.random(edit rng)
-  while scene.furthest_outside() is none { scene = Scene.random(edit rng) }
-  noise =
-    List.filled_by(scene.photo_width * scene.photo_height * 3, _ => rng.below(photo_maxval + 1))
-  write_file("in", ppm_file(scene.photo_width, scene.photo_height, photo_maxval, noise))
-
-  var command = "in {scene.options()} --upright -o out"
-  if maxval != photo_maxval { command.add(" --maxval {maxval}") }
-  outcome = run_command(command)
-  if outcome.stderr.cut_text("(--margin ") is (_, some(advice)) {
-    expect scene.furthest_outside() is some(distance) and distance > 1e-6 - 1e-9
-    expect run_command("{command} --margin {advice.cut(' ').0}").exit_code == 0
-  } else {
-    expect scene.furthest_outside() is some(distance) and distance < 1e-6 + 1e-9
-    expect outcome.exit_code == 0
-  }
-
-  picture = ppm.read(read_file_bytes("out") else panic("it was saved"))
-  expect picture.header == ppm.Header { width: scene.width(), height: scene.height(), maxval }
-
-  // A sample is the nearest one, but for the rounding of 32-bit floats.
-  for i, level in scene.picture(noise.map(sample => F64(sample) / F64(photo_maxval))) {
-    expect (F64(picture.samples[i]) - level * F64(maxval)).abs() <= 0.5 + 2e-6 * F64(maxval)
-  }
-}
-
-test "any photo is flattened as a plain model does it" (
-  seed: u32,
-  photo_maxval: ppm.Maxval,
-  maxval: ppm.Maxval,
-) with scenarios {
-  var rng = random.new(seed)
-  with_tool(() => expect_picture_as_modelled(edit rng, photo_maxval, maxval))
-}
-
-test "a photo with one byte to a sample or two is flattened as the model does it, into either"
-    with scenarios {
-  var rng = random.new(3)
-  with_tool(() => {
-    for photo_maxval in [1, 255, 256, 65535] {
-      for maxval in [1, 255, 256, 65535] {
-        expect_picture_as_modelled(edit rng, photo_maxval, maxval)
-      }
-    }
-  })
-}
-
-test "draws a grid if it's asked to" with scenarios {
-  with_tool(() => {
-    expect run_command("{flat} --grid 2 -o out").exit_code == 0
-    samples = ppm.read(read_file_bytes("out") else panic("it was saved")).samples
-    original = ppm.read(photo).samples
-    changed = List.filled_by(6, pixel => samples[pixel * 3] != original[pixel * 3])
-    expect changed == [true, true, true, true, false, true]
-  })
-}
-
-test "the grid is blue, is bold at the top left, and is written at the maxval" with scenarios {
-  with_tool(() => {
-    write_file("in", "P6\n3 2\n126\nzzzzzzzzzzzzzzzzzz")
-    outcome = run_command("{flat} --grid 2 --maxval 120 -o -")
-    expect outcome.exit_code == 0 and outcome.stdout == "P6\n3 2\n120\n(;m(;m(;m(;mtttY]q"
-  })
+import ./testing/painter { Shade, Shot }
+import ./testing/pinhole { Camera, Spot, disc, life_size, sheet, square }
+import ./testing/tool {
+  expect_failure, flat, flat_marks, flat_photo, flat_summary, ppm_file, with_tool, write_photo,
 }
 
 test "searches for the marks if they aren't given" with scenarios {
@@ -223,43 +68,13 @@ test "a look-alike isn't taken for a mark that's in plain view" with scenarios {
   })
 }
 
-// Paints spots on a 100 by 130 mm sheet, at a pixel to the millimetre, so that 8,8 is seen at
-// 7.5,7.5. The paper has a letter for each 25 mm square, from g to z, and the whole photo is then
-// given these quarter turns clockwise.
-fn write_lettered(spots: [Spot], turns: Int = 0) {
-  (width, height) = if turns % 2 == 0 { (100, 130) } else { (130, 100) }
-  middle = [vec2(49.5, 69.5), vec2(59.5, 49.5), vec2(49.5, 59.5), vec2(69.5, 49.5)][turns]
-  shot = Shot {
-    camera: Camera { turn: 90 * F64(turns), middle },
-    width,
-    height,
-    has_hard_edges: true,
-  }
-
-  write_photo("discs", shot.photo_over(spots, (u, v) => {
-    (x, y) = [(u, v), (v, 129 - u), (99 - u, 129 - v), (99 - v, u)][turns]
-    [u8('g' + min(y / 25, 4) * 4 + x / 25); 3]
-  }))
-}
-
-const discs_sheet = "discs --sheet 100x130 --inset 8 --px-per-mm 0.5 --margin 40"
-const three_marks: List<Spot> = [disc(8, 8, 8), disc(92, 8, 8), disc(92, 122, 8)]
-const four_marks = three_marks + [disc(8, 122, 8)]
-
-const magnets: List<Spot> = [
-  disc(18, 18, 10),
-  disc(82, 18, 10),
-  disc(82, 112, 10),
-  disc(18, 112, 10),
-]
-
 test "given the marks' size, neither magnets nor a berry stand in for a hidden one" with scenarios {
   berry: List<Spot> = [disc(11, 120, 8.8)]
   with_tool(() => {
     write_lettered(three_marks + each(magnets, berry))
-    expect run_command("{discs_sheet} -o out").exit_code == 0
+    expect run_command("{lettered_sheet} -o out").exit_code == 0
     expect_failure(
-      "{discs_sheet} --mark-size 8",
+      "{lettered_sheet} --mark-size 8",
       1,
       "four corner marks weren't found, so check --mark-size, or give their positions with --marks",
     )
@@ -269,8 +84,8 @@ test "given the marks' size, neither magnets nor a berry stand in for a hidden o
 test "given the marks' size, magnets are no rival to them" with scenarios {
   with_tool(() => {
     write_lettered(four_marks + magnets)
-    expect run_command("{discs_sheet} -o out").stderr.contains("the marks could be at")
-    outcome = run_command("{discs_sheet} --mark-size 8 -o out")
+    expect run_command("{lettered_sheet} -o out").stderr.contains("the marks could be at")
+    outcome = run_command("{lettered_sheet} --mark-size 8 -o out")
     expect outcome.exit_code == 0 and outcome.stderr.contains("top left mark at 7.5,7.5")
     picture = ppm.read(read_file_bytes("out") else panic("it was saved"))
     expect picture.header == ppm.Header { width: 50, height: 65, maxval: 255 }
@@ -281,7 +96,7 @@ test "given the marks' size, two sets that both have it are listed" with scenari
   dots = [disc(18, 22, 6), disc(82, 22, 6), disc(82, 108, 6), disc(18, 108, 6)]
   with_tool(() => {
     write_lettered(four_marks + dots)
-    outcome = run_command("{discs_sheet} --mark-size 8 -o -")
+    outcome = run_command("{lettered_sheet} --mark-size 8 -o -")
     expect outcome.exit_code == 1 and outcome.stdout == ""
     expect outcome.stderr.ends_with("give them with --marks (both sets fit --mark-size)\n")
   })
@@ -435,7 +250,7 @@ test "a berry in a bunch isn't taken for the nearest mark" with scenarios {
 test "the marks' size has no effect on marks that are given" with scenarios {
   with_tool(() => {
     expect run_command("{flat} --mark-size 6 -o -")
-      == CommandResult { stdout: photo, stderr: flat_summary }
+      == CommandResult { stdout: flat_photo, stderr: flat_summary }
   })
 }
 
@@ -462,16 +277,16 @@ test "a sheet that seems to lie on its side is written if it's said to be uprigh
     expect outcome.stderr.ends_with(
       "bottom left mark at -0.5,2.5: reprojection error 0.000000 px\n"
     )
-    write_file("in", photo)
+    write_file("in", flat_photo)
     expect run_command("{flat} --mark-size 6 --upright -o -")
-      == CommandResult { stdout: photo, stderr: flat_summary }
+      == CommandResult { stdout: flat_photo, stderr: flat_summary }
   })
 }
 
 test "a sheet on its side is refused when its marks are searched for" with scenarios {
   with_tool(() => {
     write_lettered(four_marks)
-    expect_failure("{discs_sheet} --sheet 130x100 {each("", "--mark-size 8")}", 1, on_its_side)
+    expect_failure("{lettered_sheet} --sheet 130x100 {each("", "--mark-size 8")}", 1, on_its_side)
   })
 }
 
@@ -506,7 +321,8 @@ test "any sheet that seems to lie on its side needs --upright, which changes not
 }
 
 // The photo at a tenth of a pixel to the millimetre, and then as if it were tilted.
-const large = "in --sheet 30x20 --inset 0 --px-per-mm 0.1 {marks}"
+const large = "in --sheet 30x20 --inset 0 --px-per-mm 0.1 {flat_marks}"
+
 const tilted = "{large} --marks 0,-0.5 2,-0.5 2.5,1.5 -0.5,1.5"
 
 test "reports each check mark after the corners, and makes the same picture" with scenarios {
@@ -514,7 +330,7 @@ test "reports each check mark after the corners, and makes the same picture" wit
     lines = "check mark 10,10 at 0.53,0.54: off by 0.500 mm\n"
       + "check mark 5,2.5 at 0,-0.25: off by 0.000 mm\n"
     expect run_command("{large} --check 10,10@0.53,0.54 --check 5,2.5@0,-0.25 -o -")
-      == CommandResult { stdout: photo, stderr: flat_summary + lines }
+      == CommandResult { stdout: flat_photo, stderr: flat_summary + lines }
   })
 }
 
@@ -558,12 +374,10 @@ test "a check mark that fails comes after every refusal but the sideways one" wi
   })
 }
 
-const by_hand = "--marks 7.5,7.5 91.5,7.5 91.5,121.5 7.5,121.5"
-
 test "a check mark is searched for, whether or not the corners are" with scenarios {
   with_tool(() => {
     write_lettered(four_marks + [disc(25, 75, 8)])
-    command = "{discs_sheet} {each("", by_hand)} -o -"
+    command = "{lettered_sheet} {each("", by_hand)} -o -"
     plain = run_command(command)
     lines = "check mark 25,75.25 at 24.5,74.5: off by 0.250 mm\n"
       + "check mark 60,40 at 59.5,39.5: off by 0.000 mm\n"
@@ -574,7 +388,7 @@ test "a check mark is searched for, whether or not the corners are" with scenari
 
 test "with the corners given, says why a check mark that's searched for fails" with scenarios {
   with_tool(() => {
-    command = "{discs_sheet} {by_hand} --check 25,75"
+    command = "{lettered_sheet} {by_hand} --check 25,75"
     write_lettered(four_marks)
     expect_failure(command, 1, "check mark 25,75 can't be measured, since no spot was found for it")
 
@@ -598,8 +412,8 @@ const or_by_hand = "--check and --tolerance, or give their positions with --mark
 test "a check mark keeps a berry from standing in for a hidden mark" with scenarios {
   with_tool(() => {
     write_lettered(three_marks + [disc(11, 120, 8), disc(25, 75, 8)])
-    expect run_command("{discs_sheet} --mark-size 8 -o out").exit_code == 0
-    command = "{discs_sheet} --check {each("25,75", "25,75@24.5,74.5")}"
+    expect run_command("{lettered_sheet} --mark-size 8 -o out").exit_code == 0
+    command = "{lettered_sheet} --check {each("25,75", "25,75@24.5,74.5")}"
     expect_failure(command, 1, "{none_pass} {or_by_hand}")
     expect_failure("{command} --mark-size 8", 1, "{none_pass} --mark-size, {or_by_hand}")
   })
@@ -608,20 +422,16 @@ test "a check mark keeps a berry from standing in for a hidden mark" with scenar
 test "magnets are no rival unless the check marks pass by them too" with scenarios {
   with_tool(() => {
     write_lettered(four_marks + magnets + [disc(25, 75, 8), disc(50, 65, 8)])
-    outcome = run_command("{discs_sheet} --check 25,75 -o out")
+    outcome = run_command("{lettered_sheet} --check 25,75 -o out")
     expect outcome.exit_code == 0 and outcome.stderr.contains("top left mark at 7.5,7.5")
     expect_failure(
-      "{discs_sheet} --check 50,65",
+      "{lettered_sheet} --check 50,65",
       1,
       "the marks could be at 7.5,7.5 91.5,7.5 91.5,121.5 7.5,121.5 "
         + "or at 17.5,17.5 81.5,17.5 81.5,111.5 17.5,111.5, so give them with --marks",
     )
   })
 }
-
-// At this resolution, each pixel shows one of the paper's letters.
-const lettered = "discs --sheet 100x130 --inset 8 --px-per-mm 0.04"
-const letters = "P6\n4 5\n255\nggghhhiiijjjkkklllmmmnnnooopppqqqrrrssstttuuuvvvwwwxxxyyyzzz"
 
 test "a sheet whose check marks pass just one way round comes out upright" with scenarios {
   with_tool(() => {
@@ -632,7 +442,8 @@ test "a sheet whose check marks pass just one way round comes out upright" with 
       (3, "7.5,91.5", "7.5,77.5", "sheet turned 270 degrees clockwise in the photo\n"),
     )
     write_lettered(four_marks + [disc(22, 8, 8)], turns)
-    outcome = run_command("{lettered} --check {each("22,8", "22,8@{check}")} --mark-size 8 -o -")
+    outcome =
+      run_command("{letter_per_pixel} --check {each("22,8", "22,8@{check}")} --mark-size 8 -o -")
     expect outcome.exit_code == 0 and outcome.stdout == letters
     expect outcome.stderr.lines()[1].starts_with("top left mark at {top_left}:")
     expect outcome.stderr.count("reprojection error 0.000000 px") == 4
@@ -643,23 +454,23 @@ test "a sheet whose check marks pass just one way round comes out upright" with 
 test "a sheet that's said to be upright isn't turned" with scenarios {
   with_tool(() => {
     write_lettered(four_marks + [disc(22, 8, 8)], each(1..4))
-    expect_failure("{lettered} --check 22,8 --upright", 1, "{none_pass} {or_by_hand}")
+    expect_failure("{letter_per_pixel} --check 22,8 --upright", 1, "{none_pass} {or_by_hand}")
   })
 }
 
 test "if its check marks pass several ways round, a sheet is only taken as it lies" with scenarios {
   with_tool(() => {
     discs = four_marks + [disc(50, 25, 8), disc(50, 105, 8), disc(50, 65, 8)]
-    pair = "{lettered} --check 50,25 --check 50,105"
+    pair = "{letter_per_pixel} --check 50,25 --check 50,105"
     write_lettered(discs, each(0, 2))
     outcome = run_command("{pair} -o -")
     expect outcome.exit_code == 0 and not outcome.stderr.contains("turned")
-    expect outcome.stdout == run_command("{lettered} -o -").stdout
+    expect outcome.stdout == run_command("{letter_per_pixel} -o -").stdout
 
     write_lettered(discs, each(1, 3))
     unsure = "the check marks can't tell which way up the sheet is, so turn the photo upright"
     expect_failure(pair, 1, unsure)
-    expect_failure("{lettered} --check 50,65", 1, on_its_side)
+    expect_failure("{letter_per_pixel} --check 50,65", 1, on_its_side)
   })
 }
 
@@ -667,7 +478,7 @@ test "a sheet that only seems to lie on its side is written if check marks pass 
     with scenarios {
   with_tool(() => {
     write_lettered(four_marks + [disc(8, 65, 8)])
-    wide = "{lettered} --sheet 130x100 --check 8,50"
+    wide = "{letter_per_pixel} --sheet 130x100 --check 8,50"
     outcome = run_command("{wide} -o -")
     expect outcome.exit_code == 0 and not outcome.stderr.contains("turned")
     expect_failure("{wide} {by_hand}", 1, on_its_side)
@@ -677,7 +488,7 @@ test "a sheet that only seems to lie on its side is written if check marks pass 
 test "the margin is judged the way round that's used" with scenarios {
   with_tool(() => {
     // This sheet goes on for 25 mm below the last row of the photo's letters.
-    long = "discs --sheet 100x150 --printed 8,8 92,8 92,122 8,122 --px-per-mm 0.04 --check 22,8"
+    long = "lettered --sheet 100x150 --printed 8,8 92,8 92,122 8,122 --px-per-mm 0.04 --check 22,8"
     write_lettered(four_marks + [disc(22, 8, 8)], each(0..4))
     outcome = run_command("{long} --margin 7.4 -o -")
     expect outcome.exit_code == 1 and outcome.stderr.contains("outside the photo")
@@ -688,7 +499,7 @@ test "the margin is judged the way round that's used" with scenarios {
 test "magnets inside the marks don't stop the run, even if it's upside down" with scenarios {
   with_tool(() => {
     write_lettered(four_marks + magnets + [disc(25, 75, 8)], 2)
-    outcome = run_command("{lettered} --margin 40 --check 25,75 -o -")
+    outcome = run_command("{letter_per_pixel} --margin 40 --check 25,75 -o -")
     expect outcome.exit_code == 0 and outcome.stdout == letters
     expect outcome.stderr.ends_with("sheet turned 180 degrees clockwise in the photo\n")
   })
@@ -697,7 +508,7 @@ test "magnets inside the marks don't stop the run, even if it's upside down" wit
 test "magnets outside the marks don't stop the run, even if it's upside down" with scenarios {
   with_tool(() => {
     // Here the discs that other tests call magnets are the marks.
-    inner = "discs --sheet 100x130 --printed 18,18 82,18 82,112 18,112 --px-per-mm 0.04"
+    inner = "lettered --sheet 100x130 --printed 18,18 82,18 82,112 18,112 --px-per-mm 0.04"
     write_lettered(four_marks + magnets + [disc(35, 75, 10)], each(0..4))
     outcome = run_command("{inner} --check 35,75 {each("", "--mark-size 10")} -o -")
     expect outcome.exit_code == 0 and outcome.stdout == letters
@@ -707,7 +518,7 @@ test "magnets outside the marks don't stop the run, even if it's upside down" wi
 test "takes twelve check marks, and no more" with scenarios {
   with_tool(() => {
     given = List.filled_by(13, i => "--check {2 * i + 1},5@{F64(2 * i - 4) / 10},0")
-    expect run_command("{large} {given[..12].join(" ")} -o -").stdout == photo
+    expect run_command("{large} {given[..12].join(" ")} -o -").stdout == flat_photo
     outcome = run_command("{large} {given.join(" ")} -o -")
     expect outcome.exit_code == 2 and outcome.stderr.contains("--check may be given up to 12")
   })
@@ -734,122 +545,11 @@ test "refuses check marks that make no sense" (bad: BadChecks) with scenarios {
   })
 }
 
-table BadMarks | places: Str       | reason: Str {
-  in_line      | "0,0 1,0 2,0 0,1" | "three of them are nearly in a line"
-  crossed      | "0,0 2,0 0,1 2,1" | "they would fold the sheet, since they don't go around it in turn"
-  mirrored     | "0,0 0,1 2,1 2,0" | "they go anticlockwise, and have to go clockwise from the top left"
-  turned       | "2,0 2,1 0,1 0,0" | "the first of them isn't the top left one"
-}
-
-test "refuses bad marks" (bad: BadMarks) with scenarios {
-  with_tool(() => {
-    expect_failure("{flat} --marks {bad.places}", 1, "the marks are refused: {bad.reason}")
-  })
-}
-
-test "marks that start at the photo's top right are refused, and aren't reordered" with scenarios {
-  with_tool(() => {
-    expect_failure(
-      "{flat} --marks 2.5,-0.5 2.5,1.5 -0.5,1.5 -0.5,-0.5",
-      1,
-      "the marks are refused: the first of them isn't the top left one",
-    )
-  })
-}
-
-test "a wide margin doesn't let through a sheet that reaches infinity" with scenarios {
-  with_tool(() => {
-    steep = "--sheet 30x30 --inset 10 --px-per-mm 1 --marks 0,0 2,0 1.2,1 0.8,1 --margin 1000000"
-    expect_failure("in {steep}", 1, "the marks would send part of the sheet to infinity")
-  })
-}
-
-test "refuses a sheet that reaches infinity, or past the margin" with scenarios {
-  with_tool(() => {
-    steep = "--sheet 30x30 --inset 10 --px-per-mm 1 --marks 0,0 4,0 2.2,1 1.8,1 --margin 1e300"
-    expect_failure("in {steep}", 1, "the marks would send part of the sheet to infinity")
-
-    shifted = "{flat} --marks 0.501,-0.5 3.501,-0.5 3.501,1.5 0.501,1.5"
-    expect_failure(
-      shifted,
-      1,
-      "the sheet reaches too far outside the photo (--margin 0.51 would allow it)",
-    )
-    expect run_command("{shifted} --margin 0.51 -o -").stdout == "P6\n3 2\n255\ndefghighimnopqrpqr"
-  })
-}
-
-// The outer pixels come from the marks, which are at the photo's edge if `left` is -0.5.
-fn cropped_scan(left: Str) -> Text {
-  write_file("in", "P6\n23 15\n255\n{"m".repeat(23 * 15 * 3)}")
-  "in --sheet 12x4 --inset 0.5 --px-per-mm 1 --marks {left},-0.5 22.5,-0.5 22.5,14.5 {left},14.5"
-}
-
-test "a source may be at the margin, or a millionth of a pixel past it" with scenarios {
-  with_tool(() => {
-    outcome = run_command("{cropped_scan(each("-0.5", "-0.500001"))} -o -")
-    expect outcome.exit_code == 0 and outcome.stdout == "P6\n12 4\n255\n{"m".repeat(12 * 4 * 3)}"
-  })
-}
-
-test "a source that's two millionths of a pixel past the margin is refused" with scenarios {
-  with_tool(() => {
-    message = "the sheet reaches too far outside the photo (--margin 0.01 would allow it)"
-    expect_failure(cropped_scan("-0.500002"), 1, message)
-  })
-}
-
-test "refuses a photo that it can't read" with scenarios {
-  with_tool(() => {
-    options = flat.trim_prefix("in ")
-    expect_failure("missing {options}", 2, "\"missing\": no such file or folder")
-    expect_failure(
-      "plain {options}",
-      2,
-      "the photo can't be read: it isn't a binary PPM, which starts with P6",
-    )
-  })
-}
-
-test "refuses a photo that has a line break after its last sample" with scenarios {
-  with_tool(() => {
-    write_file("in", "{photo}\n")
-    expect_failure(flat, 2, "the photo can't be read: it goes on after its last sample")
-  })
-}
-
-table BadOptions  | arguments: Str              | message: Str {
-  two_resolutions | "--dpi 300"                 | "give either --dpi or --px-per-mm"
-  two_layouts     | "--printed 0,0 3,0 3,2 0,2" | "give either --inset or --printed"
-  no_pixels       | "--px-per-mm 0.4"           | "at that resolution, a side of the sheet is less than one pixel"
-  wide_inset      | "--inset 1"                 | "the inset has to be less than half of the sheet's width and height"
-  negative_inset  | "--inset -1"                | "a printed mark is off the sheet"
-  thin_sheet      | "--sheet 300x2"             | "the printed marks are refused: three of them are nearly in a line"
-  zero_resolution | "--px-per-mm 0"             | "--px-per-mm"
-  flat_sheet      | "--sheet 3x0"               | "--sheet has to be a width and a height in millimetres"
-  one_length      | "--sheet 3"                 | "--sheet has to be a width and a height in millimetres"
-  one_coordinate  | "--marks 0 2,0 2,1 0,1"     | "--marks has to be X,Y for each mark"
-  not_a_number    | "--marks nan,0 2,0 2,1 0,1" | "--marks has to be X,Y for each mark"
-  negative_margin | "--margin -1"               | "--margin: can't be negative"
-  zero_mark_size  | "--mark-size 0"             | "--mark-size"
-  negative_size   | "--mark-size -8"            | "--mark-size"
-  seven_places    | "--mark-size 8.0000001"     | "--mark-size"
-  large_maxval    | "--maxval 65536"            | "--maxval"
-}
-
-test "refuses options that make no sense" (bad: BadOptions) with scenarios {
-  with_tool(() => {
-    outcome = run_command("{flat} {bad.arguments} -o -")
-    expect outcome.exit_code == 2 and outcome.stdout == ""
-    expect outcome.stderr.starts_with("rectify: {bad.message}")
-  })
-}
-
 test "never saves over the photo" with scenarios {
   with_tool(() => {
     expect run_command("{flat} --maxval 1 -o ./in")
       == CommandResult { exit_code: 2, stderr: "rectify: --out is the photo itself\n" }
-    expect read_file("in") == photo
+    expect read_file("in") == flat_photo
   })
 }
 
@@ -874,9 +574,9 @@ const flat_scale = "sheet 3 x 2 mm\nscale 1 px per mm\n"
 test "saves the report over any older file, or prints it" with scenarios {
   with_tool(() => {
     expect run_command("{flat} -o out --report old") == CommandResult { stderr: flat_summary }
-    expect read_file("out") == photo and read_file("old") == flat_scale + flat_summary
+    expect read_file("out") == flat_photo and read_file("old") == flat_scale + flat_summary
     expect run_command("{flat} -o - --report new")
-      == CommandResult { stdout: photo, stderr: flat_summary }
+      == CommandResult { stdout: flat_photo, stderr: flat_summary }
     expect read_file("new") == flat_scale + flat_summary
     expect run_command("{flat} -o out --report -")
       == CommandResult { stdout: flat_scale + flat_summary, stderr: flat_summary }
@@ -895,14 +595,14 @@ test "the report has the numbers that were given, without trailing zeros" (given
     with scenarios {
   with_tool(() => {
     lines = "sheet {given.sheet} mm\nscale {given.scale}\n"
-    expect run_command("in {given.arguments} --inset 0 {marks} -o out --report -")
+    expect run_command("in {given.arguments} --inset 0 {flat_marks} -o out --report -")
       == CommandResult { stdout: lines + flat_summary, stderr: flat_summary }
   })
 }
 
 test "the report has the check marks" with scenarios {
   with_tool(() => {
-    command = "in --sheet 30x20 --inset 0 --dpi 10.0 {marks} --check 10,10@0.53,0.54"
+    command = "in --sheet 30x20 --inset 0 --dpi 10.0 {flat_marks} --check 10,10@0.53,0.54"
     summary =
       flat_summary.replace("3 x 2", "11 x 7") + "check mark 10,10 at 0.53,0.54: off by 0.500 mm\n"
     expect run_command("{command} -o out --report -")
@@ -913,7 +613,7 @@ test "the report has the check marks" with scenarios {
 test "the report of a turned sheet gives its size upright" with scenarios {
   with_tool(() => {
     write_lettered(four_marks + [disc(22, 8, 8)], 1)
-    outcome = run_command("{lettered} --check 22,8 -o out --report -")
+    outcome = run_command("{letter_per_pixel} --check 22,8 -o out --report -")
     expect outcome.exit_code == 0 and read_file("out") == letters
     expect outcome.stdout == """
       sheet 100 x 130 mm
@@ -954,7 +654,7 @@ test "never saves the report over the photo" with scenarios {
   with_tool(() => {
     expect run_command("{flat} -o out --report ./in")
       == CommandResult { exit_code: 2, stderr: "rectify: --report is the photo itself\n" }
-    expect read_file("in") == photo and read_file("out") is none
+    expect read_file("in") == flat_photo and read_file("out") is none
   })
 }
 
@@ -977,7 +677,7 @@ test "the picture stays if the report can't be saved" with scenarios {
       outcome = run_command("{flat} -o {out} --report {report_file}")
       expect outcome.exit_code == 3
       expect outcome.stderr.starts_with("{flat_summary}rectify: the report wasn't written: ")
-      expect (if out == "-" { outcome.stdout } else { read_file(out) else "" }) == photo
+      expect (if out == "-" { outcome.stdout } else { read_file(out) else "" }) == flat_photo
     }
   })
 }
@@ -1010,7 +710,7 @@ test "the report may have the picture's name, in another folder" with scenarios 
   with_tool(() => {
     write_file("folder/file", "")
     expect run_command("{flat} -o new --report folder/new").exit_code == 0
-    expect read_file("new") == photo and read_file("folder/new") == flat_scale + flat_summary
+    expect read_file("new") == flat_photo and read_file("folder/new") == flat_scale + flat_summary
   })
 }
 
@@ -1020,7 +720,7 @@ test "the report never replaces the picture on a disk that ignores case" with sc
     message = "rectify: the report wasn't written: {same_place}\n"
     expect run_command("{flat} -o new --report NEW")
       == CommandResult { exit_code: 3, stderr: flat_summary + message }
-    expect read_file("new") == photo
+    expect read_file("new") == flat_photo
     expect run_command("{flat} -o new --report NEW")
       == CommandResult { exit_code: 2, stderr: "rectify: {same_place}\n" }
   })
@@ -1036,7 +736,7 @@ test "whatever fails, a report is whole, and is never there without its picture"
 
     main_host().power_loss()
     if exit_code == 0 or read_file("report") != "an older report" {
-      expect read_file("report") == flat_scale + flat_summary and read_file("old") == photo
+      expect read_file("report") == flat_scale + flat_summary and read_file("old") == flat_photo
     }
   })
 }
