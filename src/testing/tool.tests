@@ -9,7 +9,6 @@ pub const flat_photo = "P6\n3 2\n255\nabcdefghijklmnopqr"
 
 // With these options, the photo is already flat.
 pub const flat_marks = "--marks -0.5,-0.5 2.5,-0.5 2.5,1.5 -0.5,1.5"
-
 pub const flat = "in --sheet 3x2 --inset 0 --px-per-mm 1 {flat_marks}"
 
 pub const flat_summary = """
@@ -20,6 +19,14 @@ pub const flat_summary = """
   bottom left mark at -0.5,1.5: reprojection error 0.000000 px
 
   """
+
+// The lines that its report has before that summary.
+pub const flat_scale = "sheet 3 x 2 mm\nscale 1 px per mm\n"
+
+// Parts of the messages about check marks.
+pub const too_far = "which is more than --tolerance allows"
+pub const none_pass = "no four corner marks were found that every check mark passes by, so look at"
+pub const or_by_hand = "--check and --tolerance, or give their positions with --marks"
 
 // Runs the scene on a machine that has the flat photo as "in", and an earlier output as "old".
 pub fn with_tool(scene: fn()) {
