@@ -5,15 +5,15 @@ import ../checks { Check, Checks }
 import ../homographies
 import ../quads { Quad, Turns, per_corner }
 import ../search { choose_marks }
-import ./spot_sets {
-  corners_of, look_alike_seen_by, marks_of_area, marks_seen_by, seen_by, spots_at, strays_seen_by,
-  target, weights_seen_by,
-}
 import ../sheets { Amount }
 import ../targets { Target }
 import ../testing/draws { between }
 import ../testing/pinhole { Camera, Pose, photo_side, sheet }
 import ../testing/points { point, quad_of }
+import ../testing/spot_sets {
+  corners_of, look_alike_seen_by, marks_of_area, marks_seen_by, seen_by, spots_at, strays_seen_by,
+  target, weights_seen_by,
+}
 
 // A check mark's place. It's off the diagonals too, since on one it wouldn't move when a corner
 // slides along the other.

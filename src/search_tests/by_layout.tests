@@ -3,13 +3,13 @@ import random
 import vectors { vec2 }
 import ../quads { Quad }
 import ../search { choose_marks }
-import ./spot_sets {
-  cluttered, corners_of, marks_of_area, marks_seen_by, seen_by, strays_seen_by, target,
-}
 import ../targets
 import ../testing/draws { between }
 import ../testing/painter { on_table, rescaled }
 import ../testing/pinhole { Camera, Pose, Spot, disc, sheet }
+import ../testing/spot_sets {
+  cluttered, corners_of, marks_of_area, marks_seen_by, seen_by, strays_seen_by, target,
+}
 
 fn search(pose: Pose, spots: [Spot]) -> Quad {
   choose_marks(targets.find(on_table(pose, spots)), sheet.printed).marks

@@ -5,15 +5,15 @@ import vectors { vec2 }
 import ../homographies
 import ../quads { per_corner }
 import ../search { choose_marks }
-import ./spot_sets {
-  cluttered, corners_of, look_alike_seen_by, marks_of_area, marks_seen_by, spots_at, strays_seen_by,
-  target, weights_seen_by,
-}
 import ../targets { Target }
 import ../testing/draws { between }
 import ../testing/painter { on_table }
 import ../testing/pinhole { Pose, disc, life_size, sheet }
 import ../testing/points { quad_of }
+import ../testing/spot_sets {
+  cluttered, corners_of, look_alike_seen_by, marks_of_area, marks_seen_by, spots_at, strays_seen_by,
+  target, weights_seen_by,
+}
 
 fn disc_area(diameter: F64) -> F64 { pi * diameter * diameter / 4 }
 

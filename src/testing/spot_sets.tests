@@ -1,11 +1,11 @@
-// Sets of spots for the search to choose from, on the sheet in src/testing/pinhole.tests.
+// Sets of spots for the search to choose from, on the sheet in pinhole.tests.
 import random
 import vectors { Vec2, vec2 }
 import ../outlines { diagonals }
 import ../quads { Point, Quad, per_corner }
 import ../targets { Target }
-import ../testing/draws { between }
-import ../testing/pinhole { Camera, Spot, disc, sheet_middle }
+import ./draws { between }
+import ./pinhole { Camera, Spot, disc, sheet_middle }
 
 // The marks, berries of their size, a larger seed packet and a smaller full stop.
 pub const cluttered = pinhole.marks(8) + [
