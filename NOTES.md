@@ -55,8 +55,9 @@
 **Spots**
 - A spot's area and centre go by the light that it takes from the paper around it, so a pixel that's
   partly inked counts in part.
-- A spot under 5 pixels across is dust, in a photo of any size. It's dust only if it's too small
-  both by its measured area and by its count of dark pixels.
+- The search passes over a spot that isn't darker than half the paper's level, and over dust, which
+  in a small photo is anything under 5 pixels across. A spot is dust only if it's too small both by
+  its measured area and by its count of dark pixels.
 - The paper around a spot has to have twice the level of its middle. Part of it may have less, if
   that's at least 0.6 of its brightest level, since that may be a shadow.
 
@@ -70,8 +71,9 @@
   tenth or as well as the chosen four do. They're looked for near the corners, or among all the
   spots if they differ in just one corner.
 - With `--mark-size` or `--check`, marks that lie inside other spots are looked for near the
-  corners too. With the size alone, their areas then have to match to within a tenth. With check
-  marks they have to match as a rival's would, unless just one of them is behind another spot.
+  corners too. With the size alone, their areas then have to match to within a tenth. With any
+  number of check marks they have to match as a rival's would, unless just one of them is behind
+  another spot.
 - Rivals are listed from the photo's top left, as `--marks` takes them.
 
 **Check marks**
